@@ -1,0 +1,35 @@
+// An entry is one pronunciation of one word, and a listing is a text with an entry on each line.
+import bytes { Bytes }
+import json { Json }
+import ./symbols { Packed }
+
+pub data Entry { spelling: Packed, sounds: Packed }
+
+pub Entry is Ordered
+pub Entry is Bytes, Json
+
+pub type Field = spelling | sounds
+
+pub fn Entry.symbols(self, field: Field) -> List<Str> {
+  match field {
+    :spelling => symbols.unpack(@spelling)
+    :sounds => symbols.unpack(@sounds)
+  }
+}
+
+// Returns the entry as a line of a listing, without the line's end.
+pub fn Entry.line(self) -> Text {
+  "{@symbols(:spelling).join("")}\t{@symbols(:sounds).join(" ")}"
+}
+
+pub data MissingTab {}
+
+// Returns none for a blank line or a comment. A line with a tab is never a comment, since a
+// spelling may begin with #.
+pub fn read_line(line: [u8]) -> Entry? {
+  if line.trim().is_empty() { return none }
+  (spelling, rest) = line.cut('\t')
+  if rest is none and line.starts_with("#") { return none }
+  sounds = rest else fail MissingTab {}
+  Entry { spelling: symbols.read_spelling(spelling), sounds: symbols.read_sounds(sounds) }
+}

@@ -1,0 +1,25 @@
+test "a sound of several letters is one symbol" {
+  expect unpack(read_sounds("tʃ  ɜː\u{a0}tʃ ")) == ["tʃ", "ɜː", "tʃ"]
+  expect not read_sounds("tʃ").starts_with(read_sounds("t"))
+  expect read_sounds("tʃ") != read_sounds("t ʃ")
+}
+
+test "a letter keeps its accents, however they were typed" {
+  expect read_spelling("cafe\u{301}") == read_spelling("caf\u{e9}")
+  expect unpack(read_spelling("q\u{303}a b")) == ["q\u{303}", "a", " ", "b"]
+}
+
+test "text that couldn't be printed and read back is refused" {
+  expect read_spelling([0xff]) fails :not_utf8
+  expect read_spelling(each("a\tb", "a\nb", "a\u{1b}")) fails :control
+  expect read_spelling("") fails :no_spelling
+  expect read_spelling(each(" a", "a ")) fails :padded_spelling
+  expect read_sounds(each("", "  ")) fails :no_sounds
+  expect read_sounds("K\tT") fails :control
+}
+
+test "unpacking undoes packing" (typed: Text) {
+  text = normalize(typed) catch _ { return }
+  expect unpack(pack(letters(text))) == letters(text)
+  expect unpack(pack(sounds(text))) == sounds(text)
+}
