@@ -1,0 +1,91 @@
+// What a pattern means, and the final check of a candidate against one.
+
+pub data Class { name: Text, members: List<Text> }
+
+pub type Token =
+  | literal(Text)  // this symbol
+  | class(Class)   // any one of the members
+  | unknown        // any one symbol
+  | gap            // any number of symbols, or none
+
+pub spec fn stands_for(token: Token, symbol: Str) -> Bool {
+  match token {
+    :literal(wanted) => symbol == wanted
+    :class(class) => any member in class.members { symbol == member }
+    :unknown | :gap => true
+  }
+}
+
+// Whether the tokens from `from` on account for exactly the symbols from `at` on.
+pub spec fn matches_from(pattern: [Token], from: Int, symbols: [Str], at: Int) -> Bool {
+  decreases pattern.size - from + symbols.size - at
+
+  if not (0 <= from <= pattern.size and 0 <= at <= symbols.size) { return false }
+  if from == pattern.size { return at == symbols.size }
+  if pattern[from] is :gap {
+    matches_from(pattern, from + 1, symbols, at)
+      or (at < symbols.size and matches_from(pattern, from, symbols, at + 1))
+  } else {
+    at < symbols.size
+      and stands_for(pattern[from], symbols[at])
+      and matches_from(pattern, from + 1, symbols, at + 1)
+  }
+}
+
+pub spec fn is_match(pattern: [Token], symbols: [Str]) -> Bool {
+  matches_from(pattern, 0, symbols, 0)
+}
+
+fn Token.accepts(self, symbol: Str) -> Bool {
+  claim result == stands_for(self, symbol)
+
+  match self {
+    :literal(wanted) => symbol == wanted
+    :class(class) => class.members.any(member => symbol == member)
+    :unknown | :gap => true
+  }
+}
+
+// Takes a step for each pair of a token and a symbol, so no number of gaps makes it blow up.
+pub fn matches(pattern: [Token], symbols: [Str]) -> Bool {
+  claim result == is_match(pattern, symbols)
+
+  // For each position, whether the tokens that are done match the symbols from there on.
+  var rest_matches = List.filled(symbols.size + 1, false)
+  rest_matches[symbols.size] = true
+  for from in reverse 0..pattern.size {
+    invariant rest_matches.size == symbols.size + 1
+    invariant every at in 0..=symbols.size {
+      rest_matches[at] == matches_from(pattern, from, symbols, at)
+    }
+
+    if pattern[from] is :gap {
+      for at in reverse 0..symbols.size {
+        invariant rest_matches.size == symbols.size + 1
+        invariant every i in 0..at {
+          rest_matches[i] == matches_from(pattern, from + 1, symbols, i)
+        }
+
+        invariant every i in at..=symbols.size {
+          rest_matches[i] == matches_from(pattern, from, symbols, i)
+        }
+
+        rest_matches[at] = rest_matches[at] or rest_matches[at + 1]
+      }
+    } else {
+      for at, symbol in symbols {
+        invariant rest_matches.size == symbols.size + 1
+        invariant every i in 0..at { rest_matches[i] == matches_from(pattern, from, symbols, i) }
+        invariant every i in at..=symbols.size {
+          rest_matches[i] == matches_from(pattern, from + 1, symbols, i)
+        }
+
+        rest_matches[at] = rest_matches[at + 1] and pattern[from].accepts(symbol)
+      }
+
+      rest_matches[symbols.size] = false
+    }
+  }
+
+  rest_matches[0]
+}
