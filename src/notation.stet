@@ -1,0 +1,125 @@
+// Reads patterns as people write them: `c?[stop]*` for a spelling, and `K ? [stop] *` for sounds.
+import system
+import unicode
+import ./entries { Field }
+import ./patterns { Class, Token }
+import ./symbols
+
+// The members of each class, by its name.
+pub type Classes = Map<Text, List<Text>>
+
+pub type Mistake =
+  | empty
+  | unclosed_class
+  | lone_backslash
+  | stray_mark(Text)
+  | bad_class_name(Text)
+  | unknown_class(Text)
+  | not_a_letter(class: Text, member: Text)
+
+pub Mistake is Shown {
+  fn text(self) -> LogLine {
+    message = match self {
+      :empty => "the pattern is empty"
+      :unclosed_class => "a [ has no ]"
+      :lone_backslash => "a \\ has no symbol after it"
+      :stray_mark(symbol) => "{symbol} has *, ?, [ or ] in it: "
+        + "put spaces around a wildcard, or write \\{symbol} for the symbol itself"
+      :bad_class_name(name) => "[{name}] can't name a class: use letters, digits, - and _"
+      :unknown_class(name) => "there's no class [{name}]"
+      :not_a_letter(class, member) =>
+        "[{class}] can't be used in a spelling: " + "its member {member} isn't one letter"
+    }
+
+    system.unquoted_line(message)
+  }
+}
+
+pub fn read_class_name(typed: [u8]) -> Text {
+  name = symbols.normalize(typed)
+  is_plain = name.chars.all(c => unicode.is_letter(c) or c.is_digit() or c is '-' | '_')
+  if name.is_empty() or not is_plain { fail Mistake.bad_class_name(name) }
+  name
+}
+
+pub fn read_pattern(field: Field, typed: [u8], classes: Classes) -> List<Token> {
+  text = symbols.normalize(typed)
+  pattern = match field {
+    :spelling => read_spelling_pattern(text, classes)
+    :sounds => symbols.sounds(text).map(word => read_sound_token(word, classes))
+  }
+
+  if pattern.is_empty() { fail Mistake.empty }
+  pattern
+}
+
+fn read_spelling_pattern(text: Str, classes: Classes) -> List<Token> {
+  var pattern = List<Token>(), letters = unicode.graphemes(text)
+  while letters.next() is some(letter) {
+    if letter == "\\" {
+      pattern.push(:literal(letters.next() else fail Mistake.lone_backslash))
+    } else if letter == "[" {
+      (name, rest) = letters.rest.cut(']')
+      letters = unicode.graphemes(rest else fail Mistake.unclosed_class)
+      pattern.push(:class(find_letter_class(name, classes)))
+    } else {
+      pattern.push(read_plain_token(letter))
+    }
+  }
+
+  pattern
+}
+
+fn read_sound_token(word: Str, classes: Classes) -> Token {
+  if word == "\\" { fail Mistake.lone_backslash }
+  if word.strip_prefix("\\") is some(symbol) { return :literal(symbol) }
+  if word.strip_prefix("[")?.strip_suffix("]") is some(name) {
+    return :class(find_class(name, classes))
+  }
+
+  read_plain_token(word)
+}
+
+const marks = ascii_set("*?[]")
+
+// `K*` is refused, since as a literal it would quietly find nothing.
+fn read_plain_token(symbol: Str) -> Token {
+  if symbol == "*" { return :gap }
+  if symbol == "?" { return :unknown }
+  if symbol.find_in(marks) is not none { fail Mistake.stray_mark(symbol) }
+  :literal(symbol)
+}
+
+fn find_class(name: Str, classes: Classes) -> Class {
+  // A pattern gets the whole of the class that it names.
+  claim if succeeds { classes.get(name) == result.members }
+
+  members = classes.get(name) else fail Mistake.unknown_class(name)
+  Class { name, members }
+}
+
+// A member of several letters could never match in a spelling, which would shorten the class.
+fn find_letter_class(name: Str, classes: Classes) -> Class {
+  class = find_class(name, classes)
+  if class.members.first_where(member => symbols.letters(member).size != 1) is some(member) {
+    fail Mistake.not_a_letter(name, member)
+  }
+
+  class
+}
+
+// Writes tokens as `read_pattern` reads them.
+pub fn show(field: Field, tokens: [Token]) -> Text {
+  tokens.map(token => show_token(token)).join(if field is :spelling { "" } else { " " })
+}
+
+fn show_token(token: Token) -> Text {
+  match token {
+    :literal(symbol) if symbol.find_in(marks) is not none or symbol.starts_with("\\") =>
+      "\\{symbol}"
+    :literal(symbol) => symbol
+    :class(class) => "[{class.name}]"
+    :unknown => "?"
+    :gap => "*"
+  }
+}

@@ -1,0 +1,46 @@
+fn classes() -> Classes {
+  Map.of_pairs([("vowel", ["a", "e"]), ("affricate", ["c", "tʃ"])])
+}
+
+fn vowel() -> Token { :class(Class { name: "vowel", members: ["a", "e"] }) }
+
+test "a spelling pattern has a token for each letter" {
+  expect read_pattern(:spelling, "*e\u{301}[vowel]? \\*", classes())
+    == [:gap, :literal("é"), vowel(), :unknown, :literal(" "), :literal("*")]
+}
+
+test "a sound pattern has a token for each word" {
+  expect read_pattern(:sounds, ` * tʃ [vowel] ?  \? r\ `, classes())
+    == [:gap, :literal("tʃ"), vowel(), :unknown, :literal("?"), :literal("r\\")]
+}
+
+test "mistakes are refused" {
+  expect read_pattern(each(Field.all), "", classes()) fails Mistake.empty
+  expect read_pattern(each(Field.all), "a \\", classes()) fails Mistake.lone_backslash
+  expect read_pattern(each(Field.all), "[nasal]", classes()) fails Mistake.unknown_class("nasal")
+  expect read_pattern(:spelling, "a[vowel", classes()) fails Mistake.unclosed_class
+  expect read_pattern(:spelling, "a]", classes()) fails Mistake.stray_mark("]")
+  expect read_pattern(:sounds, "K* T", classes()) fails Mistake.stray_mark("K*")
+  expect read_pattern(:sounds, "K[vowel]T", classes()) fails Mistake.stray_mark("K[vowel]T")
+}
+
+test "a class with a sound of several letters is refused in a spelling, and not shortened" {
+  expect read_pattern(:spelling, "[affricate]", classes()) fails Mistake.not_a_letter(
+    "affricate",
+    "tʃ",
+  )
+}
+
+test "a class's name can be written in any pattern" {
+  expect read_class_name("voyelle-fermée_2") == "voyelle-fermée_2"
+  expect read_class_name(each("", "a b", "a]", "*")) fails Mistake.bad_class_name(_)
+}
+
+test "a pattern is shown as it was written" {
+  for (field, text) in [
+    (Field.spelling, `*é[vowel]? \*\\`),
+    (Field.sounds, `* [vowel] \? r\ \\a`),
+  ] {
+    expect show(field, read_pattern(field, text, classes())) == text
+  }
+}
