@@ -1,0 +1,54 @@
+// The three kinds of index differ only in the keys that they file a sequence under. Each is read in
+// the same way: a probe finds every key that begins with it.
+import ./entries { Entry, Field }
+import ./symbols { Packed, pack }
+
+pub type Kind = forward | reversed | fragment
+
+pub const fragment_size = 3
+
+// An entry's position in the list that was indexed.
+pub type Id = Size
+
+pub fn keys_of(kind: Kind, symbols: [Str]) -> List<Packed> {
+  match kind {
+    :forward => [pack(symbols)]
+    :reversed => [pack(symbols.reversed())]
+    :fragment => {
+      count = max(symbols.size - fragment_size + 1, 0)
+      List.filled_by(count, at => pack(symbols[at..at + fragment_size]))
+    }
+  }
+}
+
+// Sorted keys come in three runs: those before a probe, those that it finds and those after it.
+pub fn is_before(key: Str, probe: Str) -> Bool { key < probe }
+pub fn is_after(key: Str, probe: Str) -> Bool { key > probe and not key.starts_with(probe) }
+
+// The entries that are filed under one key, in ascending order and each only once.
+pub data Group { key: Packed, ids: List<Id> }
+
+pub type Index { pub readonly groups: List<Group> }
+
+pub fn Index.new(entries: [Entry], field: Field, kind: Kind) -> Index {
+  var filed = Map<Packed, List<Id>>()
+  for id, entry in entries {
+    for key in keys_of(kind, entry.symbols(field)) {
+      edit ids = filed.get_or_insert(key, [])
+      if ids.last() != id { ids.push(id) }
+    }
+  }
+
+  var groups = List<Group>()
+  for key, ids in take filed { groups.push(Group { key, ids }) }
+  groups.sort_by(group => group.key[..])
+  Index { groups }
+}
+
+pub fn Index.find(self, probe: Str) -> [Group] {
+  rest = @groups[@groups.partition_point(group => is_before(group.key, probe))..]
+  rest[..rest.partition_point(group => not is_after(group.key, probe))]
+}
+
+// An entry counts once for each key of it that the probe finds.
+pub fn Index.count(self, probe: Str) -> Int { @find(probe).sum(group => group.ids.size) }
