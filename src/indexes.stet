@@ -1,7 +1,7 @@
 // The three kinds of index differ only in the keys that they file a sequence under. Each is read in
 // the same way: a probe finds every key that begins with it.
 import ./entries { Entry, Field }
-import ./symbols { Packed, pack }
+import ./symbols { Packed, pack, packed }
 
 pub type Kind = forward | reversed | fragment
 
@@ -10,7 +10,23 @@ pub const fragment_size = 3
 // An entry's position in the list that was indexed.
 pub type Id = Size
 
+// Whether a probe ought to find this sequence in an index of this kind.
+pub spec fn finds(kind: Kind, probe: Str, symbols: [Str]) -> Bool {
+  match kind {
+    :forward => probe.bytes.is_prefix_of(packed(symbols))
+    :reversed => probe.bytes.is_prefix_of(packed(symbols.reversed()))
+    :fragment => any at in 0..=symbols.size - 3 { probe.bytes == packed(symbols[at..at + 3]) }
+  }
+}
+
 pub fn keys_of(kind: Kind, symbols: [Str]) -> List<Packed> {
+  // A sequence has a key for every probe that ought to find it.
+  claim every probe: Text {
+    if finds(kind, probe, symbols) {
+      any key in result { key.starts_with(probe) }
+    }
+  }
+
   match kind {
     :forward => [pack(symbols)]
     :reversed => [pack(symbols.reversed())]
