@@ -1,0 +1,51 @@
+import system { FakeDisk }
+
+with Fs, Disk, FileInfo, FileControl = FakeDisk.new()
+
+fn saved(items: [u16], page_size: PageSize) -> PagedList<u16> {
+  var image: List<u8> = [9, 9]
+  extent = add_list(edit image, items, page_size)
+  Fs.files["list"] = image
+  open<u16>(extent)
+}
+
+fn range_of(list: PagedList<u16>, from: Size, to: Size) -> List<u16> {
+  var seen = List<u16>()
+  list.each_in(io.open("list"), from, to, items => seen.extend(items))
+  seen
+}
+
+test "a paged list reads as the list that was written" (unsorted: List<u16>, wanted: u16) {
+  items = unsorted.sorted()
+  var list = saved(items, each(1, 3, 128))
+  file = io.open("list")
+  at = list.partition_point(file, item => item < wanted)
+  expect at == items.count(item => item < wanted)
+  expect range_of(list, 0, at) == items[..at] and range_of(list, at, items.size) == items[at..]
+
+  var picked = List<u16>()
+  positions: List<Size> = List.filled_by(items.size / 2, half => half * 2 + 1)
+  list.each_at(file, positions, item => picked.push(item))
+  expect picked == positions.map(position => items[position])
+}
+
+test "a changed byte or a missing end is damage" {
+  list = saved([1, 2, 300, 4, 5], 2)
+  at = each(2..Fs.files["list"].size)
+  if each(true, false) { Fs.files["list"][at] ^= 1 } else { Fs.files["list"].truncate(at) }
+  expect range_of(list, 0, 5) fails Damaged { .. }
+}
+
+test "pages that have changed places are damage" {
+  list = saved([1, 2], 1)
+  image = io.read("list")
+  middle = list.extent.bounds[1]
+  Fs.files["list"] = concat([image[..2], image[middle..], image[2..middle]])
+  expect range_of(list, 0, 2) fails Damaged { .. }
+}
+
+test "a position past the end is damage" {
+  var list = saved([1, 2], 2)
+  expect list.get(io.open("list"), 2) fails Damaged { .. }
+  expect range_of(list, 1, 3) fails Damaged { .. }
+}
