@@ -1,0 +1,50 @@
+import system { FakeDisk }
+import ./samples { Sequence, Word }
+import ./symbols
+
+with Fs, Disk, FileInfo, FileControl = FakeDisk.new()
+
+fn save(entries: [Entry], page_size: PageSize) {
+  io.save("snapshot", encode(entries, Map.of_pairs([("vowel", ["a", "i"])]), 7, page_size))
+}
+
+fn sorted_entries(words: [Word]) -> List<Entry> {
+  Set.of(words.map(word => word.entry())).keys().sorted()
+}
+
+test "a snapshot holds its entries and classes" (words: List<Word>, other: Word) {
+  entries = sorted_entries(words)
+  save(entries, each(2, usual_page_size))
+  var snapshot = open("snapshot"), seen = List<Entry>()
+  snapshot.each_entry(entry => seen.push(entry))
+  expect seen == entries and entries.all(entry => snapshot.has(entry))
+  expect snapshot.has(other.entry()) == entries.has(other.entry())
+  expect snapshot.generation == 7 and snapshot.classes["vowel"] == ["a", "i"]
+}
+
+test "a stored index finds and counts what one in memory does" (words: List<Word>, part: Sequence) {
+  entries = sorted_entries(words)
+  save(entries, 2)
+  var snapshot = open("snapshot")
+  for field in Field.all {
+    for kind in Kind.all {
+      for size in 1..=part.size {
+        probe = symbols.pack(Word { spelling: part, sounds: part }.entry().symbols(field)[..size])
+        index = Index(entries, field, kind)
+        var found = List<Id>()
+        snapshot.find(field, kind, probe, edit found)
+        expect found == index.find(probe).flat_map(group => copy group.ids)
+        expect snapshot.count(field, kind, probe) == found.size
+      }
+    }
+  }
+}
+
+test "a snapshot that's cut short doesn't open" {
+  save(samples.listed(["cat\tk a t"]), 2)
+  whole = io.read("snapshot")
+  for size in 0..whole.size {
+    Fs.files["snapshot"] = whole[..size]
+    expect open("snapshot") fails Damaged { .. }
+  }
+}
