@@ -1,12 +1,11 @@
 // An entry is one pronunciation of one word, and a listing is a text with an entry on each line.
 import bytes { Bytes }
-import json { Json }
 import ./symbols { Packed }
 
 pub data Entry { spelling: Packed, sounds: Packed }
 
 pub Entry is Ordered
-pub Entry is Bytes, Json
+pub Entry is Bytes
 
 pub type Field = spelling | sounds
 

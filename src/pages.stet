@@ -3,8 +3,10 @@ import bytes { Bytes }
 import crc
 import io
 
-// The bytes at this offset aren't what was written there.
-pub data Damaged { offset: Int }
+// The file's bytes, somewhere from this offset on, aren't what was written there.
+pub data Damaged { file: Text, offset: Int }
+
+pub fn damage(file: io.File, offset: Int) -> Damaged { Damaged { file: file.name, offset } }
 
 pub trait Stored = Bytes<bytes.Anywhere>
 
@@ -20,11 +22,11 @@ pub fn add_page(edit image: List<u8>, contents: [u8]) {
 }
 
 pub fn read_page<T: Stored + Owned>(file: io.File, from: Size, to: Size) -> T {
-  if to - from < checksum_size { fail Damaged { offset: from } }
-  page = file.read_exact(from, to - from) else fail Damaged { offset: from }
+  if to - from < checksum_size { fail damage(file, from) }
+  page = file.read_exact(from, to - from) else fail damage(file, from)
   contents = page[checksum_size..]
-  if page.le32(0) != checksum(from, contents) { fail Damaged { offset: from } }
-  bytes.try_decode<T>(contents) else fail Damaged { offset: from }
+  if page.le32(0) != checksum(from, contents) { fail damage(file, from) }
+  bytes.try_decode<T>(contents) else fail damage(file, from)
 }
 
 // How many items a page holds.
@@ -59,20 +61,20 @@ pub fn PagedList.size(self) -> Size { @extent.size }
 fn read_items<T: Stored + Owned>(file: io.File, extent: Extent, page: Int) -> List<T> {
   items = read_page<List<T>>(file, extent.bounds[page], extent.bounds[page + 1])
   if items.size != min(extent.page_size, extent.size - page * extent.page_size) {
-    fail Damaged { offset: extent.bounds[page] }
+    fail damage(file, extent.bounds[page])
   }
 
   items
 }
 
 // Positions come from other lists in the file, so one that's out of range is damage.
-fn PagedList.check_range(self, from: Size, to: Int) {
-  if not (from <= to <= @extent.size) { fail Damaged { offset: @extent.bounds[0] } }
+fn PagedList.check_range(self, file: io.File, from: Size, to: Int) {
+  if not (from <= to <= @extent.size) { fail damage(file, @extent.bounds[0]) }
 }
 
 pub fn PagedList.get<T: Stored + Owned>(edit self, file: io.File, at: Size) -> edit T
     fails Damaged | io.Error {
-  @check_range(at, at + 1)
+  @check_range(file, at, at + 1)
   page = at / @extent.page_size
   edit items = @kept.get_or_insert_by(page, () => read_items<T>(file, @extent, page))
   items[at % @extent.page_size]
@@ -101,7 +103,7 @@ pub fn PagedList.each_in<T: Stored + Owned>(
   to: Size,
   visit: fn([T]),
 ) {
-  @check_range(from, to)
+  @check_range(file, from, to)
   var at = from
   while at < to {
     page = read_items<T>(file, @extent, at / @extent.page_size)
@@ -113,7 +115,7 @@ pub fn PagedList.each_in<T: Stored + Owned>(
 
 // Visits the items at these positions. If they're in order, each page is read only once.
 pub fn PagedList.each_at<T: Stored + Owned>(self, file: io.File, positions: [Size], visit: fn(T)) {
-  for at in positions { @check_range(at, at + 1) }
+  for at in positions { @check_range(file, at, at + 1) }
   for together in positions.chunks_by(at => at / @extent.page_size) {
     items = read_items<T>(file, @extent, together[0] / @extent.page_size)
     for at in together { visit(items[at % @extent.page_size]) }

@@ -7,7 +7,7 @@ import io
 import ./entries { Entry, Field }
 import ./indexes { Id, Index, Kind }
 import ./notation { Classes }
-import ./pages { Damaged, Extent, PageSize, PagedList }
+import ./pages { Extent, PageSize, PagedList, damage }
 import ./symbols { Packed }
 
 const signature = "lexicon snapshot 1\n"
@@ -78,10 +78,10 @@ pub type Snapshot {
 }
 
 fn read_contents(file: io.File) -> Contents {
-  if file.read_exact(0, signature.size) != signature.bytes { fail Damaged { offset: 0 } }
-  end = Size.of(file.size() - footer_size) else fail Damaged { offset: 0 }
-  offset = file.read_exact(end, footer_size)?.le64(0) else fail Damaged { offset: end }
-  pages.read_page<Contents>(file, Size.of(offset) else fail Damaged { offset: end }, end)
+  if file.read_exact(0, signature.size) != signature.bytes { fail damage(file, 0) }
+  end = Size.of(file.size() - footer_size) else fail damage(file, 0)
+  offset = file.read_exact(end, footer_size)?.le64(0) else fail damage(file, end)
+  pages.read_page<Contents>(file, Size.of(offset) else fail damage(file, end), end)
 }
 
 pub fn open(path: Path) -> Snapshot {
@@ -95,7 +95,7 @@ pub fn open(path: Path) -> Snapshot {
     }
   }
 
-  if stored.size != Field.all.size * Kind.all.size { fail Damaged { offset: 0 } }
+  if stored.size != Field.all.size * Kind.all.size { fail damage(file, 0) }
   Snapshot { generation, classes, file, entries: pages.open<Entry>(entries), indexes: stored }
 }
 

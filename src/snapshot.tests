@@ -45,6 +45,6 @@ test "a snapshot that's cut short doesn't open" {
   whole = io.read("snapshot")
   for size in 0..whole.size {
     Fs.files["snapshot"] = whole[..size]
-    expect open("snapshot") fails Damaged { .. }
+    expect open("snapshot") fails pages.Damaged { .. }
   }
 }

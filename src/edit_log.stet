@@ -1,0 +1,71 @@
+// The log holds the edits that were made since the snapshot, one after another. A second file, the
+// head, says how much of the log counts, and replacing the head is what commits a change. So bytes
+// that a crash left after that point are never read, and any damage before it is noticed.
+import bytes { Bytes }
+import crc
+import io
+import ./entries { Entry }
+import ./pages { damage }
+
+pub type Edit =
+  | add(Entry)
+  | remove(Entry)
+  | define_class(name: Text, members: List<Text>)
+  | drop_class(name: Text)
+
+// `generation` is that of the snapshot which the log continues.
+pub data Head { generation: Size, log_size: Size = 0, log_checksum: u32 = 0 }
+
+Edit is Bytes
+Head is Bytes
+
+pub fn encode_head(head: Head) -> List<u8> {
+  var image = List<u8>()
+  pages.add_page(edit image, bytes.encode(head))
+  image
+}
+
+// Returns the committed edits that follow the snapshot of this generation.
+pub fn read(folder: Path, generation: Size) -> (Head, List<Edit>) {
+  head_file = io.open("{folder}/head")
+  head = pages.read_page<Head>(head_file, 0, head_file.size())
+  if head.generation > generation { fail damage(head_file, 0) }
+
+  // A run stopped after it had saved a new snapshot, which has the log's edits in it.
+  if head.generation < generation { return (Head { generation }, []) }
+  if head.log_size == 0 { return (head, []) }
+
+  file = io.open("{folder}/log")
+  log = file.read_exact(0, head.log_size) else fail damage(file, file.size())
+  if crc.crc32c(0, log) != head.log_checksum { fail damage(file, 0) }
+  var edits = List<Edit>(), at = 0
+  while at < log.size {
+    edits.push(bytes.try_decode_at<Edit>(log, edit at) else fail damage(file, 0))
+  }
+
+  (head, edits)
+}
+
+// Commits all of the edits or none of them.
+pub fn append(folder: Path, head: Head, edits: [Edit]) {
+  // The head never points at bytes that a power cut could take away.
+  claim before io.save(_, _, _) { io.File.sync returned _ }
+
+  var records = List<u8>()
+  for each in edits { bytes.encode_to(each, edit records) }
+  file = io.open_to_write("{folder}/log")
+  file.resize(head.log_size)
+  file.write_at(head.log_size, records)
+  file.sync()
+  io.save("{folder}/head", encode_head(Head {
+    generation: head.generation,
+    log_size: head.log_size + records.size,
+    log_checksum: crc.crc32c(head.log_checksum, records),
+  }))
+}
+
+// Starts an empty log to follow the snapshot of this generation.
+pub fn restart(folder: Path, generation: Size) {
+  io.save("{folder}/head", encode_head(Head { generation }))
+  io.remove("{folder}/log")
+}
