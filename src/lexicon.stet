@@ -1,0 +1,139 @@
+// A lexicon is a folder with a snapshot, and a log of the edits since then.
+import file_trees
+import io
+import ./edit_log { Edit, Head }
+import ./entries { Entry }
+import ./notation { Classes }
+import ./pages { PageSize }
+import ./recent { Recent }
+import ./snapshot { Snapshot }
+
+// Every command replays the log, so a change that would make it longer than `max_logged_edits`
+// writes a new snapshot instead. Tests choose smaller numbers.
+pub data Tuning { page_size: PageSize = snapshot.usual_page_size, max_logged_edits: Size = 1000 }
+
+pub table FolderProblem | message: LogLine {
+  no_lexicon            | "there's no lexicon there (`init` makes one)"
+  not_empty             | "the folder isn't empty"
+}
+
+pub type Lexicon {
+  pub readonly classes: Classes,
+  snapshot: Snapshot,
+  recent: Recent,
+  head: Head,
+  logged_count: Size,
+  unsaved: List<Edit> = [],
+}
+
+pub fn create(folder: Path) {
+  io.make_folders(folder)
+  _lock = io.lock("{folder}/")
+
+  // An earlier try may have stopped between the two saves.
+  first_head = edit_log.encode_head(Head { generation: 0 })
+  for name in io.list_names(folder) {
+    is_left_over =
+      file_trees.is_unfinished(name) or (name == "head" and io.read("{folder}/head") == first_head)
+    if not is_left_over { fail FolderProblem.not_empty }
+  }
+
+  edit_log.restart(folder, 0)
+  io.save("{folder}/snapshot", snapshot.encode([], Map(), 0, snapshot.usual_page_size))
+}
+
+fn lock(folder: Path, shared: Bool) -> io.Lock {
+  if not io.exists("{folder}/snapshot") { fail FolderProblem.no_lexicon }
+  io.lock("{folder}/", shared: shared)
+}
+
+fn load(folder: Path) -> Lexicon {
+  stored = snapshot.open("{folder}/snapshot")
+  (head, edits) = edit_log.read(folder, stored.generation)
+  var lexicon = Lexicon {
+    classes: stored.classes,
+    snapshot: stored,
+    recent: Recent(),
+    head,
+    logged_count: edits.size,
+  }
+
+  for each in edits { lexicon.replay(each) }
+  lexicon
+}
+
+// Returns the lexicon as it is now. It holds no lock afterwards: the log has been read, and the
+// open snapshot stays as it is even if a writer replaces it.
+pub fn open(folder: Path) -> Lexicon {
+  _lock = lock(folder, shared: true)
+  load(folder)
+}
+
+// Makes all of the edits that `make_edits` applies, or none of them. Writers take turns.
+pub fn change(folder: Path, tuning: Tuning, make_edits: fn(edit Lexicon)) {
+  _lock = lock(folder, shared: false)
+
+  // A run that was killed may have replaced a file without making that durable. This one is about
+  // to build on it, or to report that there's nothing left to do.
+  io.sync(folder)
+
+  var lexicon = load(folder)
+  make_edits(edit lexicon)
+  if lexicon.logged_count + lexicon.unsaved.size > tuning.max_logged_edits {
+    lexicon.write_snapshot(folder, tuning.page_size)
+  } else if not lexicon.unsaved.is_empty() {
+    edit_log.append(folder, lexicon.head, lexicon.unsaved)
+  }
+}
+
+fn Lexicon.write_snapshot(self, folder: Path, page_size: PageSize) {
+  generation = @snapshot.generation + 1
+  io.save("{folder}/snapshot", snapshot.encode(@all_entries(), @classes, generation, page_size))
+  edit_log.restart(folder, generation)
+}
+
+// Returns false if the edit would change nothing. Such an edit isn't logged, which `Recent` relies
+// on.
+pub fn Lexicon.apply(edit self, take change: Edit) -> ignorable Bool {
+  has_effect = match change {
+    :add(entry) => not @has(entry)
+    :remove(entry) => @has(entry)
+    :define_class(name, members) => @classes.get(name) != members
+    :drop_class(name) => @classes.has(name)
+  }
+
+  if has_effect {
+    @replay(change)
+    @unsaved.push(change)
+  }
+
+  has_effect
+}
+
+fn Lexicon.replay(edit self, change: Edit) {
+  match change {
+    :add(entry) => @recent.add(entry)
+    :remove(entry) => @recent.remove(entry)
+    :define_class(name, members) => @classes[name] = members
+    :drop_class(name) => @classes.retain((other, _) => other != name)
+  }
+}
+
+fn Lexicon.has(edit self, entry: Entry) -> Bool { @recent.has(entry, @snapshot.has(entry)) }
+
+pub fn Lexicon.entry_count(self) -> Size {
+  @snapshot.entry_count() + @recent.added.size - @recent.removed.size
+}
+
+// Visits every entry, in no particular order, and uses no index.
+pub fn Lexicon.each_entry(self, visit: fn(Entry)) {
+  @snapshot.each_entry(entry => if not @recent.removed.has(entry) { visit(entry) })
+  for entry in @recent.added { visit(entry) }
+}
+
+fn Lexicon.all_entries(self) -> List<Entry> {
+  var all = List<Entry>()
+  @each_entry(entry => all.push(entry))
+  all.sort()
+  all
+}

@@ -1,0 +1,51 @@
+// How the lexicon differs from its snapshot, once the log has been replayed.
+import ./entries { Entry }
+
+// `added` has only entries that the snapshot lacks, and `removed` only ones that it has. So a count
+// is the snapshot's, plus that of `added`, less that of `removed`.
+pub type Recent { pub readonly added: Set<Entry>, pub readonly removed: Set<Entry> }
+
+pub fn Recent.new() -> Recent { Recent { added: Set(), removed: Set() } }
+
+// Whether the lexicon has an entry, given whether the snapshot does.
+pub fn Recent.has(self, entry: Entry, is_stored: Bool) -> Bool {
+  if is_stored { not @removed.has(entry) } else { @added.has(entry) }
+}
+
+// Whether the entry is in neither set, or only in the one that it may be in.
+spec fn Recent.is_in_step(self, entry: Entry, is_stored: Bool) -> Bool {
+  if is_stored { not @added.has(entry) } else { not @removed.has(entry) }
+}
+
+spec fn Recent.differs_only_at(self, other: Recent, changed: Entry) -> Bool {
+  every entry: Entry {
+    entry == changed
+      or (@added.has(entry) == other.added.has(entry)
+        and @removed.has(entry) == other.removed.has(entry))
+  }
+}
+
+// Adds an entry that the lexicon lacks. It doesn't have to look in the snapshot, so nor does a
+// replay.
+pub fn Recent.add(edit self, entry: Entry) {
+  claim @differs_only_at(old self, entry)
+  claim every is_stored: Bool {
+    if (old self).is_in_step(entry, is_stored) and not (old self).has(entry, is_stored) {
+      @is_in_step(entry, is_stored) and @has(entry, is_stored)
+    }
+  }
+
+  if not @removed.swap_remove(entry) { @added.add(entry) }
+}
+
+// Removes an entry that the lexicon has.
+pub fn Recent.remove(edit self, entry: Entry) {
+  claim @differs_only_at(old self, entry)
+  claim every is_stored: Bool {
+    if (old self).is_in_step(entry, is_stored) and (old self).has(entry, is_stored) {
+      @is_in_step(entry, is_stored) and not @has(entry, is_stored)
+    }
+  }
+
+  if not @added.swap_remove(entry) { @removed.add(entry) }
+}
