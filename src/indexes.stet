@@ -68,3 +68,14 @@ pub fn Index.find(self, probe: Str) -> [Group] {
 
 // An entry counts once for each key of it that the probe finds.
 pub fn Index.count(self, probe: Str) -> Int { @find(probe).sum(group => group.ids.size) }
+
+pub type Indexes = Map<(Field, Kind), Index>
+
+pub fn of_every_kind(entries: [Entry]) -> Indexes {
+  var all: Indexes = Map()
+  for field in Field.all {
+    for kind in Kind.all { all[(field, kind)] = Index(entries, field, kind) }
+  }
+
+  all
+}

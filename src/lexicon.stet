@@ -8,6 +8,8 @@ import ./pages { PageSize }
 import ./recent { Recent }
 import ./snapshot { Snapshot }
 
+part search
+
 // Every command replays the log, so a change that would make it longer than `max_logged_edits`
 // writes a new snapshot instead. Tests choose smaller numbers.
 pub data Tuning { page_size: PageSize = snapshot.usual_page_size, max_logged_edits: Size = 1000 }

@@ -1,4 +1,5 @@
 import system { FakeDisk }
+import ./model { Blur, Pattern, Piece }
 import ./samples { Symbol, Word }
 
 with Fs, Disk, FileInfo, FileControl = FakeDisk.new()
@@ -68,3 +69,83 @@ test "a lexicon is never made over other files" {
 }
 
 test "a folder with no lexicon isn't opened" { expect open("d") fails FolderProblem.no_lexicon }
+
+// Puts words in the snapshot, and then logs some additions and the removal of every third word.
+// Returns the words that are left.
+fn fill(folder: Path, stored: [Word], logged: [Word]) -> List<Word> {
+  create(folder)
+  change(folder, Tuning { page_size: 2, max_logged_edits: 0 }, (edit lexicon) => {
+    for word in stored { lexicon.apply(:add(word.entry())) }
+  })
+
+  var words = Set.of(stored + logged)
+  change(folder, Tuning {}, (edit lexicon) => {
+    for word in logged { lexicon.apply(:add(word.entry())) }
+    for at, word in words.keys() {
+      if at % 3 == 2 and words.swap_remove(word) { lexicon.apply(:remove(word.entry())) }
+    }
+  })
+
+  words.keys()
+}
+
+fn query_of(spelling: [Piece], sounds: [Piece]) -> Query {
+  Map.of_pairs([
+    (
+      Field.spelling,
+      notation.read_pattern(:spelling, model.typed(spelling, true), model.classes()),
+    ),
+    (Field.sounds, notation.read_pattern(:sounds, model.typed(sounds, false), model.classes())),
+  ])
+}
+
+fn expect_as_model(edit lexicon: Lexicon, words: [Word], spelling: [Piece], sounds: [Piece]) {
+  expected = words
+    .filter(word => model.fits(spelling, word.spelling) and model.fits(sounds, word.sounds))
+    .map(word => model.line(word))
+    .sorted()
+  for method in [Method.full_scan, :indexes(1), :indexes(3), :indexes(64)] {
+    answer = lexicon.search(query_of(spelling, sounds), method)
+    expect answer.matches.map(entry => entry.line()).sorted() == expected
+  }
+}
+
+type Words = List<Word> where it.size <= 20
+
+test "a search finds what the model does" (
+  stored: Words,
+  logged: Words,
+  pattern: Pattern,
+  blurs: List<Blur>,
+) {
+  words = fill("d", stored, logged)
+  var lexicon = open("d")
+  expect_as_model(edit lexicon, words, pattern, [:gap])
+  expect_as_model(edit lexicon, words, [:gap], pattern)
+  for word in stored.first_items(3) + logged.first_items(3) {
+    inside = [Piece.gap] + model.blurred(word.sounds, blurs) + [Piece.gap]
+    expect_as_model(edit lexicon, words, [:gap], inside)
+    expect_as_model(
+      edit lexicon,
+      words,
+      model.blurred(word.spelling, blurs.reversed()),
+      model.blurred(word.sounds, blurs),
+    )
+  }
+}
+
+test "logged edits give the plan and the counts that a new snapshot would" (
+  stored: Words,
+  logged: Words,
+  blurs: List<Blur>,
+) {
+  _ = fill("d", stored, logged)
+  var before = open("d")
+  before.write_snapshot("d", 2)
+  var after = open("d")
+  for word in stored + logged {
+    query =
+      query_of(model.blurred(word.spelling, blurs), model.blurred(word.sounds, blurs.reversed()))
+    expect before.search(query, :indexes(64)) == after.search(query, :indexes(64))
+  }
+}
