@@ -72,7 +72,7 @@ pub fn open(folder: Path) -> Lexicon {
 }
 
 // Makes all of the edits that `make_edits` applies, or none of them. Writers take turns.
-pub fn change(folder: Path, tuning: Tuning, make_edits: fn(edit Lexicon)) {
+pub fn change<E>(folder: Path, tuning: Tuning, make_edits: fn(edit Lexicon) fails E) {
   _lock = lock(folder, shared: false)
 
   // A run that was killed may have replaced a file without making that durable. This one is about
