@@ -17,10 +17,14 @@ import ./symbols
 data Options { folder: cli.File, command: Command }
 
 type Command =
-  | init                                // make an empty lexicon
-  | add(word: AnyText, sounds: Sounds)  // add a pronunciation of a word
-  | load(file: cli.FileOrDash)          // add every line of WORD, a tab and SOUNDS, or none of them
-  | search(Search)                      // print the plan, and the entries that match every pattern
+  | init                                          // make an empty lexicon
+  | add(word: AnyText, sounds: Sounds)            // add a pronunciation of a word
+  | load(file: cli.FileOrDash)                    // add the entries of a listing
+  | remove(word: AnyText, sounds: List<AnyText>)  // remove one pronunciation of a word, or all
+  | class(name: AnyText, members: Sounds)         // define or replace a class
+  | drop_class(name: AnyText)                     // remove a class
+  | classes                                       // list the classes
+  | search(Search)                                // print the plan and the entries that match
 
 type Sounds = List<AnyText> where it.size > 0
 
@@ -80,6 +84,40 @@ fn read_listing(path: Path?) -> List<Entry> {
   listed
 }
 
+// With no sounds, it removes every pronunciation.
+fn remove_entries(folder: Path, spelling: symbols.Packed, sounds: symbols.Packed?) {
+  var removed = 0
+  lexicon.change(
+    folder,
+    Tuning {},
+    (edit words) => for entry in words.spelled(spelling) {
+      if (sounds is none or entry.sounds == sounds) and words.apply(:remove(entry)) { removed += 1 }
+    },
+  )
+
+  if removed == 0 { fail Refusal { message: "there's no such entry" } }
+  Console.print("removed {removed.with_noun("entry", "entries")}")
+}
+
+fn define_class(folder: Path, name: Str, sounds: symbols.Packed) {
+  members = Set.of(symbols.unpack(sounds).map(member => "{member}")).keys()
+  lexicon.change(folder, Tuning {}, (edit words) => { words.apply(:define_class(name, members)) })
+  Console.print("[{name}] has {members.size.with_noun("member", "members")}")
+}
+
+fn drop_class(folder: Path, name: Str) {
+  lexicon.change(folder, Tuning {}, (edit words) => {
+    if not words.apply(:drop_class(name)) { fail notation.Mistake.unknown_class(name) }
+  })
+}
+
+fn list_classes(folder: Path) {
+  words = lexicon.open(folder)
+  for name in words.classes.keys().sorted() {
+    Console.print("{name}\t{words.classes[name].join(" ")}")
+  }
+}
+
 fn search(folder: Path, options: Search) {
   var words = lexicon.open(folder), query: Query = Map()
   for (field, given) in [(Field.spelling, options.spelling), (Field.sounds, options.sounds)] {
@@ -104,6 +142,14 @@ fn run(folder: Path, command: Command) {
       ])
     }
     :load(file) => add_entries(folder, read_listing(file.path()))
+    :remove(word, sounds) => {
+      only = if sounds.is_empty() { none } else { some(typed_sounds(sounds)) }
+      remove_entries(folder, symbols.read_spelling(typed(word)), only)
+    }
+    :class(name, members) =>
+      define_class(folder, notation.read_class_name(typed(name)), typed_sounds(members))
+    :drop_class(name) => drop_class(folder, notation.read_class_name(typed(name)))
+    :classes => list_classes(folder)
     :search(options) => search(folder, options)
   }
 }

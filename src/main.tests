@@ -36,6 +36,7 @@ fn with_words(scene: fn()) {
   scenarios.run(main, autostart: false, files: [("words", listing)], () => {
     expect output("init") == ""
     expect output("load words") == "added 9 entries\n"
+    expect output("class vowel AE AH EH EY IH IY OW AE") == "[vowel] has 7 members\n"
     scene()
   })
 }
@@ -55,6 +56,65 @@ test "a search prints its plan and its matches" with scenarios {
 
     expect output("search --scan -w cat")
       == "# scan every entry\n# checked 9 of 9 entries, found 1\ncat\tK AE T\n"
+  })
+}
+
+test "the spec's question: an ending, and a vowel between two consonants" with scenarios {
+  with_words(() => {
+    expect output("search -w '*ing' -s '* K [vowel] T *'") == """
+      # use  fragment index of sounds: K [vowel] T (7 keys, count 4)
+      # use  reversed index of spelling: ing (1 key, count 6)
+      # skip fragment index of spelling: ing (1 key, count 6)
+      # checked 3 of 9 entries, found 3
+      coating\tK OW T IH NG
+      cutting\tK AH T IH NG
+      skating\tS K EY T IH NG
+
+      """
+  })
+}
+
+test "a class that's too large is left whole for the final check" with scenarios {
+  with_words(() => {
+    expect output("search -s 'K [vowel] T *' --expand 6") == """
+      # use  forward index of sounds: K (1 key, count 4)
+      # leave [vowel] in sounds (7 members) for the final check
+      # checked 4 of 9 entries, found 3
+      cat\tK AE T
+      coating\tK OW T IH NG
+      cutting\tK AH T IH NG
+
+      """
+
+    // Only the last of these members is in any word, and by default 64 can be expanded.
+    for size in [64, 65] {
+      _ = output("class many {List.filled_by(size - 1, n => "X{n}").join(" ")} CH")
+      expect found("-s '* AE [many] IH *'") == ["catching"]
+      expect output("search -s '* AE [many] IH *'").contains("# leave") == (size == 65)
+    }
+  })
+}
+
+test "classes can be replaced, listed and dropped" with scenarios {
+  with_words(() => {
+    _ = output("class vowel IY")
+    _ = output("class nasal 'M N NG'")
+    expect output("classes") == "nasal\tM N NG\nvowel\tIY\n"
+    expect found("-s '* [vowel] *'") == ["read"]
+    expect output("drop-class vowel") == "" and output("classes") == "nasal\tM N NG\n"
+    expect run_command("d drop-class vowel") == refusal("there's no class [vowel]")
+  })
+}
+
+test "a removal takes one pronunciation, or all of exactly that word" with scenarios {
+  with_words(() => {
+    expect output("remove cat") == "removed 1 entry\n" and found("-w 'cat*'") == ["catching"]
+    expect output("remove read R EH D") == "removed 1 entry\n"
+    expect output("search -w read").ends_with("found 1\nread\tR IY D\n")
+    _ = output("add read R EH D")
+    expect output("remove read") == "removed 2 entries\n"
+    expect run_command("d remove {each("read", "'*'", "sing S IH")}")
+      == refusal("there's no such entry")
   })
 }
 

@@ -7,6 +7,7 @@ import ./indexes { Id, Indexes }
 import ./lookups { Limit, Lookup }
 import ./patterns { Token }
 import ./planner { Offer, Plan }
+import ./symbols
 
 // An entry matches if each of these fields matches its pattern.
 pub type Query = Map<Field, List<Token>>
@@ -50,6 +51,12 @@ pub fn Lexicon.search(edit self, query: Query, method: Method) -> Answer {
 
   matches.sort()
   Answer { plan, checked, matches }
+}
+
+// Returns every pronunciation of a word.
+pub fn Lexicon.spelled(edit self, spelling: Str) -> List<Entry> {
+  pattern = symbols.unpack(spelling).map(letter => Token.literal(letter))
+  @search(Map.of_pairs([(Field.spelling, pattern)]), :indexes(1)).matches
 }
 
 fn Lexicon.offers(edit self, logged: LoggedIndexes, query: Query, limit: Limit) -> List<Offer> {
