@@ -24,7 +24,7 @@ pub type Lexicon {
   snapshot: Snapshot,
   recent: Recent,
   head: Head,
-  logged_count: Size,
+  pub readonly logged_count: Size,
   unsaved: List<Edit> = [],
 }
 
@@ -71,14 +71,19 @@ pub fn open(folder: Path) -> Lexicon {
   load(folder)
 }
 
-// Makes all of the edits that `make_edits` applies, or none of them. Writers take turns.
-pub fn change<E>(folder: Path, tuning: Tuning, make_edits: fn(edit Lexicon) fails E) {
-  _lock = lock(folder, shared: false)
+// Writers take turns.
+fn lock_to_write(folder: Path) -> io.Lock {
+  turn = lock(folder, shared: false)
 
   // A run that was killed may have replaced a file without making that durable. This one is about
   // to build on it, or to report that there's nothing left to do.
   io.sync(folder)
+  turn
+}
 
+// Makes all of the edits that `make_edits` applies, or none of them.
+pub fn change<E>(folder: Path, tuning: Tuning, make_edits: fn(edit Lexicon) fails E) {
+  _lock = lock_to_write(folder)
   var lexicon = load(folder)
   make_edits(edit lexicon)
   if lexicon.logged_count + lexicon.unsaved.size > tuning.max_logged_edits {
@@ -86,6 +91,12 @@ pub fn change<E>(folder: Path, tuning: Tuning, make_edits: fn(edit Lexicon) fail
   } else if not lexicon.unsaved.is_empty() {
     edit_log.append(folder, lexicon.head, lexicon.unsaved)
   }
+}
+
+// Folds the log into a new snapshot. That reads no index, so it also mends a damaged one.
+pub fn compact(folder: Path, tuning: Tuning) {
+  _lock = lock_to_write(folder)
+  load(folder).write_snapshot(folder, tuning.page_size)
 }
 
 fn Lexicon.write_snapshot(self, folder: Path, page_size: PageSize) {
@@ -139,3 +150,6 @@ fn Lexicon.all_entries(self) -> List<Entry> {
   all.sort()
   all
 }
+
+// Fails if any part of the snapshot is damaged. The log was checked as it was read.
+pub fn Lexicon.check(self) { @snapshot.check() }

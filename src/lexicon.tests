@@ -141,11 +141,35 @@ test "logged edits give the plan and the counts that a new snapshot would" (
 ) {
   _ = fill("d", stored, logged)
   var before = open("d")
-  before.write_snapshot("d", 2)
+  compact("d", small())
   var after = open("d")
   for word in stored + logged {
     query =
       query_of(model.blurred(word.spelling, blurs), model.blurred(word.sounds, blurs.reversed()))
     expect before.search(query, :indexes(64)) == after.search(query, :indexes(64))
+  }
+}
+
+fn open_and_check() { open("d").check() }
+
+test "whichever byte of the snapshot is damaged, check says so and no search is wrong" {
+  create("d")
+  add_all(["qaé\tt a ʃ", "aqa\ta tʃ a", "é\tʃ", "aq\ta t"])
+  query = query_of([:gap, :symbol(:a), :gap], [:in_some, :gap, :symbol(:a)])
+  var whole = open("d")
+  right = whole.search(query, :indexes(64))
+  expect right.matches.size == 1
+  image = io.read("d/snapshot")
+  for at, byte in image {
+    Fs.files["d/snapshot"] = image[..at] + [byte ^ 4] + image[at + 1..]
+    expect open_and_check() fails pages.Damaged { .. }
+    answer = {
+      var damaged = open("d")
+      some(damaged.search(query, :indexes(64)))
+    } catch pages.Damaged(_) {
+      none
+    }
+
+    expect answer is none or answer == right
   }
 }

@@ -17,14 +17,16 @@ import ./symbols
 data Options { folder: cli.File, command: Command }
 
 type Command =
-  | init                                          // make an empty lexicon
-  | add(word: AnyText, sounds: Sounds)            // add a pronunciation of a word
-  | load(file: cli.FileOrDash)                    // add the entries of a listing
+  | init  // make an empty lexicon
+  | add(word: AnyText, sounds: Sounds)  // add a pronunciation of a word
+  | load(file: cli.FileOrDash)  // add the entries of a listing
   | remove(word: AnyText, sounds: List<AnyText>)  // remove one pronunciation of a word, or all
-  | class(name: AnyText, members: Sounds)         // define or replace a class
-  | drop_class(name: AnyText)                     // remove a class
-  | classes                                       // list the classes
-  | search(Search)                                // print the plan and the entries that match
+  | class(name: AnyText, members: Sounds)  // define or replace a class
+  | drop_class(name: AnyText)  // remove a class
+  | classes  // list the classes
+  | search(Search)  // print the plan and the entries that match
+  | check  // read every file, and compare indexes with entries
+  | compact  // fold in the log, and rebuild the indexes
 
 type Sounds = List<AnyText> where it.size > 0
 
@@ -133,6 +135,13 @@ fn search(folder: Path, options: Search) {
   })
 }
 
+fn check(folder: Path) {
+  words = lexicon.open(folder)
+  words.check()
+  entry_count = words.entry_count().with_noun("entry", "entries")
+  Console.print("ok: {entry_count}, {words.logged_count.with_noun("logged edit", "logged edits")}")
+}
+
 fn run(folder: Path, command: Command) {
   match command {
     :init => lexicon.create(folder)
@@ -151,6 +160,8 @@ fn run(folder: Path, command: Command) {
     :drop_class(name) => drop_class(folder, notation.read_class_name(typed(name)))
     :classes => list_classes(folder)
     :search(options) => search(folder, options)
+    :check => check(folder)
+    :compact => lexicon.compact(folder, Tuning {})
   }
 }
 

@@ -1,5 +1,5 @@
 // These tests run the real main on a simulated machine.
-import server/scenarios { CommandResult, run_command, start_command }
+import server/scenarios { CommandResult, read_file_bytes, run_command, start_command, write_file }
 
 const listing = """
   # A few words
@@ -168,5 +168,29 @@ test "a reader that goes away ends the tool with 141" with scenarios {
     process = start_command("d search")
     process.close_output()
     expect process.wait_for_exit(1m) == 141
+  })
+}
+
+test "compacting empties the log, and changes no answer" with scenarios {
+  with_words(() => {
+    before = output("search -s '* K [vowel] T *'")
+    expect output("check") == "ok: 9 entries, 10 logged edits\n"
+    expect output("compact") == "" and output("check") == "ok: 9 entries, 0 logged edits\n"
+    expect output("search -s '* K [vowel] T *'") == before
+  })
+}
+
+test "a damaged index is reported, and compacting mends it" with scenarios {
+  with_words(() => {
+    _ = output("compact")
+    var image = read_file_bytes("d/snapshot") else panic("there's a snapshot")
+    at = image.find_bytes("g\tn\ti\t") else panic("the reversed index has -ing")
+    image[at] = 'k'
+    write_file("d/snapshot", image)
+
+    result = run_command("d {each("check", "search -w '*ing'")}")
+    expect result.exit_code == 3 and result.stdout == ""
+    expect result.stderr.starts_with("lexicon: d/snapshot is damaged, at or after byte ")
+    expect output("compact") == "" and found("-w '*ing'").size == 6
   })
 }

@@ -121,3 +121,12 @@ pub fn PagedList.each_at<T: Stored + Owned>(self, file: io.File, positions: [Siz
     for at in together { visit(items[at % @extent.page_size]) }
   }
 }
+
+pub fn PagedList.check_equals<T: Stored + Owned + Equal>(self, file: io.File, expected: [T]) {
+  if expected.size != @extent.size { fail damage(file, @extent.bounds[0]) }
+  var page = 0
+  for items in expected.chunks(@extent.page_size) {
+    if read_items<T>(file, @extent, page) != items { fail damage(file, @extent.bounds[page]) }
+    page += 1
+  }
+}

@@ -137,3 +137,14 @@ pub fn Snapshot.find(edit self, field: Field, kind: Kind, probe: Str, edit found
   (from, to) = index.span(@file, probe)
   index.ids.each_in(@file, from, to, ids => found.extend(ids))
 }
+
+// Reads every page, and fails unless each index is the one that the entries would be given now.
+pub fn Snapshot.check(self) {
+  var entries = List<Entry>()
+  @each_entry(entry => entries.push(entry))
+  for (field, kind), index in @indexes {
+    (rows, ids) = rows_and_ids(Index(entries, field, kind))
+    index.rows.check_equals(@file, rows)
+    index.ids.check_equals(@file, ids)
+  }
+}

@@ -48,3 +48,14 @@ test "a snapshot that's cut short doesn't open" {
     expect open("snapshot") fails pages.Damaged { .. }
   }
 }
+
+test "check notices an index that's whole but belongs to other entries" {
+  ours = encode(samples.listed(["cat\tk a t"]), Map(), 0, 2)
+  theirs = encode(samples.listed(["cot\tk o t"]), Map(), 0, 2)
+  io.save("snapshot", ours)
+  open("snapshot").check()
+
+  first_index = read_contents(io.open("snapshot")).indexes[0].rows.bounds[0]
+  io.save("snapshot", ours[..first_index] + theirs[first_index..])
+  expect open("snapshot").check() fails pages.Damaged { .. }
+}
