@@ -173,3 +173,24 @@ test "whichever byte of the snapshot is damaged, check says so and no search is 
     expect answer is none or answer == right
   }
 }
+
+// The first change is logged, the second writes a snapshot, and the third starts a new log.
+test "a power cut leaves every confirmed change, and all or none of the next" {
+  create("d")
+  changes: List<List<Str>> = [["a\ta", "b\tb"], ["c\tc", "d\td"], ["e\te", "f\tf"]]
+  Disk.power_loss_after = each(0..40)
+  var confirmed = 0
+  for lines in changes {
+    add_all(lines) catch _ { break }
+    confirmed += 1
+  }
+
+  Disk.restart(each(0..10))
+  open_and_check()
+  left = open("d").all_entries().map(entry => entry.line())
+  expect left.size == 2 * confirmed or left.size == 2 * (confirmed + 1)
+  expect left.join("\n") == changes[..left.size / 2].map(lines => lines.join("\n")).join("\n")
+
+  add_all(["g\tg"])
+  expect open("d").entry_count() == left.size + 1
+}

@@ -1,5 +1,8 @@
 // These tests run the real main on a simulated machine.
-import server/scenarios { CommandResult, read_file_bytes, run_command, start_command, write_file }
+import server/scenarios {
+  CommandResult, check_all_or_nothing, check_concurrent, read_file_bytes, run_command,
+  start_command, write_file,
+}
 
 const listing = """
   # A few words
@@ -192,5 +195,61 @@ test "a damaged index is reported, and compacting mends it" with scenarios {
     expect result.exit_code == 3 and result.stdout == ""
     expect result.stderr.starts_with("lexicon: d/snapshot is damaged, at or after byte ")
     expect output("compact") == "" and found("-w '*ing'").size == 6
+  })
+}
+
+// Between them, these show the entries, the class and what the indexes find.
+const reads: List<Text> = ["d search", "d search -w 'c*g' -s '* K [vowel] T *'"]
+
+// Leaves some entries in the snapshot, and an edit in the log.
+fn with_snapshot_and_log(scene: fn()) {
+  with_words(() => {
+    _ = output("compact")
+    _ = output("add cut K AH T")
+    write_file("more", "cog\tK AA G\ncutlog\tK AH T L AO G\n")
+    scene()
+  })
+}
+
+table Change | arguments: Str {
+  add        | "d add cuttg K AH T G"
+  load       | "d load more"
+  remove     | "d remove cutting"
+  class      | "d class vowel AH"
+  drop_class | "d drop-class vowel"
+  compact    | "d compact"
+}
+
+fn check_faults(change: Change) {
+  with_snapshot_and_log(() => check_all_or_nothing(change.arguments, reads: reads))
+}
+
+test "whatever fails, a listing is loaded wholly or not at all" with scenarios {
+  check_faults(:load)
+}
+
+test "whatever fails, a word is removed wholly or not at all" with scenarios {
+  check_faults(:remove)
+}
+
+test "whatever fails, a class is the old one or the new one" with scenarios { check_faults(:class) }
+test "whatever fails, compacting loses nothing" with scenarios { check_faults(:compact) }
+
+test "whatever fails, a lexicon can still be made" with scenarios {
+  scenarios.run(main, autostart: false, () => check_all_or_nothing("d init", reads: ["d check"]))
+}
+
+test "two changes at once act as if one ran after the other" (first: Change, second: Change)
+    with scenarios {
+  with_snapshot_and_log(() => check_concurrent(first.arguments, second.arguments, reads: reads))
+}
+
+test "a search sees all of a change or none of it" (change: Change, is_search_first: Bool)
+    with scenarios {
+  search = "d search -w 'c*g' -s '* K [vowel] *'"
+  with_snapshot_and_log(() => if is_search_first {
+    check_concurrent(search, change.arguments, reads: reads)
+  } else {
+    check_concurrent(change.arguments, search, reads: reads)
   })
 }
