@@ -45,23 +45,83 @@ pub fn is_after(key: Str, probe: Str) -> Bool { key > probe and not key.starts_w
 pub data Group { key: Packed, ids: List<Id> }
 
 pub type Index { pub readonly groups: List<Group> }
+  claim every j in 0..@groups.size {
+    every i in 0..j { @groups[i].key <= @groups[j].key }
+  }
 
 pub fn Index.new(entries: [Entry], field: Field, kind: Kind) -> Index {
-  var filed = Map<Packed, List<Id>>()
-  for id, entry in entries {
-    for key in keys_of(kind, entry.symbols(field)) {
-      edit ids = filed.get_or_insert(key, [])
-      if ids.last() != id { ids.push(id) }
+  // Every entry is filed under a key for each probe that ought to find it.
+  claim every id, entry in entries {
+    every probe: Text {
+      if finds(kind, probe, entry.symbols(field)) {
+        any group in result.groups { group.key.starts_with(probe) and group.ids.has(id) }
+      }
     }
   }
 
-  var groups = List<Group>()
-  for key, ids in take filed { groups.push(Group { key, ids }) }
+  var filed: Filed = Map()
+  for id, entry in entries {
+    invariant every done in 0..id {
+      every probe: Text {
+        if finds(kind, probe, entries[done].symbols(field)) {
+          any key: Text { key.starts_with(probe) and is_filed(filed, key, done) }
+        }
+      }
+    }
+
+    file_under(edit filed, keys_of(kind, entry.symbols(field)), id)
+  }
+
+  Index { groups: sorted_groups(filed) }
+}
+
+type Filed = Map<Packed, List<Id>>
+
+spec fn is_filed(filed: Filed, key: Str, id: Int) -> Bool {
+  filed.get(key) is some(ids) and any each in ids { each == id }
+}
+
+fn file_under(edit filed: Filed, keys: [Packed], id: Id) {
+  claim every key in keys { is_filed(filed, key, id) }
+  claim every key: Text {
+    every other: Id {
+      if is_filed(old filed, key, other) { is_filed(filed, key, other) }
+    }
+  }
+
+  for at, key in keys {
+    invariant every done in keys[..at] { is_filed(filed, done, id) }
+    invariant every known: Text {
+      every other: Id {
+        if is_filed(old filed, known, other) { is_filed(filed, known, other) }
+      }
+    }
+
+    edit ids = filed.get_or_insert(key, [])
+    if ids.last() != id { ids.push(id) }
+  }
+}
+
+fn sorted_groups(filed: Filed) -> List<Group> {
+  claim every j in 0..result.size {
+    every i in 0..j { result[i].key <= result[j].key }
+  }
+
+  claim every key, ids in filed {
+    any group in result { group.key == key and group.ids == ids }
+  }
+
+  var groups = filed.map((key, ids) => Group { key, ids })
   groups.sort_by(group => group.key[..])
-  Index { groups }
+  groups
 }
 
 pub fn Index.find(self, probe: Str) -> [Group] {
+  // It finds every key that begins with the probe.
+  claim every group in @groups {
+    if group.key.starts_with(probe) { result.has(group) }
+  }
+
   rest = @groups[@groups.partition_point(group => is_before(group.key, probe))..]
   rest[..rest.partition_point(group => not is_after(group.key, probe))]
 }
