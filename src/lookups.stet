@@ -41,7 +41,7 @@ spec fn covers(probes: [Packed], tokens: [Token]) -> Bool {
 fn choices(token: Token) -> List<Text>? {
   match token {
     :literal(symbol) => [symbol]
-    :class(class) => class.members
+    :class(class) => class.members.keys()
     :unknown | :gap => none
   }
 }

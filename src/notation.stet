@@ -92,16 +92,18 @@ fn read_plain_token(symbol: Str) -> Token {
 
 fn find_class(name: Str, classes: Classes) -> Class {
   // A pattern gets the whole of the class that it names.
-  claim if succeeds { classes.get(name) == result.members }
+  claim if succeeds {
+    classes.has(name) and every member in classes[name] { result.members.has(member) }
+  }
 
   members = classes.get(name) else fail Mistake.unknown_class(name)
-  Class { name, members }
+  Class { name, members: Set.of(members) }
 }
 
 // A member of several letters could never match in a spelling, which would shorten the class.
 fn find_letter_class(name: Str, classes: Classes) -> Class {
   class = find_class(name, classes)
-  if class.members.first_where(member => symbols.letters(member).size != 1) is some(member) {
+  if classes[name].first_where(member => symbols.letters(member).size != 1) is some(member) {
     fail Mistake.not_a_letter(name, member)
   }
 

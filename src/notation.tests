@@ -2,7 +2,7 @@ fn classes() -> Classes {
   Map.of_pairs([("vowel", ["a", "e"]), ("affricate", ["c", "tʃ"])])
 }
 
-fn vowel() -> Token { :class(Class { name: "vowel", members: ["a", "e"] }) }
+fn vowel() -> Token { :class(Class { name: "vowel", members: Set.of(["a", "e"]) }) }
 
 test "a spelling pattern has a token for each letter" {
   expect read_pattern(:spelling, "*e\u{301}[vowel]? \\*", classes())

@@ -1,6 +1,6 @@
 // What a pattern means, and the final check of a candidate against one.
 
-pub data Class { name: Text, members: List<Text> }
+pub data Class { name: Text, members: Set<Text> }
 
 pub type Token =
   | literal(Text)  // this symbol
@@ -41,7 +41,7 @@ fn Token.accepts(self, symbol: Str) -> Bool {
 
   match self {
     :literal(wanted) => symbol == wanted
-    :class(class) => class.members.any(member => symbol == member)
+    :class(class) => class.members.has(symbol)
     :unknown | :gap => true
   }
 }

@@ -1,4 +1,6 @@
-fn vowel() -> Token { :class(Class { name: "vowel", members: ["a", "aɪ"] }) }
+fn vowel() -> Token {
+  :class(Class { name: "vowel", members: Set.of(["a", "aɪ"]) })
+}
 
 test "a pattern has to account for the whole sequence" {
   pattern: List<Token> = [:literal("k"), vowel(), :unknown]
