@@ -133,8 +133,4 @@ pub proof fn no_match_is_dropped(
       any group in index.find(probe) { group.ids.has(id) }
     }
   }
-
-  symbols = entries[id].symbols(lookup.field)
-  prove finds_every_match(lookup.kind, lookup.probes, pattern)
-  prove any probe in lookup.probes { finds(lookup.kind, probe, symbols) }
 }

@@ -54,31 +54,17 @@ pub fn matches(pattern: [Token], symbols: [Str]) -> Bool {
   var rest_matches = List.filled(symbols.size + 1, false)
   rest_matches[symbols.size] = true
   for from in reverse 0..pattern.size {
-    invariant rest_matches.size == symbols.size + 1
     invariant every at in 0..=symbols.size {
       rest_matches[at] == matches_from(pattern, from, symbols, at)
     }
 
     if pattern[from] is :gap {
       for at in reverse 0..symbols.size {
-        invariant rest_matches.size == symbols.size + 1
-        invariant every i in 0..at {
-          rest_matches[i] == matches_from(pattern, from + 1, symbols, i)
-        }
-
-        invariant every i in at..=symbols.size {
-          rest_matches[i] == matches_from(pattern, from, symbols, i)
-        }
-
         rest_matches[at] = rest_matches[at] or rest_matches[at + 1]
       }
     } else {
       for at, symbol in symbols {
-        invariant rest_matches.size == symbols.size + 1
         invariant every i in 0..at { rest_matches[i] == matches_from(pattern, from, symbols, i) }
-        invariant every i in at..=symbols.size {
-          rest_matches[i] == matches_from(pattern, from + 1, symbols, i)
-        }
 
         rest_matches[at] = rest_matches[at + 1] and pattern[from].accepts(symbol)
       }

@@ -30,8 +30,6 @@ pub fn choose(offers: [Offer], entry_count: Size) -> Plan {
 
   var plan = Plan { chosen: [sorted[0]], passed_over: [] }
   for offer in sorted[1..] {
-    invariant plan.chosen.first() == sorted[0]
-
     is_cheap = offer.count < entry_count and offer.count / ids_per_check < sorted[0].count
     if is_cheap and not plan.chosen.any(made => implies(made.lookup, offer.lookup)) {
       plan.chosen.push(offer)

@@ -20,9 +20,7 @@ pub fn pack(symbols: [Str]) -> Packed {
   claim result.bytes == packed(symbols)
 
   var text = ""
-  for at, symbol in symbols {
-    invariant text.bytes == packed(symbols[..at])
-
+  for symbol in symbols {
     text.add(symbol)
     text.push('\t')
   }

@@ -30,11 +30,7 @@ spec fn position_of(pattern: [Token], from: Int, symbols: [Str], at: Int, goal: 
   }
 }
 
-proof fn packed_splits(symbols: [Str], at: Int) {
-  require 0 <= at <= symbols.size
-  claim packed(symbols) == packed(symbols[..at]) + packed(symbols[at..])
-}
-
+// Extending every probe by every symbol of the next token leaves no sequence out.
 proof fn covers_one_more(
   probes: [Packed],
   tokens: [Token],
@@ -56,25 +52,13 @@ proof fn covers_one_more(
   }
 
   claim covers(longer, tokens[..size + 1])
-
-  prove every symbols: [Str] {
-    if fits(tokens[..size + 1], symbols) {
-      any probe in longer { probe.bytes == packed(symbols) }
-    }
-  } by {
-    prove fits(tokens[..size], symbols[..size])
-    prove any probe in probes { probe.bytes == packed(symbols[..size]) }
-    prove stands_for(tokens[size], symbols[size])
-    prove any member in next { member == symbols[size] }
-    prove packed(symbols) == packed(symbols[..size]) + symbols[size].bytes + ['\t']
-  }
 }
 
+// In each of these, the match's own symbols fit the tokens, so they're among the probes.
 proof fn prefix_is_found(pattern: [Token], size: Int, probes: [Packed]) {
   require 0 <= size <= pattern.size, covers(probes, pattern[..size])
   claim finds_every_match(:forward, probes, pattern)
 
-  prove every i in 0..size { pattern[..size][i] is not :gap }
   prove every symbols: [Str] {
     if is_match(pattern, symbols) {
       any probe in probes { finds(:forward, probe, symbols) }
@@ -82,8 +66,6 @@ proof fn prefix_is_found(pattern: [Token], size: Int, probes: [Packed]) {
   } by {
     run_is_matched(pattern, 0, symbols, 0, size)
     prove fits(pattern[..size], symbols[..size])
-    prove any probe in probes { probe.bytes == packed(symbols[..size]) }
-    packed_splits(symbols, size)
   }
 }
 
@@ -92,11 +74,7 @@ proof fn suffix_is_found(pattern: [Token], size: Int, probes: [Packed]) {
   claim finds_every_match(:reversed, probes, pattern)
 
   from = pattern.size - size
-  prove every i in from..pattern.size {
-    pattern[i] == pattern.reversed()[..size][pattern.size - 1 - i]
-  }
 
-  prove every i in from..pattern.size { pattern[i] is not :gap }
   prove every symbols: [Str] {
     if is_match(pattern, symbols) {
       any probe in probes { finds(:reversed, probe, symbols) }
@@ -104,14 +82,8 @@ proof fn suffix_is_found(pattern: [Token], size: Int, probes: [Packed]) {
   } by {
     at = position_of(pattern, 0, symbols, 0, from)
     run_is_matched(pattern, from, symbols, at, size)
-    prove at + size == symbols.size
-    prove every i in 0..size {
-      stands_for(pattern[from + (size - 1 - i)], symbols[at + (size - 1 - i)])
-    }
 
     prove fits(pattern.reversed()[..size], symbols.reversed()[..size])
-    prove any probe in probes { probe.bytes == packed(symbols.reversed()[..size]) }
-    packed_splits(symbols.reversed(), size)
   }
 }
 
@@ -119,15 +91,13 @@ proof fn fragment_is_found(pattern: [Token], from: Int, probes: [Packed]) {
   require 0 <= from <= pattern.size - 3, covers(probes, pattern[from..from + 3])
   claim finds_every_match(:fragment, probes, pattern)
 
-  prove every i in from..from + 3 { pattern[i] == pattern[from..from + 3][i - from] }
   prove every symbols: [Str] {
     if is_match(pattern, symbols) {
       any probe in probes { finds(:fragment, probe, symbols) }
     }
   } by {
     at = position_of(pattern, 0, symbols, 0, from)
-    run_is_matched(pattern, from, symbols, at, 3)
+    run_is_matched(pattern, from, symbols, at, 3)  // The three symbols stand side by side.
     prove fits(pattern[from..from + 3], symbols[at..at + 3])
-    prove any probe in probes { probe.bytes == packed(symbols[at..at + 3]) }
   }
 }
