@@ -17,3 +17,29 @@
 5. A confirmed edit is never lost, and no edit is half made, whether the program is killed, the
    power fails or a colleague edits at the same time.
 6. A damaged file is reported. It never turns into a wrong answer.
+
+## Other rules
+- Text is stored and searched in Unicode's composed form (NFC). Case matters, and so do stress
+  marks: `AE1` and `AE0` are different sounds, which a class can join.
+- Text with a control character is refused. A spelling may have spaces inside it, but not at its
+  ends, and every entry has at least one sound.
+- Any sound may be used without being declared. One that no word has finds nothing.
+- A symbol in a pattern that holds `*`, `?`, `[` or `]`, such as `K*`, is refused unless it's
+  written after a `\`. So is a class that isn't defined.
+- A class can be used in a spelling pattern only if each of its members is one letter.
+- A class's name has only letters, digits, `-` and `_`. A class has at least one member, and its
+  members are symbols, never other classes.
+- Matches are sorted by spelling and then by sounds, in the order of code points. A search that
+  finds nothing exits with 0.
+- A lookup's count is the number of index items under its keys, so a word with two of its fragments
+  counts twice. If no count is below the number of entries, the planner scans.
+- Adding an entry that's already there succeeds and changes nothing. Removing an entry or a class
+  that isn't there is refused.
+- In a listing, blank lines are skipped, and so are lines that begin with `#` and have no tab.
+- An edit is confirmed when its command exits with 0. After a kill or exit code 3, it may have been
+  made, though never in part, and it's safe to run the command again.
+- Writers take turns. A search waits for a writer that's at work, and then sees one fixed state.
+- A search notices damage only in the pages that it reads, and `check` notices it anywhere. Damaged
+  entries or a damaged log can't be mended.
+- A backup is the whole folder, copied while nobody edits. An older `head` put back by itself isn't
+  noticed as damage: it takes the lexicon back to fewer edits.
