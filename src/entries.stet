@@ -9,7 +9,13 @@ pub Entry is Bytes
 
 pub type Field = spelling | sounds
 
+pub spec fn Entry.sequence(self, field: Field) -> [[u8]] {
+  symbols.unpacked(if field is :spelling { @spelling } else { @sounds })
+}
+
 pub fn Entry.symbols(self, field: Field) -> List<Str> {
+  claim result == @sequence(field)
+
   match field {
     :spelling => symbols.unpack(@spelling)
     :sounds => symbols.unpack(@sounds)

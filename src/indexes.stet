@@ -1,7 +1,7 @@
 // The three kinds of index differ only in the keys that they file a sequence under. Each is read in
 // the same way: a probe finds every key that begins with it.
 import ./entries { Entry, Field }
-import ./symbols { Packed, pack, packed }
+import ./symbols { Packed, have_no_tab, pack, packed }
 
 pub type Kind = forward | reversed | fragment
 
@@ -11,7 +11,7 @@ pub const fragment_size = 3
 pub type Id = Size
 
 // Whether a probe ought to find this sequence in an index of this kind.
-pub spec fn finds(kind: Kind, probe: Str, symbols: [Str]) -> Bool {
+pub spec fn finds(kind: Kind, probe: Str, symbols: [[u8]]) -> Bool {
   match kind {
     :forward => probe.bytes.is_prefix_of(packed(symbols))
     :reversed => probe.bytes.is_prefix_of(packed(symbols.reversed()))
@@ -20,6 +20,8 @@ pub spec fn finds(kind: Kind, probe: Str, symbols: [Str]) -> Bool {
 }
 
 pub fn keys_of(kind: Kind, symbols: [Str]) -> List<Packed> {
+  proved require have_no_tab(symbols)
+
   // A sequence has a key for every probe that ought to find it.
   claim every probe: Text {
     if finds(kind, probe, symbols) {
@@ -53,7 +55,7 @@ pub fn Index.new(entries: [Entry], field: Field, kind: Kind) -> Index {
   // Every entry is filed under a key for each probe that ought to find it.
   claim every id, entry in entries {
     every probe: Text {
-      if finds(kind, probe, entry.symbols(field)) {
+      if finds(kind, probe, entry.sequence(field)) {
         any group in result.groups { group.key.starts_with(probe) and group.ids.has(id) }
       }
     }
@@ -63,7 +65,7 @@ pub fn Index.new(entries: [Entry], field: Field, kind: Kind) -> Index {
   for id, entry in entries {
     invariant every done in 0..id {
       every probe: Text {
-        if finds(kind, probe, entries[done].symbols(field)) {
+        if finds(kind, probe, entries[done].sequence(field)) {
           any key: Text { key.starts_with(probe) and is_filed(filed, key, done) }
         }
       }

@@ -17,20 +17,20 @@ data Expansion { size: Size, probes: List<Packed> }
 
 pub spec fn finds_every_match(kind: Kind, probes: [Packed], pattern: [Token]) -> Bool {
   opaque
-  every symbols: [Str] {
+  every symbols: [[u8]] {
     if is_match(pattern, symbols) {
       any probe in probes { finds(kind, probe, symbols) }
     }
   }
 }
 
-spec fn fits(tokens: [Token], symbols: [Str]) -> Bool {
+spec fn fits(tokens: [Token], symbols: [[u8]]) -> Bool {
   tokens.size == symbols.size and every i in 0..tokens.size { stands_for(tokens[i], symbols[i]) }
 }
 
 // Whether the probes include every sequence that the tokens can stand for.
 spec fn covers(probes: [Packed], tokens: [Token]) -> Bool {
-  (every token in tokens { token is not :gap }) and every symbols: [Str] {
+  (every token in tokens { token is not :gap }) and every symbols: [[u8]] {
     if fits(tokens, symbols) {
       any probe in probes { probe.bytes == packed(symbols) }
     }

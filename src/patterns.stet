@@ -8,7 +8,7 @@ pub type Token =
   | unknown        // any one symbol
   | gap            // any number of symbols, or none
 
-pub spec fn stands_for(token: Token, symbol: Str) -> Bool {
+pub spec fn stands_for(token: Token, symbol: [u8]) -> Bool {
   match token {
     :literal(wanted) => symbol == wanted
     :class(class) => any member in class.members { symbol == member }
@@ -17,7 +17,7 @@ pub spec fn stands_for(token: Token, symbol: Str) -> Bool {
 }
 
 // Whether the tokens from `from` on account for exactly the symbols from `at` on.
-pub spec fn matches_from(pattern: [Token], from: Int, symbols: [Str], at: Int) -> Bool {
+pub spec fn matches_from(pattern: [Token], from: Int, symbols: [[u8]], at: Int) -> Bool {
   decreases pattern.size - from + symbols.size - at
 
   if not (0 <= from <= pattern.size and 0 <= at <= symbols.size) { return false }
@@ -32,7 +32,7 @@ pub spec fn matches_from(pattern: [Token], from: Int, symbols: [Str], at: Int) -
   }
 }
 
-pub spec fn is_match(pattern: [Token], symbols: [Str]) -> Bool {
+pub spec fn is_match(pattern: [Token], symbols: [[u8]]) -> Bool {
   matches_from(pattern, 0, symbols, 0)
 }
 

@@ -2,6 +2,8 @@
 // into symbols, and packs a sequence into one text for storing and comparing.
 import unicode
 
+part proofs/symbols
+
 // A sequence of symbols, each followed by a tab, which no symbol may hold. The tab is what keeps a
 // symbol whole: packed, the sound `t` isn't a prefix of the sound `tʃ`.
 pub type Packed = Text
@@ -14,10 +16,28 @@ pub table Problem | message: LogLine {
   no_sounds       | "there are no sounds"
 }
 
-pub spec fn packed(symbols: [Str]) -> [u8] { symbols.flat_map(symbol => symbol.bytes + ['\t']) }
+pub spec fn packed(symbols: [[u8]]) -> [u8] { symbols.flat_map(symbol => symbol + ['\t']) }
+
+// Whatever a tab follows.
+pub spec fn unpacked(sequence: [u8]) -> [[u8]] {
+  opaque
+
+  claim have_no_tab(result)
+
+  parts = sequence.parts('\t')
+  parts[..parts.size - 1]
+}
+
+pub spec fn have_no_tab(symbols: [[u8]]) -> Bool {
+  every symbol in symbols { not symbol.has('\t') }
+}
 
 pub fn pack(symbols: [Str]) -> Packed {
+  proved require have_no_tab(symbols)
   claim result.bytes == packed(symbols)
+
+  // **Unpacking undoes packing,** so a sound is never split, or joined to its neighbor.
+  claim unpacked(result) == symbols by { reads_back(symbols, result) }
 
   var text = ""
   for symbol in symbols {
@@ -29,6 +49,8 @@ pub fn pack(symbols: [Str]) -> Packed {
 }
 
 pub fn unpack(sequence: Str) -> List<Str> {
+  claim result == unpacked(sequence)
+
   var symbols = sequence.split('\t').list()
   _ = symbols.pop()  // Nothing follows the last tab.
   symbols
@@ -47,15 +69,40 @@ pub fn letters(text: Str) -> List<Str> { unicode.graphemes(text).list() }
 // Whatever stands between spaces is one symbol, however many letters it has.
 pub fn sounds(text: Str) -> List<Str> { unicode.words(text) }
 
+// `normalize` has refused every tab, but a proof can't see that unicode's functions make none.
+fn pack_typed(symbols: [Str]) -> Packed {
+  require symbols.all(symbol => not symbol.has('\t'))
+
+  pack(symbols)
+}
+
 pub fn read_spelling(typed: [u8]) -> Packed {
+  claim if succeeds { unpacked(result) == letters(normalize(typed)) }
+
   text = normalize(typed)
   if text.is_empty() { fail Problem.no_spelling }
   if unicode.trim(text) != text { fail Problem.padded_spelling }
-  pack(letters(text))
+  pack_typed(letters(text))
 }
 
 pub fn read_sounds(typed: [u8]) -> Packed {
+  // **A sound is one symbol,** however many letters it has.
+  claim if succeeds { unpacked(result) == sounds(normalize(typed)) }
+
   text = normalize(typed)
   if unicode.trim(text).is_empty() { fail Problem.no_sounds }
-  pack(sounds(text))
+  pack_typed(sounds(text))
+}
+
+// An index compares packed text, and that compares whole symbols: `t` never finds half of `tʃ`, and
+// `t ʃ` never finds all of it.
+pub proof fn prefixes_are_whole(start: [[u8]], symbols: [[u8]]) {
+  require have_no_tab(start), have_no_tab(symbols)
+  claim packed(start).is_prefix_of(packed(symbols)) == start.is_prefix_of(symbols)
+
+  if packed(start).is_prefix_of(packed(symbols)) {
+    rest = packed(symbols)[packed(start).size..]
+    parts_of_packed(start, rest)
+    parts_of_packed(symbols, [])
+  }
 }

@@ -23,3 +23,18 @@ test "unpacking undoes packing" (typed: Text) {
   expect unpack(pack(letters(text))) == letters(text)
   expect unpack(pack(sounds(text))) == sounds(text)
 }
+
+// Each of these has several letters, an accent or a mark that could be taken for a symbol's end.
+table Sound | text: Str {
+  plain     | "t"
+  affricate | "tʃ"
+  tied      | "t\u{361}ʃ"
+  stressed  | "AE1"
+  accent    | "\u{303}"
+  long      | "ɜː"
+}
+
+test "only spaces part sounds" (first: Sound, others: List<Sound>) {
+  typed = [first.text] + others.map(sound => sound.text)
+  expect unpack(read_sounds(typed.join(each(" ", "  ", "\u{a0}")))) == typed
+}

@@ -2,7 +2,7 @@
 part of lookups
 
 // Tokens with no gap among them match one symbol each.
-proof fn run_is_matched(pattern: [Token], from: Int, symbols: [Str], at: Int, size: Int) {
+proof fn run_is_matched(pattern: [Token], from: Int, symbols: [[u8]], at: Int, size: Int) {
   require matches_from(pattern, from, symbols, at)
   require 0 <= from, 0 <= at, 0 <= size, from + size <= pattern.size
   require every i in from..from + size { pattern[i] is not :gap }
@@ -14,7 +14,7 @@ proof fn run_is_matched(pattern: [Token], from: Int, symbols: [Str], at: Int, si
 }
 
 // Follows a match, and returns the position in the symbols at which it reaches the token `goal`.
-spec fn position_of(pattern: [Token], from: Int, symbols: [Str], at: Int, goal: Int) -> Int {
+spec fn position_of(pattern: [Token], from: Int, symbols: [[u8]], at: Int, goal: Int) -> Int {
   claim if matches_from(pattern, from, symbols, at) and from <= goal <= pattern.size {
     0 <= result <= symbols.size and matches_from(pattern, goal, symbols, result)
   }
@@ -39,7 +39,7 @@ proof fn covers_one_more(
   longer: [Packed],
 ) {
   require 0 <= size < tokens.size, covers(probes, tokens[..size]), tokens[size] is not :gap
-  require every symbol: Str {
+  require every symbol: [u8] {
     if stands_for(tokens[size], symbol) {
       any member in next { member == symbol }
     }
@@ -59,7 +59,7 @@ proof fn prefix_is_found(pattern: [Token], size: Int, probes: [Packed]) {
   require 0 <= size <= pattern.size, covers(probes, pattern[..size])
   claim finds_every_match(:forward, probes, pattern)
 
-  prove every symbols: [Str] {
+  prove every symbols: [[u8]] {
     if is_match(pattern, symbols) {
       any probe in probes { finds(:forward, probe, symbols) }
     }
@@ -75,7 +75,7 @@ proof fn suffix_is_found(pattern: [Token], size: Int, probes: [Packed]) {
 
   from = pattern.size - size
 
-  prove every symbols: [Str] {
+  prove every symbols: [[u8]] {
     if is_match(pattern, symbols) {
       any probe in probes { finds(:reversed, probe, symbols) }
     }
@@ -91,7 +91,7 @@ proof fn fragment_is_found(pattern: [Token], from: Int, probes: [Packed]) {
   require 0 <= from <= pattern.size - 3, covers(probes, pattern[from..from + 3])
   claim finds_every_match(:fragment, probes, pattern)
 
-  prove every symbols: [Str] {
+  prove every symbols: [[u8]] {
     if is_match(pattern, symbols) {
       any probe in probes { finds(:fragment, probe, symbols) }
     }
