@@ -138,15 +138,10 @@ pub fn Lexicon.entry_count(self) -> Size {
   @snapshot.entry_count() + @recent.added.size - @recent.removed.size
 }
 
-// Visits every entry, in no particular order, and uses no index.
-pub fn Lexicon.each_entry(self, visit: fn(Entry)) {
-  @snapshot.each_entry(entry => if not @recent.removed.has(entry) { visit(entry) })
-  for entry in @recent.added { visit(entry) }
-}
-
 fn Lexicon.all_entries(self) -> List<Entry> {
-  var all = List<Entry>()
-  @each_entry(entry => all.push(entry))
+  var all = @snapshot.all_entries()
+  all.retain(entry => not @recent.removed.has(entry))
+  all.append(@recent.added.keys())
   all.sort()
   all
 }

@@ -95,31 +95,32 @@ pub fn PagedList.partition_point<T: Stored + Owned>(
   low
 }
 
-// Visits the items `from..to`, a page's worth at a time.
-pub fn PagedList.each_in<T: Stored + Owned>(
+// Some neighboring items, of which the first is at position `first` in their list.
+pub data Page<T> { first: Size = 0, items: List<T> = [] }
+
+pub fn Page.has(self, at: Size) -> Bool { 0 <= at - @first < @items.size }
+
+pub fn PagedList.page_with<T: Stored + Owned>(self, file: io.File, at: Size) -> Page<T> {
+  @check_range(file, at, at + 1)
+  page = at / @extent.page_size
+  Page { first: page * @extent.page_size, items: read_items<T>(file, @extent, page) }
+}
+
+pub fn PagedList.read_range<T: Stored + Owned + Copy>(
   self,
   file: io.File,
   from: Size,
   to: Size,
-  visit: fn([T]),
-) {
+) -> List<T> {
   @check_range(file, from, to)
-  var at = from
-  while at < to {
-    page = read_items<T>(file, @extent, at / @extent.page_size)
-    items = page[at % @extent.page_size..].first_items(to - at)
-    visit(items)
-    at += items.size
+  var items = List<T>()
+  while items.size < to - from {
+    at = from + items.size
+    page = @page_with(file, at)
+    items.extend(page.items[at - page.first..].first_items(to - at))
   }
-}
 
-// Visits the items at these positions. If they're in order, each page is read only once.
-pub fn PagedList.each_at<T: Stored + Owned>(self, file: io.File, positions: [Size], visit: fn(T)) {
-  for at in positions { @check_range(file, at, at + 1) }
-  for together in positions.chunks_by(at => at / @extent.page_size) {
-    items = read_items<T>(file, @extent, together[0] / @extent.page_size)
-    for at in together { visit(items[at % @extent.page_size]) }
-  }
+  items
 }
 
 pub fn PagedList.check_equals<T: Stored + Owned + Equal>(self, file: io.File, expected: [T]) {

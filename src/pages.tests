@@ -10,9 +10,7 @@ fn saved(items: [u16], page_size: PageSize) -> PagedList<u16> {
 }
 
 fn range_of(list: PagedList<u16>, from: Size, to: Size) -> List<u16> {
-  var seen = List<u16>()
-  list.each_in(io.open("list"), from, to, items => seen.extend(items))
-  seen
+  list.read_range(io.open("list"), from, to)
 }
 
 test "a paged list reads as the list that was written" (unsorted: List<u16>, wanted: u16) {
@@ -23,10 +21,10 @@ test "a paged list reads as the list that was written" (unsorted: List<u16>, wan
   expect at == items.count(item => item < wanted)
   expect range_of(list, 0, at) == items[..at] and range_of(list, at, items.size) == items[at..]
 
-  var picked = List<u16>()
-  positions: List<Size> = List.filled_by(items.size / 2, half => half * 2 + 1)
-  list.each_at(file, positions, item => picked.push(item))
-  expect picked == positions.map(position => items[position])
+  for position, item in items {
+    page = list.page_with(file, position)
+    expect page.has(position) and page.items[position - page.first] == item
+  }
 }
 
 test "a changed byte or a missing end is damage" {
@@ -47,5 +45,6 @@ test "pages that have changed places are damage" {
 test "a position past the end is damage" {
   var list = saved([1, 2], 2)
   expect list.get(io.open("list"), 2) fails Damaged { .. }
+  expect list.page_with(io.open("list"), 2) fails Damaged { .. }
   expect range_of(list, 1, 3) fails Damaged { .. }
 }

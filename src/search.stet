@@ -5,6 +5,7 @@ part of lexicon
 import ./entries { Field }
 import ./indexes { Id, Indexes }
 import ./lookups { Limit, Lookup }
+import ./pages { Page }
 import ./patterns { Token }
 import ./planner { Offer, Plan }
 import ./symbols
@@ -41,16 +42,9 @@ pub fn Lexicon.search(edit self, query: Query, method: Method) -> Answer {
   }
 
   plan = planner.choose(offers, @entry_count())
-  var checked = 0, matches = List<Entry>()
-  @each_candidate(logged, plan, entry => {
-    invariant every found in matches { is_match(query, found) }
-
-    checked += 1
-    if is_match(query, entry) { matches.push(entry) }
-  })
-
-  matches.sort()
-  Answer { plan, checked, matches }
+  var found = @final_check(query, @candidates(logged, plan))
+  found.matches.sort()
+  Answer { plan, checked: found.checked, matches: found.matches }
 }
 
 // Returns every pronunciation of a word.
@@ -85,7 +79,7 @@ fn Lexicon.count(edit self, logged: LoggedIndexes, lookup: Lookup) -> Size {
 fn Lexicon.find(edit self, logged: LoggedIndexes, lookup: Lookup) -> List<Id> {
   var found = List<Id>()
   for probe in lookup.probes {
-    @snapshot.find(lookup.field, lookup.kind, probe, edit found)
+    found.append(@snapshot.find(lookup.field, lookup.kind, probe))
     for group in logged.added[(lookup.field, lookup.kind)].find(probe) {
       for id in group.ids { found.push(@snapshot.entry_count() + id) }
     }
@@ -94,8 +88,11 @@ fn Lexicon.find(edit self, logged: LoggedIndexes, lookup: Lookup) -> List<Id> {
   found
 }
 
-fn Lexicon.each_candidate(edit self, logged: LoggedIndexes, plan: Plan, visit: fn(Entry)) {
-  if plan.chosen.is_empty() { return @each_entry(visit) }
+// Returns the ids that every chosen lookup finds, in order and each only once.
+fn Lexicon.candidates(edit self, logged: LoggedIndexes, plan: Plan) -> List<Id> {
+  if plan.chosen.is_empty() {
+    return List.filled_by(@snapshot.entry_count() + @recent.added.size, id => id)
+  }
 
   var ids = @find(logged, plan.chosen[0].lookup)
   for offer in plan.chosen[1..] {
@@ -105,11 +102,28 @@ fn Lexicon.each_candidate(edit self, logged: LoggedIndexes, plan: Plan, visit: f
 
   ids.sort_by_int(id => id)
   ids.dedup()
-  stored_count = @snapshot.entry_count()
-  first_added = ids.partition_point(id => id < stored_count)
-  @snapshot.each_with_id(ids[..first_added], entry => if not @recent.removed.has(entry) {
-    visit(entry)
-  })
+  ids
+}
 
-  for id in ids[first_added..] { visit(@recent.added.key_at(id - stored_count)) }
+data Findings { checked: Size = 0, matches: List<Entry> = [] }
+
+fn Findings.check(edit self, query: Query, entry: Entry) {
+  @checked += 1
+  if is_match(query, entry) { @matches.push(entry) }
+}
+
+// The ids are in order, so each page is read only once, and only one is held at a time.
+fn Lexicon.final_check(self, query: Query, ids: [Id]) -> Findings {
+  var found = Findings {}, page = Page<Entry> {}
+  for id in ids {
+    if id < @snapshot.entry_count() {
+      if not page.has(id) { page = @snapshot.page_with(id) }
+      entry = page.items[id - page.first]
+      if not @recent.removed.has(entry) { found.check(query, entry) }
+    } else {
+      found.check(query, @recent.added.key_at(id - @snapshot.entry_count()))
+    }
+  }
+
+  found
 }

@@ -7,7 +7,7 @@ import io
 import ./entries { Entry, Field }
 import ./indexes { Id, Index, Kind }
 import ./notation { Classes }
-import ./pages { Extent, PageSize, PagedList, damage }
+import ./pages { Extent, Page, PageSize, PagedList, damage }
 import ./symbols { Packed }
 
 const signature = "lexicon snapshot 1\n"
@@ -101,13 +101,9 @@ pub fn open(path: Path) -> Snapshot {
 
 pub fn Snapshot.entry_count(self) -> Size { @entries.size() }
 
-pub fn Snapshot.each_entry(self, visit: fn(Entry)) {
-  @entries.each_in(@file, 0, @entries.size(), entries => for entry in entries { visit(entry) })
-}
+pub fn Snapshot.all_entries(self) -> List<Entry> { @entries.read_range(@file, 0, @entries.size()) }
 
-pub fn Snapshot.each_with_id(self, ids: [Id], visit: fn(Entry)) {
-  @entries.each_at(@file, ids, visit)
-}
+pub fn Snapshot.page_with(self, id: Id) -> Page<Entry> { @entries.page_with(@file, id) }
 
 pub fn Snapshot.has(edit self, wanted: Entry) -> Bool {
   at = @entries.partition_point(@file, entry => entry < wanted)
@@ -131,17 +127,15 @@ pub fn Snapshot.count(edit self, field: Field, kind: Kind, probe: Str) -> Int {
   to - from
 }
 
-// Adds the ids that the probe finds to `found`.
-pub fn Snapshot.find(edit self, field: Field, kind: Kind, probe: Str, edit found: List<Id>) {
+pub fn Snapshot.find(edit self, field: Field, kind: Kind, probe: Str) -> List<Id> {
   edit index = @indexes[(field, kind)]
   (from, to) = index.span(@file, probe)
-  index.ids.each_in(@file, from, to, ids => found.extend(ids))
+  index.ids.read_range(@file, from, to)
 }
 
 // Reads every page, and fails unless each index is the one that the entries would be given now.
 pub fn Snapshot.check(self) {
-  var entries = List<Entry>()
-  @each_entry(entry => entries.push(entry))
+  entries = @all_entries()
   for (field, kind), index in @indexes {
     (rows, ids) = rows_and_ids(Index(entries, field, kind))
     index.rows.check_equals(@file, rows)

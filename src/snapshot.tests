@@ -15,9 +15,8 @@ fn sorted_entries(words: [Word]) -> List<Entry> {
 test "a snapshot holds its entries and classes" (words: List<Word>, other: Word) {
   entries = sorted_entries(words)
   save(entries, each(2, usual_page_size))
-  var snapshot = open("snapshot"), seen = List<Entry>()
-  snapshot.each_entry(entry => seen.push(entry))
-  expect seen == entries and entries.all(entry => snapshot.has(entry))
+  var snapshot = open("snapshot")
+  expect snapshot.all_entries() == entries and entries.all(entry => snapshot.has(entry))
   expect snapshot.has(other.entry()) == entries.has(other.entry())
   expect snapshot.generation == 7 and snapshot.classes["vowel"] == ["a", "i"]
 }
@@ -31,8 +30,7 @@ test "a stored index finds and counts what one in memory does" (words: List<Word
       for size in 1..=part.size {
         probe = symbols.pack(Word { spelling: part, sounds: part }.entry().symbols(field)[..size])
         index = Index(entries, field, kind)
-        var found = List<Id>()
-        snapshot.find(field, kind, probe, edit found)
+        found = snapshot.find(field, kind, probe)
         expect found == index.find(probe).flat_map(group => copy group.ids)
         expect snapshot.count(field, kind, probe) == found.size
       }
