@@ -15,13 +15,40 @@ const checksum_size = 4
 // The offset is part of the checksum, so a page that lands in another's place is noticed.
 fn checksum(offset: Size, contents: [u8]) -> u32 { crc.crc32c(u32.wrap(offset), contents) }
 
+// Whether the bytes `from..to` of a file are a page with these contents.
+pub spec fn has_page(image: [u8], from: Int, to: Int, contents: [u8]) -> Bool {
+  opaque
+  0 <= from
+    and to == from + checksum_size + contents.size
+    and to <= image.size
+    and image[from + checksum_size..to] == contents
+    and little_endian(image[from..from + checksum_size])
+      == crc.crc32c_of(u32(from % (1 << 32)), contents)
+}
+
+pub spec fn has_value<T: Stored>(image: [u8], from: Int, to: Int, value: T) -> Bool {
+  has_page(image, from, to, bytes.written(value)) and bytes.fits(value)
+}
+
 // Adds a page to a file that's being built in memory.
 pub fn add_page(edit image: List<u8>, contents: [u8]) {
+  claim (old image).is_prefix_of(image) and has_page(image, old image.size, image.size, contents)
+
   image.put_le32(checksum(image.size, contents))
   image.extend(contents)
 }
 
 pub fn read_page<T: Stored + Owned>(file: io.File, from: Size, to: Size) -> T {
+  claim every image: List<u8> {
+    every value: T {
+      if io.holds(file.name, image)
+          and has_value(image, from, to, value)
+          and bytes.is_lossless<T>() {
+        fails io.Error or (succeeds and bytes.is_copy(some(result), value))
+      }
+    }
+  }
+
   if to - from < checksum_size { fail damage(file, from) }
   page = file.read_exact(from, to - from) else fail damage(file, from)
   contents = page[checksum_size..]
@@ -36,14 +63,44 @@ pub type PageSize = Int where 1 <= it <= 1 << 16
 pub data Extent { size: Size, page_size: PageSize, bounds: List<Size> }
   where bounds.size == size.ceil_div(page_size) + 1
 
+spec fn page_of<T: Exact>(items: [T], page_size: Int, page: Int) -> [T] {
+  from = (page * page_size).clamp(0, items.size)
+  items[from..(page * page_size + page_size).clamp(from, items.size)]
+}
+
+// Whether a file has these items where the extent says.
+pub spec fn has_list<T: Stored + Owned>(image: [u8], extent: Extent, items: [T]) -> Bool {
+  opaque
+  extent.size == items.size and every page in 0..extent.bounds.size - 1 {
+    has_value<List<T>>(
+      image,
+      extent.bounds[page],
+      extent.bounds[page + 1],
+      page_of(items, extent.page_size, page),
+    )
+  }
+}
+
 pub fn add_list<T: Stored + Owned>(
   edit image: List<u8>,
   items: [T],
   page_size: PageSize,
 ) -> Extent {
+  claim (old image).is_prefix_of(image) and has_list(image, result, items)
+
   var bounds: List<Size> = [image.size]
-  for page in items.chunks(page_size) {
-    add_page(edit image, bytes.encode(page))
+  for page in 0..items.size.ceil_div(page_size) {
+    invariant (old image).is_prefix_of(image)
+      and bounds.size == page + 1
+      and bounds[page] == image.size
+    invariant every done in 0..page {
+      has_value<List<T>>(image, bounds[done], bounds[done + 1], page_of(items, page_size, done))
+    }
+
+    spec before = image
+    some_items = items[page * page_size..].first_items(page_size)
+    add_page(edit image, bytes.encode(some_items))
+    prove has_value<List<T>>(image, before.size, image.size, page_of(items, page_size, page))
     bounds.push(image.size)
   }
 
@@ -54,11 +111,37 @@ pub fn add_list<T: Stored + Owned>(
 // kept. Reading in order keeps none.
 pub type PagedList<T> { extent: Extent, kept: Map<Int, List<T>> }
 
-pub fn open<T>(take extent: Extent) -> PagedList<T> { PagedList { extent, kept: Map() } }
+// Whether this is the list `all`, in a file with these bytes.
+pub spec fn PagedList.is_in<T: Stored + Owned>(self, image: [u8], all: [T]) -> Bool {
+  opaque
+
+  claim if result { @extent.size == all.size }
+
+  has_list(image, @extent, all)
+    and every page, items in @kept { identical(items, page_of(all, @extent.page_size, page)) }
+}
+
+pub fn open<T: Stored + Owned>(take extent: Extent) -> PagedList<T> {
+  claim every image: List<u8> {
+    every all: List<T> {
+      if has_list(image, extent, all) { result.is_in(image, all) }
+    }
+  }
+
+  PagedList { extent, kept: Map() }
+}
 
 pub fn PagedList.size(self) -> Size { @extent.size }
 
 fn read_items<T: Stored + Owned>(file: io.File, extent: Extent, page: Int) -> List<T> {
+  claim every image: List<u8> {
+    every all: List<T> {
+      if io.holds(file.name, image) and has_list(image, extent, all) {
+        fails io.Error or (succeeds and identical(result, page_of(all, extent.page_size, page)))
+      }
+    }
+  }
+
   items = read_page<List<T>>(file, extent.bounds[page], extent.bounds[page + 1])
   if items.size != min(extent.page_size, extent.size - page * extent.page_size) {
     fail damage(file, extent.bounds[page])
@@ -72,12 +155,26 @@ fn PagedList.check_range(self, file: io.File, from: Size, to: Int) {
   if not (from <= to <= @extent.size) { fail damage(file, @extent.bounds[0]) }
 }
 
-pub fn PagedList.get<T: Stored + Owned>(edit self, file: io.File, at: Size) -> edit T
-    fails Damaged | io.Error {
+// Returns what `look` makes of the item at this position.
+pub fn PagedList.look_at<T: Stored + Owned, R: Plain>(
+  edit self,
+  file: io.File,
+  at: Size,
+  look: fn(T) -> R,
+) -> R {
+  claim identical(@extent, old @extent)
+  claim every image: List<u8> {
+    every all: List<T> {
+      if io.holds(file.name, image) and (old self).is_in(image, all) and at < all.size {
+        fails io.Error or (succeeds and @is_in(image, all) and identical(result, look(all[at])))
+      }
+    }
+  }
+
   @check_range(file, at, at + 1)
   page = at / @extent.page_size
-  edit items = @kept.get_or_insert_by(page, () => read_items<T>(file, @extent, page))
-  items[at % @extent.page_size]
+  items = @kept.get_or_insert_by(page, () => read_items<T>(file, @extent, page))
+  look(items[at % @extent.page_size])
 }
 
 // Returns the first position for which `is_before` is false, as a slice's `partition_point` does.
@@ -86,10 +183,34 @@ pub fn PagedList.partition_point<T: Stored + Owned>(
   file: io.File,
   is_before: fn(T) -> Bool,
 ) -> Size {
+  claim every image: List<u8> {
+    every all: List<T> {
+      if io.holds(file.name, image) and (old self).is_in(image, all) {
+        fails io.Error
+          or (succeeds
+            and @is_in(image, all)
+            and result <= all.size
+            and (result == 0 or is_before(all[result - 1]))
+            and (result == all.size or not is_before(all[result])))
+      }
+    }
+  }
+
   var low = 0, high = @extent.size
   while low < high {
+    invariant every image: List<u8> {
+      every all: List<T> {
+        if io.holds(file.name, image) and (old self).is_in(image, all) {
+          @is_in(image, all)
+            and 0 <= low <= high <= all.size
+            and (low == 0 or is_before(all[low - 1]))
+            and (high == all.size or not is_before(all[high]))
+        }
+      }
+    }
+
     middle = (low + high) / 2
-    if is_before(@get(file, middle)) { low = middle + 1 } else { high = middle }
+    if @look_at(file, middle, is_before) { low = middle + 1 } else { high = middle }
   }
 
   low
@@ -100,7 +221,19 @@ pub data Page<T> { first: Size = 0, items: List<T> = [] }
 
 pub fn Page.has(self, at: Size) -> Bool { 0 <= at - @first < @items.size }
 
+pub spec fn Page.is_part_of<T>(self, all: [T]) -> Bool {
+  @first + @items.size <= all.size and identical(@items, all[@first..@first + @items.size])
+}
+
 pub fn PagedList.page_with<T: Stored + Owned>(self, file: io.File, at: Size) -> Page<T> {
+  claim every image: List<u8> {
+    every all: List<T> {
+      if io.holds(file.name, image) and @is_in(image, all) and at < all.size {
+        fails io.Error or (succeeds and result.has(at) and result.is_part_of(all))
+      }
+    }
+  }
+
   @check_range(file, at, at + 1)
   page = at / @extent.page_size
   Page { first: page * @extent.page_size, items: read_items<T>(file, @extent, page) }
@@ -112,6 +245,14 @@ pub fn PagedList.read_range<T: Stored + Owned + Copy>(
   from: Size,
   to: Size,
 ) -> List<T> {
+  claim every image: List<u8> {
+    every all: List<T> {
+      if io.holds(file.name, image) and @is_in(image, all) and from <= to <= all.size {
+        fails io.Error or (succeeds and identical(result, all[from..to]))
+      }
+    }
+  }
+
   @check_range(file, from, to)
   var items = List<T>()
   while items.size < to - from {

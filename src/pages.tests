@@ -44,7 +44,7 @@ test "pages that have changed places are damage" {
 
 test "a position past the end is damage" {
   var list = saved([1, 2], 2)
-  expect list.get(io.open("list"), 2) fails Damaged { .. }
+  expect list.look_at(io.open("list"), 2, item => item) fails Damaged { .. }
   expect list.page_with(io.open("list"), 2) fails Damaged { .. }
   expect range_of(list, 1, 3) fails Damaged { .. }
 }

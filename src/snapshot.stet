@@ -107,11 +107,11 @@ pub fn Snapshot.page_with(self, id: Id) -> Page<Entry> { @entries.page_with(@fil
 
 pub fn Snapshot.has(edit self, wanted: Entry) -> Bool {
   at = @entries.partition_point(@file, entry => entry < wanted)
-  at < @entries.size() and @entries.get(@file, at) == wanted
+  at < @entries.size() and @entries.look_at(@file, at, entry => entry == wanted)
 }
 
-fn StoredIndex.ids_before(edit self, file: io.File, row: Size) -> Size {
-  if row == @rows.size() { @ids.size() } else { @rows.get(file, row).ids_before }
+fn StoredIndex.ids_before(edit self, file: io.File, at: Size) -> Size {
+  if at == @rows.size() { @ids.size() } else { @rows.look_at(file, at, row => row.ids_before) }
 }
 
 // Returns where the ids that a probe finds begin and end.
