@@ -3,6 +3,8 @@
 import ./entries { Entry, Field }
 import ./symbols { Packed, have_no_tab, pack, packed }
 
+part proofs/indexes
+
 pub type Kind = forward | reversed | fragment
 
 pub const fragment_size = 3
@@ -51,7 +53,28 @@ pub type Index { pub readonly groups: List<Group> }
     every i in 0..j { @groups[i].key <= @groups[j].key }
   }
 
+pub spec fn ids_in(groups: [Group]) -> [Id] { groups.flat_map(group => group.ids) }
+
+pub spec fn Index.ids_under(self, probe: Str) -> [Id] {
+  opaque
+  ids_in(@groups.filter(group => group.key.starts_with(probe)))
+}
+
+// Whether these ids are a right answer to a probe, from an index of these entries.
+pub spec fn is_answer(ids: [Id], entries: [Entry], field: Field, kind: Kind, probe: Str) -> Bool {
+  (every id in ids { id < entries.size }) and every id, entry in entries {
+    if finds(kind, probe, entry.sequence(field)) { ids.has(id) }
+  }
+}
+
+pub spec fn Index.is_of(self, entries: [Entry], field: Field, kind: Kind) -> Bool {
+  opaque
+  every probe: Text { is_answer(@ids_under(probe), entries, field, kind, probe) }
+}
+
 pub fn Index.new(entries: [Entry], field: Field, kind: Kind) -> Index {
+  claim result.is_of(entries, field, kind) by { answers_every_probe(result, entries, field, kind) }
+
   // Every entry is filed under a key for each probe that ought to find it.
   claim every id, entry in entries {
     every probe: Text {
@@ -83,7 +106,15 @@ spec fn is_filed(filed: Filed, key: Str, id: Int) -> Bool {
   filed.get(key) is some(ids) and any each in ids { each == id }
 }
 
+spec fn has_only_ids_below(filed: Filed, end: Int) -> Bool {
+  every _, ids in filed {
+    every id in ids { id < end }
+  }
+}
+
 fn file_under(edit filed: Filed, keys: [Packed], id: Id) {
+  proved require has_only_ids_below(filed, id)
+  claim has_only_ids_below(filed, id + 1)
   claim every key in keys { is_filed(filed, key, id) }
   claim every key: Text {
     every other: Id {
@@ -92,6 +123,7 @@ fn file_under(edit filed: Filed, keys: [Packed], id: Id) {
   }
 
   for at, key in keys {
+    invariant has_only_ids_below(filed, id + 1)
     invariant every done in keys[..at] { is_filed(filed, done, id) }
     invariant every known: Text {
       every other: Id {
@@ -113,6 +145,8 @@ fn sorted_groups(filed: Filed) -> List<Group> {
     any group in result { group.key == key and group.ids == ids }
   }
 
+  claim every group in result { filed.get(group.key) == group.ids }
+
   var groups = filed.map((key, ids) => Group { key, ids })
   groups.sort_by(group => group.key[..])
   groups
@@ -124,8 +158,31 @@ pub fn Index.find(self, probe: Str) -> [Group] {
     if group.key.starts_with(probe) { result.has(group) }
   }
 
-  rest = @groups[@groups.partition_point(group => is_before(group.key, probe))..]
-  rest[..rest.partition_point(group => not is_after(group.key, probe))]
+  claim ids_in(result) == @ids_under(probe)
+
+  first = @groups.partition_point(group => is_before(group.key, probe))
+  end = @groups.partition_point(group => not is_after(group.key, probe))
+  proof run_is_found(self, probe, first, end)
+  @groups[first..end]
+}
+
+// Two binary searches find the ends of the run of keys that begin with a probe, whether the keys
+// are in memory or in a file.
+pub proof fn run_is_found(index: Index, probe: Str, first: Int, end: Int) {
+  spec groups = index.groups
+
+  require 0 <= first <= groups.size, 0 <= end <= groups.size
+  require first == 0 or is_before(groups[first - 1].key, probe)
+  require first == groups.size or not is_before(groups[first].key, probe)
+  require end == 0 or not is_after(groups[end - 1].key, probe)
+  require end == groups.size or is_after(groups[end].key, probe)
+
+  claim first <= end and ids_in(groups[first..end]) == index.ids_under(probe)
+  claim every at, group in groups { group.key.starts_with(probe) == (first <= at < end) }
+
+  prove groups[..first].filter(group => group.key.starts_with(probe)).is_empty()
+  prove groups[end..].filter(group => group.key.starts_with(probe)).is_empty()
+  prove groups[first..end].filter(group => group.key.starts_with(probe)) == groups[first..end]
 }
 
 // An entry counts once for each key of it that the probe finds.
@@ -133,7 +190,17 @@ pub fn Index.count(self, probe: Str) -> Int { @find(probe).sum(group => group.id
 
 pub type Indexes = Map<(Field, Kind), Index>
 
+pub spec fn are_of(all: Indexes, entries: [Entry]) -> Bool {
+  every field: Field {
+    every kind: Kind {
+      all.get((field, kind)) is some(index) and index.is_of(entries, field, kind)
+    }
+  }
+}
+
 pub fn of_every_kind(entries: [Entry]) -> Indexes {
+  claim are_of(result, entries)
+
   var all: Indexes = Map()
   for field in Field.all {
     for kind in Kind.all { all[(field, kind)] = Index(entries, field, kind) }

@@ -97,10 +97,8 @@ pub fn add_list<T: Stored + Owned>(
       has_value<List<T>>(image, bounds[done], bounds[done + 1], page_of(items, page_size, done))
     }
 
-    spec before = image
     some_items = items[page * page_size..].first_items(page_size)
     add_page(edit image, bytes.encode(some_items))
-    prove has_value<List<T>>(image, before.size, image.size, page_of(items, page_size, page))
     bounds.push(image.size)
   }
 
