@@ -81,6 +81,12 @@ pub spec fn has_list<T: Stored + Owned>(image: [u8], extent: Extent, items: [T])
   }
 }
 
+// Adding to a file leaves the lists that it already has.
+pub proof fn list_stays<T: Stored + Owned>(image: [u8], longer: [u8], extent: Extent, items: [T]) {
+  require image.is_prefix_of(longer), has_list(image, extent, items)
+  claim has_list(longer, extent, items)
+}
+
 pub fn add_list<T: Stored + Owned>(
   edit image: List<u8>,
   items: [T],

@@ -5,10 +5,12 @@
 import bytes { Bytes }
 import io
 import ./entries { Entry, Field }
-import ./indexes { Id, Index, Kind }
+import ./indexes { Id, Index, Kind, ids_in, is_answer }
 import ./notation { Classes }
-import ./pages { Extent, Page, PageSize, PagedList, damage }
+import ./pages { Extent, Page, PageSize, PagedList, damage, has_list }
 import ./symbols { Packed }
+
+part proofs/snapshot
 
 const signature = "lexicon snapshot 1\n"
 const footer_size = 8
@@ -24,14 +26,80 @@ data Row { key: Packed, ids_before: Size }
 Contents is Bytes
 Row is Bytes
 
+spec fn lay_out(rows: [Row], ids: [Id], index: Index) -> Bool {
+  opaque
+  rows.size == index.groups.size and ids == ids_in(index.groups) and every at, row in rows {
+    row.key == index.groups[at].key and row.ids_before == ids_in(index.groups[..at]).size
+  }
+}
+
 fn rows_and_ids(index: Index) -> (List<Row>, List<Id>) {
+  claim lay_out(result.0, result.1, index)
+
   var rows = List<Row>(), ids = List<Id>()
-  for group in index.groups {
+  for done, group in index.groups {
+    invariant rows.size == done and ids == ids_in(index.groups[..done])
+
     rows.push(Row { key: group.key, ids_before: ids.size })
     ids.extend(group.ids)
   }
 
   (rows, ids)
+}
+
+// Whether the rows and ids are those of a right index of these entries.
+spec fn are_index_of(rows: [Row], ids: [Id], entries: [Entry], field: Field, kind: Kind) -> Bool {
+  opaque
+  any index: Index {
+    index.is_of(entries, field, kind) and lay_out(rows, ids, index)
+  }
+}
+
+spec fn has_index(image: [u8], extents: IndexExtents, entries: [Entry]) -> Bool {
+  opaque
+  any rows: List<Row> {
+    any ids: List<Id> {
+      has_list(image, extents.rows, rows)
+        and has_list(image, extents.ids, ids)
+        and are_index_of(rows, ids, entries, extents.field, extents.kind)
+    }
+  }
+}
+
+spec fn has_contents(image: [u8], contents: Contents, entries: [Entry]) -> Bool {
+  has_list(image, contents.entries, entries)
+    and (every each in contents.indexes { has_index(image, each, entries) })
+    and every field: Field {
+      every kind: Kind {
+        any each in contents.indexes { each.field == field and each.kind == kind }
+      }
+    }
+}
+
+// Whether these bytes are a snapshot of these entries, with a right index of every kind.
+pub spec fn is_image_of(image: [u8], entries: [Entry]) -> Bool {
+  opaque
+  end = image.size - footer_size
+  end >= 0 and signature.bytes.is_prefix_of(image) and any contents: Contents {
+    pages.has_value(image, little_endian(image[end..]), end, contents)
+      and has_contents(image, contents, entries)
+  }
+}
+
+fn add_index(
+  edit image: List<u8>,
+  entries: [Entry],
+  field: Field,
+  kind: Kind,
+  page_size: PageSize,
+) -> IndexExtents {
+  claim (old image).is_prefix_of(image)
+  claim result.field == field and result.kind == kind and has_index(image, result, entries)
+
+  (rows, ids) = rows_and_ids(Index(entries, field, kind))
+  row_extent = pages.add_list(edit image, rows, page_size)
+  id_extent = pages.add_list(edit image, ids, page_size)
+  IndexExtents { field, kind, rows: row_extent, ids: id_extent }
 }
 
 // The entries have to be sorted, with none repeated.
@@ -41,6 +109,8 @@ pub fn encode(
   generation: Size,
   page_size: PageSize,
 ) -> List<u8> {
+  claim is_image_of(result, entries)
+
   var image = copy signature.bytes
   var contents = Contents {
     generation,
@@ -51,19 +121,21 @@ pub fn encode(
 
   for field in Field.all {
     for kind in Kind.all {
-      (rows, ids) = rows_and_ids(Index(entries, field, kind))
-      contents.indexes.push(IndexExtents {
-        field,
-        kind,
-        rows: pages.add_list(edit image, rows, page_size),
-        ids: pages.add_list(edit image, ids, page_size),
-      })
+      invariant signature.bytes.is_prefix_of(image) and has_lists(image, contents, entries)
+
+      extents = add_index(edit image, entries, field, kind, page_size)
+      contents.indexes.push(extents)
     }
   }
 
+  prove has_contents(image, contents, entries)
+  spec lists = image
   offset = image.size
   pages.add_page(edit image, bytes.encode(contents))
   image.put_le64(u64(offset))
+  proof lists_stay(lists, image, contents, entries)
+  prove little_endian(image[image.size - footer_size..]) == offset
+  prove pages.has_value(image, offset, image.size - footer_size, contents)
   image
 }
 
@@ -77,26 +149,87 @@ pub type Snapshot {
   indexes: Map<(Field, Kind), StoredIndex>,
 }
 
+spec fn StoredIndex.has_lists(self, image: [u8], rows: [Row], ids: [Id]) -> Bool {
+  @rows.is_in(image, rows) and @ids.is_in(image, ids)
+}
+
+spec fn StoredIndex.is_in(self, image: [u8], entries: [Entry], field: Field, kind: Kind) -> Bool {
+  opaque
+  any rows: List<Row> {
+    any ids: List<Id> {
+      @has_lists(image, rows, ids) and are_index_of(rows, ids, entries, field, kind)
+    }
+  }
+}
+
+spec fn Snapshot.is_in(self, image: [u8], entries: [Entry]) -> Bool {
+  @entries.is_in(image, entries) and every field: Field {
+    every kind: Kind {
+      @indexes.get((field, kind)) is some(index) and index.is_in(image, entries, field, kind)
+    }
+  }
+}
+
+// Whether this is a snapshot of these entries, and every read of its file has agreed with `image`.
+// `open` establishes that for a file that `encode` wrote, and each method keeps it.
+pub spec fn Snapshot.holds(self, image: [u8], entries: [Entry]) -> Bool {
+  io.holds(@file.name, image) and @is_in(image, entries)
+}
+
 fn read_contents(file: io.File) -> Contents {
+  claim every image: List<u8> {
+    every entries: List<Entry> {
+      if io.holds(file.name, image) and is_image_of(image, entries) {
+        fails io.Error or (succeeds and has_contents(image, result, entries))
+      }
+    }
+  }
+
   if file.read_exact(0, signature.size) != signature.bytes { fail damage(file, 0) }
   end = Size.of(file.size() - footer_size) else fail damage(file, 0)
   offset = file.read_exact(end, footer_size)?.le64(0) else fail damage(file, end)
   pages.read_page<Contents>(file, Size.of(offset) else fail damage(file, end), end)
 }
 
-pub fn open(path: Path) -> Snapshot {
-  file = io.open(path)
-  Contents { generation, classes, entries, indexes } = read_contents(file)
-  var stored = Map<(Field, Kind), StoredIndex>()
-  for each in take indexes {
-    stored[(each.field, each.kind)] = StoredIndex {
-      rows: pages.open<Row>(each.rows),
-      ids: pages.open<Id>(each.ids),
+fn open_index(take extents: IndexExtents) -> StoredIndex {
+  claim every image: List<u8> {
+    every entries: List<Entry> {
+      if has_index(image, extents, entries) {
+        result.is_in(image, entries, extents.field, extents.kind)
+      }
     }
   }
 
-  if stored.size != Field.all.size * Kind.all.size { fail damage(file, 0) }
-  Snapshot { generation, classes, file, entries: pages.open<Entry>(entries), indexes: stored }
+  StoredIndex { rows: pages.open<Row>(extents.rows), ids: pages.open<Id>(extents.ids) }
+}
+
+pub fn open(path: Path) -> Snapshot {
+  claim never uses files except [files.read]
+  claim every image: List<u8> {
+    every entries: List<Entry> {
+      if io.holds(path.display(), image) and is_image_of(image, entries) {
+        fails io.Error or (succeeds and result.holds(image, entries))
+      }
+    }
+  }
+
+  file = io.open(path)
+  contents = read_contents(file)
+  var stored = Map<(Field, Kind), StoredIndex>()
+  for field in Field.all {
+    for kind in Kind.all {
+      extents = contents.indexes.first_where(each => each.field == field and each.kind == kind)
+      stored[(field, kind)] = open_index(extents else fail damage(file, 0))
+    }
+  }
+
+  Snapshot {
+    generation: contents.generation,
+    classes: contents.classes,
+    file,
+    entries: pages.open<Entry>(contents.entries),
+    indexes: stored,
+  }
 }
 
 pub fn Snapshot.entry_count(self) -> Size { @entries.size() }
