@@ -7,6 +7,13 @@ pub data Entry { spelling: Packed, sounds: Packed }
 pub Entry is Ordered
 pub Entry is Bytes
 
+// Whether the entries are sorted, with none repeated.
+pub spec fn are_ascending(entries: [Entry]) -> Bool {
+  every j in 0..entries.size {
+    every i in 0..j { entries[i] < entries[j] }
+  }
+}
+
 pub type Field = spelling | sounds
 
 pub spec fn Entry.sequence(self, field: Field) -> [[u8]] {

@@ -4,7 +4,7 @@
 //   the signature, the pages of each list, a page of Contents, and that page's offset in 8 bytes
 import bytes { Bytes }
 import io
-import ./entries { Entry, Field }
+import ./entries { Entry, Field, are_ascending }
 import ./indexes { Id, Index, Kind, ids_in, is_answer }
 import ./notation { Classes }
 import ./pages { Extent, Page, PageSize, PagedList, damage, has_list }
@@ -37,9 +37,7 @@ fn rows_and_ids(index: Index) -> (List<Row>, List<Id>) {
   claim lay_out(result.0, result.1, index)
 
   var rows = List<Row>(), ids = List<Id>()
-  for done, group in index.groups {
-    invariant rows.size == done and ids == ids_in(index.groups[..done])
-
+  for group in index.groups {
     rows.push(Row { key: group.key, ids_before: ids.size })
     ids.extend(group.ids)
   }
@@ -234,36 +232,133 @@ pub fn open(path: Path) -> Snapshot {
 
 pub fn Snapshot.entry_count(self) -> Size { @entries.size() }
 
-pub fn Snapshot.all_entries(self) -> List<Entry> { @entries.read_range(@file, 0, @entries.size()) }
+pub fn Snapshot.all_entries(self) -> List<Entry> {
+  claim every image: List<u8> {
+    every entries: List<Entry> {
+      if @holds(image, entries) { fails io.Error or (succeeds and result == entries) }
+    }
+  }
 
-pub fn Snapshot.page_with(self, id: Id) -> Page<Entry> { @entries.page_with(@file, id) }
+  @entries.read_range(@file, 0, @entries.size())
+}
+
+pub fn Snapshot.page_with(self, id: Id) -> Page<Entry> {
+  claim every image: List<u8> {
+    every entries: List<Entry> {
+      if @holds(image, entries) and id < entries.size {
+        fails io.Error or (succeeds and result.has(id) and result.is_part_of(entries))
+      }
+    }
+  }
+
+  @entries.page_with(@file, id)
+}
 
 pub fn Snapshot.has(edit self, wanted: Entry) -> Bool {
+  claim every image: List<u8> {
+    every entries: List<Entry> {
+      if (old self).holds(image, entries) and are_ascending(entries) {
+        fails io.Error or (succeeds and @holds(image, entries) and result == entries.has(wanted))
+      }
+    }
+  }
+
   at = @entries.partition_point(@file, entry => entry < wanted)
   at < @entries.size() and @entries.look_at(@file, at, entry => entry == wanted)
 }
 
 fn StoredIndex.ids_before(edit self, file: io.File, at: Size) -> Size {
+  claim every image: List<u8> {
+    every rows: List<Row> {
+      every ids: List<Id> {
+        if io.holds(file.name, image)
+            and (old self).has_lists(image, rows, ids)
+            and at <= rows.size {
+          fails io.Error
+            or (succeeds and @has_lists(image, rows, ids) and result == start_of(rows, ids, at))
+        }
+      }
+    }
+  }
+
   if at == @rows.size() { @ids.size() } else { @rows.look_at(file, at, row => row.ids_before) }
 }
 
 // Returns where the ids that a probe finds begin and end.
 fn StoredIndex.span(edit self, file: io.File, probe: Str) -> (Size, Size) {
+  claim every image: List<u8> {
+    every rows: List<Row> {
+      every ids: List<Id> {
+        if io.holds(file.name, image) and (old self).has_lists(image, rows, ids) {
+          fails io.Error
+            or (succeeds
+              and @has_lists(image, rows, ids)
+              and is_span(rows, ids, probe, result.0, result.1))
+        }
+      }
+    }
+  }
+
   first = @rows.partition_point(file, row => indexes.is_before(row.key, probe))
   end = @rows.partition_point(file, row => not indexes.is_after(row.key, probe))
-  (@ids_before(file, first), @ids_before(file, end))
+  (from, to) = (@ids_before(file, first), @ids_before(file, end))
+  prove every rows: List<Row> {
+    every ids: List<Id> {
+      if is_run(rows, probe, first, end)
+          and from == start_of(rows, ids, first)
+          and to == start_of(rows, ids, end) {
+        is_span(rows, ids, probe, from, to)
+      }
+    }
+  } by {
+    run_is_span(rows, ids, probe, first, end)
+  }
+
+  (from, to)
 }
 
 // An entry counts once for each key of it that the probe finds.
 pub fn Snapshot.count(edit self, field: Field, kind: Kind, probe: Str) -> Int {
+  claim every image: List<u8> {
+    every entries: List<Entry> {
+      if (old self).holds(image, entries) {
+        fails io.Error or (succeeds and @holds(image, entries))
+      }
+    }
+  }
+
   (from, to) = @indexes[(field, kind)].span(@file, probe)
   to - from
 }
 
 pub fn Snapshot.find(edit self, field: Field, kind: Kind, probe: Str) -> List<Id> {
+  // **A stored index never drops a match.**
+  claim every image: List<u8> {
+    every entries: List<Entry> {
+      if (old self).holds(image, entries) {
+        fails io.Error
+          or (succeeds
+            and @holds(image, entries)
+            and is_answer(result, entries, field, kind, probe))
+      }
+    }
+  }
+
   edit index = @indexes[(field, kind)]
+  spec before = index
   (from, to) = index.span(@file, probe)
-  index.ids.read_range(@file, from, to)
+  found = index.ids.read_range(@file, from, to)
+  prove every image: List<u8> {
+    every entries: List<Entry> {
+      if io.holds(@file.name, image) and before.is_in(image, entries, field, kind) {
+        index.is_in(image, entries, field, kind) and is_answer(found, entries, field, kind, probe)
+      }
+    }
+  } by {
+    unfold before.is_in(image, entries, field, kind)
+  }
+
+  found
 }
 
 // Reads every page, and fails unless each index is the one that the entries would be given now.
