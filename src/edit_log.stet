@@ -13,6 +13,27 @@ pub type Edit =
   | define_class(name: Text, members: List<Text>)
   | drop_class(name: Text)
 
+// What a log means: whether an entry is there once these edits have been made to the stored ones.
+pub spec fn has_after(stored: [Entry], edits: [Edit], entry: Entry) -> Bool {
+  latest = edits.last() else return stored.has(entry)
+  match latest {
+    :add(added) if added == entry => true
+    :remove(removed) if removed == entry => false
+    else => has_after(stored, edits[..edits.size - 1], entry)
+  }
+}
+
+// Whether each edit adds only an entry that's missing by then, and removes only one that's there.
+pub spec fn all_take_effect(stored: [Entry], edits: [Edit]) -> Bool {
+  latest = edits.last() else return true
+  earlier = edits[..edits.size - 1]
+  all_take_effect(stored, earlier) and match latest {
+    :add(entry) => not has_after(stored, earlier, entry)
+    :remove(entry) => has_after(stored, earlier, entry)
+    :define_class(_, _) | :drop_class(_) => true
+  }
+}
+
 // `generation` is that of the snapshot which the log continues.
 pub data Head { generation: Size, log_size: Size = 0, log_checksum: u32 = 0 }
 

@@ -1,8 +1,8 @@
 // A lexicon is a folder with a snapshot, and a log of the edits since then.
 import file_trees
 import io
-import ./edit_log { Edit, Head }
-import ./entries { Entry }
+import ./edit_log { Edit, Head, all_take_effect, has_after }
+import ./entries { Entry, are_ascending }
 import ./notation { Classes }
 import ./pages { PageSize }
 import ./recent { Recent }
@@ -24,8 +24,34 @@ pub type Lexicon {
   snapshot: Snapshot,
   recent: Recent,
   head: Head,
-  pub readonly logged_count: Size,
+  pub readonly logged: List<Edit>,
   unsaved: List<Edit> = [],
+}
+  claim is_replayed(@recent, @logged + @unsaved)
+
+  // No method spoils a sound lexicon. In particular, none logs an edit that changes nothing.
+  claim every pub method except [search, spelled] {
+    every image: List<u8> {
+      every stored: List<Entry> {
+        if (old self).is_sound(image, stored) {
+          fails io.Error or (succeeds and @is_sound(image, stored))
+        }
+      }
+    }
+  }
+
+// The condition of the claims below: the snapshot's file has read as `image`, which was encoded
+// from the sorted entries `stored`, and every edit since then changed something.
+pub spec fn Lexicon.is_sound(self, image: [u8], stored: [Entry]) -> Bool {
+  @snapshot.holds(image, stored) and are_ascending(stored) and all_take_effect(stored, @edits())
+}
+
+pub spec fn Lexicon.edits(self) -> [Edit] { @logged + @unsaved }
+
+spec fn is_replayed(recent: Recent, edits: [Edit]) -> Bool {
+  every stored: List<Entry> {
+    if all_take_effect(stored, edits) { recent.follows(stored, edits) }
+  }
 }
 
 pub fn create(folder: Path) {
@@ -41,27 +67,44 @@ pub fn create(folder: Path) {
   }
 
   edit_log.restart(folder, 0)
-  io.save("{folder}/snapshot", snapshot.encode([], Map(), 0, snapshot.usual_page_size))
+  io.save(snapshot_path(folder), snapshot.encode([], Map(), 0, snapshot.usual_page_size))
 }
 
 fn lock(folder: Path, shared: Bool) -> io.Lock {
-  if not io.exists("{folder}/snapshot") { fail FolderProblem.no_lexicon }
+  if not io.exists(snapshot_path(folder)) { fail FolderProblem.no_lexicon }
   io.lock("{folder}/", shared: shared)
 }
 
+fn snapshot_path(folder: Path) -> Path { "{folder}/snapshot" }
+
 fn load(folder: Path) -> Lexicon {
-  stored = snapshot.open("{folder}/snapshot")
-  (head, edits) = edit_log.read(folder, stored.generation)
-  var lexicon = Lexicon {
-    classes: stored.classes,
-    snapshot: stored,
-    recent: Recent(),
-    head,
-    logged_count: edits.size,
+  claim never uses files except [files.read]
+  claim if succeeds {
+    any edit_log.read(_, _) returned log { result.edits() == log.1 }
   }
 
-  for each in edits { lexicon.replay(each) }
-  lexicon
+  claim every image: List<u8> {
+    every stored: List<Entry> {
+      if succeeds
+          and io.holds(snapshot_path(folder).display(), image)
+          and snapshot.is_image_of(image, stored)
+          and are_ascending(stored)
+          and all_take_effect(stored, result.edits()) {
+        result.is_sound(image, stored)
+      }
+    }
+  }
+
+  stored = snapshot.open(snapshot_path(folder))
+  (head, logged) = edit_log.read(folder, stored.generation)
+  var recent = Recent(), classes = copy stored.classes
+  for done, each in logged {
+    invariant is_replayed(recent, logged[..done])
+
+    replay(edit recent, edit classes, each, proof_only(logged[..done]))
+  }
+
+  Lexicon { classes, snapshot: stored, recent, head, logged }
 }
 
 // Returns the lexicon as it is now. It holds no lock afterwards: the log has been read, and the
@@ -86,7 +129,7 @@ pub fn change<E>(folder: Path, tuning: Tuning, make_edits: fn(edit Lexicon) fail
   _lock = lock_to_write(folder)
   var lexicon = load(folder)
   make_edits(edit lexicon)
-  if lexicon.logged_count + lexicon.unsaved.size > tuning.max_logged_edits {
+  if lexicon.logged.size + lexicon.unsaved.size > tuning.max_logged_edits {
     lexicon.write_snapshot(folder, tuning.page_size)
   } else if not lexicon.unsaved.is_empty() {
     edit_log.append(folder, lexicon.head, lexicon.unsaved)
@@ -101,13 +144,30 @@ pub fn compact(folder: Path, tuning: Tuning) {
 
 fn Lexicon.write_snapshot(self, folder: Path, page_size: PageSize) {
   generation = @snapshot.generation + 1
-  io.save("{folder}/snapshot", snapshot.encode(@all_entries(), @classes, generation, page_size))
+  io.save(snapshot_path(folder), snapshot.encode(@all_entries(), @classes, generation, page_size))
   edit_log.restart(folder, generation)
 }
 
 // Returns false if the edit would change nothing. Such an edit isn't logged, which `Recent` relies
 // on.
 pub fn Lexicon.apply(edit self, take change: Edit) -> ignorable Bool {
+  claim if succeeds {
+    @edits() == if result { (old self).edits() + [change] } else { (old self).edits() }
+  }
+
+  // An entry is added unless it's there already, and removed unless it's missing.
+  claim every image: List<u8> {
+    every stored: List<Entry> {
+      if succeeds and (old self).is_sound(image, stored) {
+        match change {
+          :add(entry) => result == not has_after(stored, (old self).edits(), entry)
+          :remove(entry) => result == has_after(stored, (old self).edits(), entry)
+          :define_class(_, _) | :drop_class(_) => true
+        }
+      }
+    }
+  }
+
   has_effect = match change {
     :add(entry) => not @has(entry)
     :remove(entry) => @has(entry)
@@ -116,19 +176,27 @@ pub fn Lexicon.apply(edit self, take change: Edit) -> ignorable Bool {
   }
 
   if has_effect {
-    @replay(change)
+    replay(edit @recent, edit @classes, change, proof_only(@logged + @unsaved))
     @unsaved.push(change)
   }
 
   has_effect
 }
 
-fn Lexicon.replay(edit self, change: Edit) {
+fn replay(
+  edit recent: Recent,
+  edit classes: Classes,
+  change: Edit,
+  earlier: ProofOnly<List<Edit>>,
+) {
+  proved require is_replayed(recent, earlier)
+  claim is_replayed(recent, earlier + [change])
+
   match change {
-    :add(entry) => @recent.add(entry)
-    :remove(entry) => @recent.remove(entry)
-    :define_class(name, members) => @classes[name] = members
-    :drop_class(name) => @classes.retain((other, _) => other != name)
+    :add(entry) => recent.add(entry)
+    :remove(entry) => recent.remove(entry)
+    :define_class(name, members) => classes[name] = members
+    :drop_class(name) => classes.retain((other, _) => other != name)
   }
 }
 

@@ -139,7 +139,7 @@ fn check(folder: Path) {
   words = lexicon.open(folder)
   words.check()
   entry_count = words.entry_count().with_noun("entry", "entries")
-  Console.print("ok: {entry_count}, {words.logged_count.with_noun("logged edit", "logged edits")}")
+  Console.print("ok: {entry_count}, {words.logged.size.with_noun("logged edit", "logged edits")}")
 }
 
 fn run(folder: Path, command: Command) {

@@ -1,11 +1,25 @@
 // How the lexicon differs from its snapshot, once the log has been replayed.
+import ./edit_log { Edit, all_take_effect, has_after }
 import ./entries { Entry }
 
 // `added` has only entries that the snapshot lacks, and `removed` only ones that it has. So a count
 // is the snapshot's, plus that of `added`, less that of `removed`.
 pub type Recent { pub readonly added: Set<Entry>, pub readonly removed: Set<Entry> }
 
-pub fn Recent.new() -> Recent { Recent { added: Set(), removed: Set() } }
+// Whether this is just how the edits leave the stored entries.
+pub spec fn Recent.follows(self, stored: [Entry], edits: [Edit]) -> Bool {
+  opaque
+  every entry: Entry {
+    @added.has(entry) == (has_after(stored, edits, entry) and not stored.has(entry))
+      and @removed.has(entry) == (stored.has(entry) and not has_after(stored, edits, entry))
+  }
+}
+
+pub fn Recent.new() -> Recent {
+  claim every stored: List<Entry> { result.follows(stored, []) }
+
+  Recent { added: Set(), removed: Set() }
+}
 
 // Whether the lexicon has an entry, given whether the snapshot does.
 pub fn Recent.has(self, entry: Entry, is_stored: Bool) -> Bool {
