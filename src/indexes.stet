@@ -185,6 +185,12 @@ pub proof fn run_is_found(index: Index, probe: Str, first: Int, end: Int) {
   prove groups[first..end].filter(group => group.key.starts_with(probe)) == groups[first..end]
 }
 
+pub fn Index.ids(self, probe: Str) -> List<Id> {
+  claim result == @ids_under(probe)
+
+  @find(probe).flat_map(group => copy group.ids)
+}
+
 // An entry counts once for each key of it that the probe finds.
 pub fn Index.count(self, probe: Str) -> Int { @find(probe).sum(group => group.ids.size) }
 

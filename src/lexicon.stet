@@ -8,7 +8,7 @@ import ./pages { PageSize }
 import ./recent { Recent }
 import ./snapshot { Snapshot }
 
-part search
+part search, proofs/search
 
 // Every command replays the log, so a change that would make it longer than `max_logged_edits`
 // writes a new snapshot instead. Tests choose smaller numbers.
@@ -30,7 +30,7 @@ pub type Lexicon {
   claim is_replayed(@recent, @logged + @unsaved)
 
   // No method spoils a sound lexicon. In particular, none logs an edit that changes nothing.
-  claim every pub method except [search, spelled] {
+  claim every pub method {
     every image: List<u8> {
       every stored: List<Entry> {
         if (old self).is_sound(image, stored) {

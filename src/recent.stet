@@ -5,6 +5,7 @@ import ./entries { Entry }
 // `added` has only entries that the snapshot lacks, and `removed` only ones that it has. So a count
 // is the snapshot's, plus that of `added`, less that of `removed`.
 pub type Recent { pub readonly added: Set<Entry>, pub readonly removed: Set<Entry> }
+  claim every entry in @added { not @removed.has(entry) }
 
 // Whether this is just how the edits leave the stored entries.
 pub spec fn Recent.follows(self, stored: [Entry], edits: [Edit]) -> Bool {

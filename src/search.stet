@@ -3,8 +3,8 @@
 part of lexicon
 
 import ./entries { Field }
-import ./indexes { Id, Indexes }
-import ./lookups { Limit, Lookup }
+import ./indexes { Id, Indexes, finds }
+import ./lookups { Limit, Lookup, finds_every_match }
 import ./pages { Page }
 import ./patterns { Token }
 import ./planner { Offer, Plan }
@@ -21,14 +21,35 @@ pub data Answer { plan: Plan, checked: Size, matches: List<Entry> }
 // The logged edits, indexed just as the snapshot is. An added entry's id follows the stored ones.
 data LoggedIndexes { added: Indexes, removed: Indexes }
 
+pub spec fn is_wanted(query: Query, entry: Entry) -> Bool {
+  opaque
+  every field, pattern in query { patterns.is_match(pattern, entry.sequence(field)) }
+}
+
 fn is_match(query: Query, entry: Entry) -> Bool {
+  claim result == is_wanted(query, entry)
+
   query.all((field, pattern) => patterns.matches(pattern, entry.symbols(field)))
 }
 
 pub fn Lexicon.search(edit self, query: Query, method: Method) -> Answer {
   // Whatever an index says, only entries that pass the final check are returned.
   claim if succeeds {
-    every entry in result.matches { is_match(query, entry) }
+    every entry in result.matches { is_wanted(query, entry) }
+  }
+
+  // **A search finds exactly the entries that match,** in order and each only once, whichever
+  // lookups it makes.
+  claim never uses files except [files.read]
+  claim every image: List<u8> {
+    every stored: List<Entry> {
+      if succeeds and (old self).is_sound(image, stored) {
+        are_ascending(result.matches) and every entry: Entry {
+          result.matches.has(entry)
+            == (has_after(stored, @edits(), entry) and is_wanted(query, entry))
+        }
+      }
+    }
   }
 
   logged = LoggedIndexes {
@@ -42,7 +63,19 @@ pub fn Lexicon.search(edit self, query: Query, method: Method) -> Answer {
   }
 
   plan = planner.choose(offers, @entry_count())
-  var found = @final_check(query, @candidates(logged, plan))
+  ids = @candidates(logged, proof_only(query), plan)
+  var found = @final_check(query, ids)
+  spec passed = found.matches
+  prove every stored: List<Entry> {
+    if are_ascending(stored)
+        and all_take_effect(stored, @edits())
+        and has_every_match(ids, @numbered(stored), query) {
+      are_the_matches(passing(@numbered(stored), @recent, query, ids), stored, @edits(), query)
+    }
+  } by {
+    passing_is_exact(self, stored, query, ids)
+  }
+
   found.matches.sort()
   Answer { plan, checked: found.checked, matches: found.matches }
 }
@@ -54,6 +87,18 @@ pub fn Lexicon.spelled(edit self, spelling: Str) -> List<Entry> {
 }
 
 fn Lexicon.offers(edit self, logged: LoggedIndexes, query: Query, limit: Limit) -> List<Offer> {
+  claim if succeeds {
+    every offer in result { serves(offer.lookup, query) }
+  }
+
+  claim every image: List<u8> {
+    every stored: List<Entry> {
+      if (old self).is_sound(image, stored) {
+        fails io.Error or (succeeds and @is_sound(image, stored))
+      }
+    }
+  }
+
   var offers = List<Offer>()
   for field, pattern in query {
     for lookup in lookups.of_pattern(field, pattern, limit) {
@@ -65,6 +110,14 @@ fn Lexicon.offers(edit self, logged: LoggedIndexes, query: Query, limit: Limit) 
 }
 
 fn Lexicon.count(edit self, logged: LoggedIndexes, lookup: Lookup) -> Size {
+  claim every image: List<u8> {
+    every stored: List<Entry> {
+      if (old self).is_sound(image, stored) {
+        fails io.Error or (succeeds and @is_sound(image, stored))
+      }
+    }
+  }
+
   index = (lookup.field, lookup.kind)
   var count = 0
   for probe in lookup.probes {
@@ -76,28 +129,100 @@ fn Lexicon.count(edit self, logged: LoggedIndexes, lookup: Lookup) -> Size {
 }
 
 // The ids come in no order, may repeat, and include those of removed entries.
-fn Lexicon.find(edit self, logged: LoggedIndexes, lookup: Lookup) -> List<Id> {
-  var found = List<Id>()
-  for probe in lookup.probes {
-    found.append(@snapshot.find(lookup.field, lookup.kind, probe))
-    for group in logged.added[(lookup.field, lookup.kind)].find(probe) {
-      for id in group.ids { found.push(@snapshot.entry_count() + id) }
+fn Lexicon.find(
+  edit self,
+  logged: LoggedIndexes,
+  lookup: Lookup,
+  query: ProofOnly<Query>,
+) -> List<Id> {
+  proved require indexes.are_of(logged.added, @recent.added.keys()) and serves(lookup, query)
+  claim every image: List<u8> {
+    every stored: List<Entry> {
+      if (old self).is_sound(image, stored) {
+        fails io.Error
+          or (succeeds
+            and @is_sound(image, stored)
+            and has_every_match(result, @numbered(stored), query))
+      }
     }
+  }
+
+  var found = List<Id>()
+  for done, probe in lookup.probes {
+    invariant every image: List<u8> {
+      every stored: List<Entry> {
+        if (old self).is_sound(image, stored) {
+          @is_sound(image, stored)
+            and are_found(found, @numbered(stored), lookup, lookup.probes[..done])
+        }
+      }
+    }
+
+    in_snapshot = @snapshot.find(lookup.field, lookup.kind, probe)
+    in_log = logged.added[(lookup.field, lookup.kind)].ids(probe)
+    first_added = @snapshot.entry_count()
+    spec before = found
+    found.extend(in_snapshot)
+    found.append(in_log.map(id => first_added + id))
+    prove every stored: List<Entry> {
+      if stored.size == first_added
+          and are_found(before, @numbered(stored), lookup, lookup.probes[..done])
+          and indexes.is_answer(in_snapshot, stored, lookup.field, lookup.kind, probe) {
+        are_found(found, @numbered(stored), lookup, lookup.probes[..done + 1])
+      }
+    } by {
+      one_more_probe(before, in_snapshot, in_log, found, stored, @recent.added.keys(), lookup, done)
+    }
+  }
+
+  prove every stored: List<Entry> {
+    if are_found(found, @numbered(stored), lookup, lookup.probes) {
+      has_every_match(found, @numbered(stored), query)
+    }
+  } by {
+    lookup_has_every_match(found, @numbered(stored), lookup, query)
   }
 
   found
 }
 
 // Returns the ids that every chosen lookup finds, in order and each only once.
-fn Lexicon.candidates(edit self, logged: LoggedIndexes, plan: Plan) -> List<Id> {
+fn Lexicon.candidates(
+  edit self,
+  logged: LoggedIndexes,
+  query: ProofOnly<Query>,
+  plan: Plan,
+) -> List<Id> {
+  proved require indexes.are_of(logged.added, @recent.added.keys())
+  proved require every offer in plan.chosen { serves(offer.lookup, query) }
+  claim if succeeds { are_rising(result) }
+  claim every image: List<u8> {
+    every stored: List<Entry> {
+      if (old self).is_sound(image, stored) {
+        fails io.Error
+          or (succeeds
+            and @is_sound(image, stored)
+            and has_every_match(result, @numbered(stored), query))
+      }
+    }
+  }
+
   if plan.chosen.is_empty() {
     return List.filled_by(@snapshot.entry_count() + @recent.added.size, id => id)
   }
 
-  var ids = @find(logged, plan.chosen[0].lookup)
+  var ids = @find(logged, plan.chosen[0].lookup, query)
   for offer in plan.chosen[1..] {
+    invariant every image: List<u8> {
+      every stored: List<Entry> {
+        if (old self).is_sound(image, stored) {
+          @is_sound(image, stored) and has_every_match(ids, @numbered(stored), query)
+        }
+      }
+    }
+
     survivors = Set.of(ids)
-    ids = @find(logged, offer.lookup).filter(id => survivors.has(id))
+    ids = @find(logged, offer.lookup, query).filter(id => survivors.has(id))
   }
 
   ids.sort_by_int(id => id)
@@ -114,8 +239,31 @@ fn Findings.check(edit self, query: Query, entry: Entry) {
 
 // The ids are in order, so each page is read only once, and only one is held at a time.
 fn Lexicon.final_check(self, query: Query, ids: [Id]) -> Findings {
+  claim if succeeds {
+    every entry in result.matches { is_wanted(query, entry) }
+  }
+
+  claim every image: List<u8> {
+    every stored: List<Entry> {
+      if @is_sound(image, stored) and has_every_match(ids, @numbered(stored), query) {
+        fails io.Error
+          or (succeeds and result.matches == passing(@numbered(stored), @recent, query, ids))
+      }
+    }
+  }
+
   var found = Findings {}, page = Page<Entry> {}
-  for id in ids {
+  for done, id in ids {
+    invariant every entry in found.matches { is_wanted(query, entry) }
+    invariant every image: List<u8> {
+      every stored: List<Entry> {
+        if @is_sound(image, stored) and has_every_match(ids, @numbered(stored), query) {
+          page.is_part_of(stored)
+            and found.matches == passing(@numbered(stored), @recent, query, ids[..done])
+        }
+      }
+    }
+
     if id < @snapshot.entry_count() {
       if not page.has(id) { page = @snapshot.page_with(id) }
       entry = page.items[id - page.first]
