@@ -21,6 +21,16 @@ pub spec fn finds(kind: Kind, probe: Str, symbols: [[u8]]) -> Bool {
   }
 }
 
+// A fragment index is asked only for whole fragments.
+pub spec fn is_whole(kind: Kind, probe: Str) -> Bool {
+  kind is not :fragment or probe.bytes.count_of('\t') >= fragment_size
+}
+
+// How many of the entries a probe ought to find.
+pub spec fn hits(entries: [Entry], field: Field, kind: Kind, probe: Str) -> Int {
+  entries.count(entry => finds(kind, probe, entry.sequence(field)))
+}
+
 pub fn keys_of(kind: Kind, symbols: [Str]) -> List<Packed> {
   proved require have_no_tab(symbols)
 
@@ -31,12 +41,30 @@ pub fn keys_of(kind: Kind, symbols: [Str]) -> List<Packed> {
     }
   }
 
+  // It has none for any other probe, and never two different ones for the same probe.
+  claim every probe: Text {
+    if is_whole(kind, probe) {
+      finds_one_at_most(probe, result) and every key in result {
+        if key.starts_with(probe) { finds(kind, probe, symbols) }
+      }
+    }
+  }
+
   match kind {
     :forward => [pack(symbols)]
     :reversed => [pack(symbols.reversed())]
     :fragment => {
       count = max(symbols.size - fragment_size + 1, 0)
-      List.filled_by(count, at => pack(symbols[at..at + fragment_size]))
+      keys = List.filled_by(count, at => pack(symbols[at..at + fragment_size]))
+      prove every probe: Text {
+        every at, key in keys {
+          if is_whole(kind, probe) and key.starts_with(probe) { key == probe }
+        }
+      } by {
+        whole_probe_is_key(symbols[at..at + fragment_size], probe)
+      }
+
+      keys
     }
   }
 }
@@ -62,9 +90,11 @@ pub spec fn Index.ids_under(self, probe: Str) -> [Id] {
 
 // Whether these ids are a right answer to a probe, from an index of these entries.
 pub spec fn is_answer(ids: [Id], entries: [Entry], field: Field, kind: Kind, probe: Str) -> Bool {
-  (every id in ids { id < entries.size }) and every id, entry in entries {
-    if finds(kind, probe, entry.sequence(field)) { ids.has(id) }
-  }
+  (not is_whole(kind, probe) or ids.size == hits(entries, field, kind, probe))
+    and (every id in ids { id < entries.size })
+    and every id, entry in entries {
+      if finds(kind, probe, entry.sequence(field)) { ids.has(id) }
+    }
 }
 
 pub spec fn Index.is_of(self, entries: [Entry], field: Field, kind: Kind) -> Bool {
@@ -94,6 +124,12 @@ pub fn Index.new(entries: [Entry], field: Field, kind: Kind) -> Index {
       }
     }
 
+    invariant every probe: Text {
+      if is_whole(kind, probe) {
+        filed_count(filed, probe) == hits(entries[..id], field, kind, probe)
+      }
+    }
+
     file_under(edit filed, keys_of(kind, entry.symbols(field)), id)
   }
 
@@ -115,6 +151,13 @@ spec fn has_only_ids_below(filed: Filed, end: Int) -> Bool {
 fn file_under(edit filed: Filed, keys: [Packed], id: Id) {
   proved require has_only_ids_below(filed, id)
   claim has_only_ids_below(filed, id + 1)
+  claim every probe: Text {
+    if finds_one_at_most(probe, keys) {
+      filed_count(filed, probe)
+        == filed_count(old filed, probe) + Int(keys.any(key => key.starts_with(probe)))
+    }
+  }
+
   claim every key in keys { is_filed(filed, key, id) }
   claim every key: Text {
     every other: Id {
@@ -123,6 +166,14 @@ fn file_under(edit filed: Filed, keys: [Packed], id: Id) {
   }
 
   for at, key in keys {
+    invariant every known, ids in filed { (ids.last() == id) == keys[..at].has(known) }
+    invariant every probe: Text {
+      if finds_one_at_most(probe, keys) {
+        filed_count(filed, probe)
+          == filed_count(old filed, probe) + Int(keys[..at].any(done => done.starts_with(probe)))
+      }
+    }
+
     invariant has_only_ids_below(filed, id + 1)
     invariant every done in keys[..at] { is_filed(filed, done, id) }
     invariant every known: Text {
@@ -146,6 +197,7 @@ fn sorted_groups(filed: Filed) -> List<Group> {
   }
 
   claim every group in result { filed.get(group.key) == group.ids }
+  claim every probe: Text { grouped_count(result, probe) == filed_count(filed, probe) }
 
   var groups = filed.map((key, ids) => Group { key, ids })
   groups.sort_by(group => group.key[..])
@@ -191,8 +243,15 @@ pub fn Index.ids(self, probe: Str) -> List<Id> {
   @find(probe).flat_map(group => copy group.ids)
 }
 
-// An entry counts once for each key of it that the probe finds.
-pub fn Index.count(self, probe: Str) -> Int { @find(probe).sum(group => group.ids.size) }
+// An entry counts once for each key of it that the probe finds, which is once if the probe is
+// whole.
+pub fn Index.count(self, probe: Str) -> Int {
+  claim result == @ids_under(probe).size
+
+  groups = @find(probe)
+  proof sizes_add_up(groups)
+  groups.sum(group => group.ids.size)
+}
 
 pub type Indexes = Map<(Field, Kind), Index>
 

@@ -1,6 +1,6 @@
 // Works out what any match of a pattern must contain, as lookups that an index can answer.
 import ./entries { Entry, Field }
-import ./indexes { Id, Index, Kind, finds, fragment_size }
+import ./indexes { Id, Index, Kind, finds, fragment_size, is_whole }
 import ./patterns { Token, is_match, matches_from, stands_for }
 import ./symbols { Packed, packed }
 
@@ -11,6 +11,10 @@ pub type Limit = Int where it >= 1
 
 // Every match is found by at least one of the probes. They stand for the tokens `from..to`.
 pub data Lookup { field: Field, kind: Kind, from: Size, to: Size, probes: List<Packed> }
+
+pub spec fn Lookup.has_whole_probes(self) -> Bool {
+  every probe in @probes { is_whole(@kind, probe) }
+}
 
 // The probes for the first `size` of some tokens.
 data Expansion { size: Size, probes: List<Packed> }
@@ -54,12 +58,18 @@ fn each_extended(probes: [Packed], symbols: [Text]) -> List<Packed> {
     }
   }
 
+  claim every longer in result {
+    any probe in probes { longer.bytes.count_of('\t') > probe.bytes.count_of('\t') }
+  }
+
   probes.flat_map(probe => symbols.map(symbol => "{probe}{symbol}\t"))
 }
 
 // Expands tokens from the first on, and stops before one that doesn't fit whole.
 fn expand(tokens: [Token], limit: Limit) -> Expansion {
   claim result.size <= tokens.size and result.probes.size <= limit
+
+  claim every probe in result.probes { probe.bytes.count_of('\t') >= result.size }
 
   // **No class is shortened.** Each token that was taken is there with all of its members.
   claim covers(result.probes, tokens[..result.size])
@@ -72,6 +82,7 @@ fn expand(tokens: [Token], limit: Limit) -> Expansion {
   var probes: List<Packed> = [""]
   for size, token in tokens {
     invariant probes.size <= limit and covers(probes, tokens[..size])
+    invariant every probe in probes { probe.bytes.count_of('\t') >= size }
 
     symbols = choices(token) else return Expansion { size, probes }
     if probes.size * symbols.size > limit { return Expansion { size, probes } }
@@ -85,6 +96,7 @@ fn expand(tokens: [Token], limit: Limit) -> Expansion {
 // Returns the pattern's prefix, its suffix and its fragments, as far as they can be expanded.
 pub fn of_pattern(field: Field, pattern: [Token], limit: Limit) -> List<Lookup> {
   claim every lookup in result { lookup.field == field and lookup.probes.size <= limit }
+  claim every lookup in result { lookup.has_whole_probes() }
 
   // **An index never drops a match.**
   claim every lookup in result { finds_every_match(lookup.kind, lookup.probes, pattern) }
@@ -104,8 +116,6 @@ pub fn of_pattern(field: Field, pattern: [Token], limit: Limit) -> List<Lookup> 
   }
 
   for to in fragment_size..=pattern.size {
-    invariant every lookup in lookups { finds_every_match(lookup.kind, lookup.probes, pattern) }
-
     from = to - fragment_size
     fragment = expand(pattern[from..to], limit)
     if fragment.size == fragment_size {

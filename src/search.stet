@@ -110,6 +110,7 @@ fn Lexicon.offers(edit self, logged: LoggedIndexes, query: Query, limit: Limit) 
 }
 
 fn Lexicon.count(edit self, logged: LoggedIndexes, lookup: Lookup) -> Size {
+  proved require lookup.has_whole_probes()
   claim every image: List<u8> {
     every stored: List<Entry> {
       if (old self).is_sound(image, stored) {

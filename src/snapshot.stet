@@ -126,7 +126,6 @@ pub fn encode(
     }
   }
 
-  prove has_contents(image, contents, entries)
   spec lists = image
   offset = image.size
   pages.add_page(edit image, bytes.encode(contents))
@@ -317,17 +316,32 @@ fn StoredIndex.span(edit self, file: io.File, probe: Str) -> (Size, Size) {
   (from, to)
 }
 
-// An entry counts once for each key of it that the probe finds.
+// Returns how many entries the probe finds, without reading their ids.
 pub fn Snapshot.count(edit self, field: Field, kind: Kind, probe: Str) -> Int {
+  proved require indexes.is_whole(kind, probe)
   claim every image: List<u8> {
     every entries: List<Entry> {
       if (old self).holds(image, entries) {
-        fails io.Error or (succeeds and @holds(image, entries))
+        fails io.Error
+          or (succeeds
+            and @holds(image, entries)
+            and result == indexes.hits(entries, field, kind, probe))
       }
     }
   }
 
-  (from, to) = @indexes[(field, kind)].span(@file, probe)
+  edit index = @indexes[(field, kind)]
+  spec before = index
+  (from, to) = index.span(@file, probe)
+  prove every image: List<u8> {
+    every entries: List<Entry> {
+      if io.holds(@file.name, image) and before.is_in(image, entries, field, kind) {
+        index.is_in(image, entries, field, kind)
+          and to - from == indexes.hits(entries, field, kind, probe)
+      }
+    }
+  }
+
   to - from
 }
 
