@@ -8,7 +8,7 @@ import ./pages { PageSize }
 import ./recent { Recent }
 import ./snapshot { Snapshot }
 
-part search, proofs/search
+part search, proofs/search, proofs/counts
 
 // Every command replays the log, so a change that would make it longer than `max_logged_edits`
 // writes a new snapshot instead. Tests choose smaller numbers.
@@ -47,6 +47,11 @@ pub spec fn Lexicon.is_sound(self, image: [u8], stored: [Entry]) -> Bool {
 }
 
 pub spec fn Lexicon.edits(self) -> [Edit] { @logged + @unsaved }
+
+// Whether `all` is the whole dictionary, sorted, as a full scan would read it.
+pub spec fn is_dictionary(all: [Entry], stored: [Entry], edits: [Edit]) -> Bool {
+  are_ascending(all) and every entry: Entry { all.has(entry) == has_after(stored, edits, entry) }
+}
 
 spec fn is_replayed(recent: Recent, edits: [Edit]) -> Bool {
   every stored: List<Entry> {
@@ -143,6 +148,18 @@ pub fn compact(folder: Path, tuning: Tuning) {
 }
 
 fn Lexicon.write_snapshot(self, folder: Path, page_size: PageSize) {
+  // A new snapshot has exactly the entries that the old one and its edits had.
+  claim before snapshot.encode(all, _, _, _) {
+    every image: List<u8> {
+      every stored: List<Entry> {
+        if @is_sound(image, stored) { is_dictionary(all, stored, @edits()) }
+      }
+    }
+  }
+
+  // The log goes only once that snapshot is saved.
+  claim before edit_log.restart(_, _) { io.save returned _ }
+
   generation = @snapshot.generation + 1
   io.save(snapshot_path(folder), snapshot.encode(@all_entries(), @classes, generation, page_size))
   edit_log.restart(folder, generation)
@@ -203,13 +220,39 @@ fn replay(
 fn Lexicon.has(edit self, entry: Entry) -> Bool { @recent.has(entry, @snapshot.has(entry)) }
 
 pub fn Lexicon.entry_count(self) -> Size {
+  claim every image: List<u8> {
+    every stored: List<Entry> {
+      every all: List<Entry> {
+        if @is_sound(image, stored) and is_dictionary(all, stored, @edits()) { result == all.size }
+      }
+    }
+  } by {
+    nothing_is_miscounted(@recent, all, stored, @edits())
+  }
+
   @snapshot.entry_count() + @recent.added.size - @recent.removed.size
 }
 
 fn Lexicon.all_entries(self) -> List<Entry> {
+  claim every image: List<u8> {
+    every stored: List<Entry> {
+      if @is_sound(image, stored) {
+        fails io.Error or (succeeds and is_dictionary(result, stored, @edits()))
+      }
+    }
+  }
+
   var all = @snapshot.all_entries()
+  spec stored = all
   all.retain(entry => not @recent.removed.has(entry))
   all.append(@recent.added.keys())
+  prove if are_ascending(stored) and @recent.follows(stored, @edits()) {
+    all.all_distinct(entry => entry)
+      and every entry: Entry { all.has(entry) == has_after(stored, @edits(), entry) }
+  } by {
+    unfold @recent.follows(stored, @edits())
+  }
+
   all.sort()
   all
 }

@@ -16,6 +16,7 @@ pub data Plan { chosen: List<Offer>, passed_over: List<Offer> }
 pub fn choose(offers: [Offer], entry_count: Size) -> Plan {
   // The planner makes up no lookup, so whatever it chooses finds every match.
   claim every offer in result.chosen { offers.has(offer) }
+  claim every offer in result.passed_over { offers.has(offer) }
 
   // It scans only if no index has fewer ids to read than there are entries.
   claim result.chosen.is_empty() == every offer in offers { offer.count >= entry_count }

@@ -21,9 +21,18 @@ pub data Answer { plan: Plan, checked: Size, matches: List<Entry> }
 // The logged edits, indexed just as the snapshot is. An added entry's id follows the stored ones.
 data LoggedIndexes { added: Indexes, removed: Indexes }
 
+spec fn LoggedIndexes.are_of(self, recent: Recent) -> Bool {
+  indexes.are_of(@added, recent.added.keys()) and indexes.are_of(@removed, recent.removed.keys())
+}
+
 pub spec fn is_wanted(query: Query, entry: Entry) -> Bool {
   opaque
   every field, pattern in query { patterns.is_match(pattern, entry.sequence(field)) }
+}
+
+// An entry counts once for each of the lookup's probes that finds it.
+pub spec fn true_count(all: [Entry], lookup: Lookup) -> Int {
+  lookup.probes.sum(probe => indexes.hits(all, lookup.field, lookup.kind, probe))
 }
 
 fn is_match(query: Query, entry: Entry) -> Bool {
@@ -50,6 +59,23 @@ pub fn Lexicon.search(edit self, query: Query, method: Method) -> Answer {
         }
       }
     }
+  }
+
+  // **Every count shows every edit.** The plan has the counts that a full scan would give.
+  claim every image: List<u8> {
+    every stored: List<Entry> {
+      every all: List<Entry> {
+        if succeeds
+            and (old self).is_sound(image, stored)
+            and is_dictionary(all, stored, @edits()) {
+          every offer in result.plan.chosen + result.plan.passed_over {
+            offer.count == true_count(all, offer.lookup)
+          }
+        }
+      }
+    }
+  } by {
+    counts_are_true(result.plan.chosen + result.plan.passed_over, @recent, all, stored, @edits())
   }
 
   logged = LoggedIndexes {
@@ -87,6 +113,7 @@ pub fn Lexicon.spelled(edit self, spelling: Str) -> List<Entry> {
 }
 
 fn Lexicon.offers(edit self, logged: LoggedIndexes, query: Query, limit: Limit) -> List<Offer> {
+  proved require logged.are_of(@recent)
   claim if succeeds {
     every offer in result { serves(offer.lookup, query) }
   }
@@ -94,7 +121,8 @@ fn Lexicon.offers(edit self, logged: LoggedIndexes, query: Query, limit: Limit) 
   claim every image: List<u8> {
     every stored: List<Entry> {
       if (old self).is_sound(image, stored) {
-        fails io.Error or (succeeds and @is_sound(image, stored))
+        fails io.Error
+          or (succeeds and @is_sound(image, stored) and are_counted(result, stored, @recent))
       }
     }
   }
@@ -110,20 +138,35 @@ fn Lexicon.offers(edit self, logged: LoggedIndexes, query: Query, limit: Limit) 
 }
 
 fn Lexicon.count(edit self, logged: LoggedIndexes, lookup: Lookup) -> Size {
-  proved require lookup.has_whole_probes()
+  proved require lookup.has_whole_probes() and logged.are_of(@recent)
   claim every image: List<u8> {
     every stored: List<Entry> {
       if (old self).is_sound(image, stored) {
-        fails io.Error or (succeeds and @is_sound(image, stored))
+        fails io.Error
+          or (succeeds
+            and @is_sound(image, stored)
+            and result == net_count(stored, @recent, lookup, lookup.probes))
       }
     }
   }
 
   index = (lookup.field, lookup.kind)
   var count = 0
-  for probe in lookup.probes {
-    count += @snapshot.count(lookup.field, lookup.kind, probe)
-    count += logged.added[index].count(probe) - logged.removed[index].count(probe)
+  for done, probe in lookup.probes {
+    invariant every image: List<u8> {
+      every stored: List<Entry> {
+        if (old self).is_sound(image, stored) {
+          @is_sound(image, stored)
+            and count == net_count(stored, @recent, lookup, lookup.probes[..done])
+        }
+      }
+    }
+
+    added = logged.added[index].count(probe)
+    removed = logged.removed[index].count(probe)
+    prove added == indexes.hits(@recent.added.keys(), lookup.field, lookup.kind, probe)
+    prove removed == indexes.hits(@recent.removed.keys(), lookup.field, lookup.kind, probe)
+    count += @snapshot.count(lookup.field, lookup.kind, probe) + added - removed
   }
 
   count
@@ -136,7 +179,7 @@ fn Lexicon.find(
   lookup: Lookup,
   query: ProofOnly<Query>,
 ) -> List<Id> {
-  proved require indexes.are_of(logged.added, @recent.added.keys()) and serves(lookup, query)
+  proved require logged.are_of(@recent) and serves(lookup, query)
   claim every image: List<u8> {
     every stored: List<Entry> {
       if (old self).is_sound(image, stored) {
@@ -194,7 +237,7 @@ fn Lexicon.candidates(
   query: ProofOnly<Query>,
   plan: Plan,
 ) -> List<Id> {
-  proved require indexes.are_of(logged.added, @recent.added.keys())
+  proved require logged.are_of(@recent)
   proved require every offer in plan.chosen { serves(offer.lookup, query) }
   claim if succeeds { are_rising(result) }
   claim every image: List<u8> {

@@ -131,7 +131,6 @@ pub fn encode(
   pages.add_page(edit image, bytes.encode(contents))
   image.put_le64(u64(offset))
   proof lists_stay(lists, image, contents, entries)
-  prove little_endian(image[image.size - footer_size..]) == offset
   prove pages.has_value(image, offset, image.size - footer_size, contents)
   image
 }
