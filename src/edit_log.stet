@@ -46,6 +46,55 @@ pub fn encode_head(head: Head) -> List<u8> {
   image
 }
 
+// The bytes of a log, which are the same however its edits were split among changes.
+spec fn records_of(edits: [Edit]) -> [u8] { edits.flat_map(each => bytes.written(each)) }
+
+fn encode_records(edits: [Edit]) -> List<u8> {
+  claim result == records_of(edits)
+
+  var records = List<u8>()
+  for each in edits { bytes.encode_to(each, edit records) }
+  records
+}
+
+fn decode_records(log: [u8]) -> List<Edit>? {
+  // A log reads back as the edits that were written to it, in order.
+  claim every logged: List<Edit> {
+    if log == records_of(logged) { result == logged }
+  }
+
+  var edits = List<Edit>(), at = 0
+  while at < log.size {
+    invariant every logged: List<Edit> {
+      if log == records_of(logged) { edits.is_prefix_of(logged) and at == records_of(edits).size }
+    }
+
+    prove every logged: List<Edit> {
+      if log == records_of(logged) {
+        edits.size < logged.size and appears_at(log, bytes.written(logged[edits.size]), at)
+      }
+    }
+
+    edits.push(try bytes.try_decode_at<Edit>(log, edit at))
+  }
+
+  prove every logged: List<Edit> {
+    if log == records_of(logged) { edits.size == logged.size }
+  } by {
+    next_record(logged, edits.size)
+  }
+
+  edits
+}
+
+proof fn next_record(edits: [Edit], done: Int) {
+  require 0 <= done <= edits.size
+  claim if done < edits.size {
+    bytes.written(edits[done]).size > 0
+      and appears_at(records_of(edits), bytes.written(edits[done]), records_of(edits[..done]).size)
+  }
+}
+
 // Returns the committed edits that follow the snapshot of this generation.
 pub fn read(folder: Path, generation: Size) -> (Head, List<Edit>) {
   head_file = io.open("{folder}/head")
@@ -59,12 +108,7 @@ pub fn read(folder: Path, generation: Size) -> (Head, List<Edit>) {
   file = io.open("{folder}/log")
   log = file.read_exact(0, head.log_size) else fail damage(file, file.size())
   if crc.crc32c(0, log) != head.log_checksum { fail damage(file, 0) }
-  var edits = List<Edit>(), at = 0
-  while at < log.size {
-    edits.push(bytes.try_decode_at<Edit>(log, edit at) else fail damage(file, 0))
-  }
-
-  (head, edits)
+  (head, decode_records(log) else fail damage(file, 0))
 }
 
 // Commits all of the edits or none of them.
@@ -72,8 +116,11 @@ pub fn append(folder: Path, head: Head, edits: [Edit]) {
   // The head never points at bytes that a power cut could take away.
   claim before io.save(_, _, _) { io.File.sync returned _ }
 
-  var records = List<u8>()
-  for each in edits { bytes.encode_to(each, edit records) }
+  // The committed edits are never cut off or written over.
+  claim before io.File.resize(_, size) { size == head.log_size }
+  claim before io.File.write_at(_, at, data) { at == head.log_size and data == records_of(edits) }
+
+  records = encode_records(edits)
   file = io.open_to_write("{folder}/log")
   file.resize(head.log_size)
   file.write_at(head.log_size, records)

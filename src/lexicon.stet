@@ -29,6 +29,8 @@ pub type Lexicon {
 }
   claim is_replayed(@recent, @logged + @unsaved)
 
+  claim every pub method except [apply] { @edits() == (old self).edits() }
+
   // No method spoils a sound lexicon. In particular, none logs an edit that changes nothing.
   claim every pub method {
     every image: List<u8> {

@@ -32,7 +32,6 @@ proof fn nothing_is_miscounted(recent: Recent, all: [Entry], stored: [Entry], ed
   } by {
     once_each(all, entry)
     once_each(stored, entry)
-    once_each(recent.removed.keys(), entry)
   }
 }
 
