@@ -95,6 +95,8 @@ proof fn next_record(edits: [Edit], done: Int) {
   }
 }
 
+fn log_path(folder: Path) -> Path { "{folder}/log" }
+
 // Returns the committed edits that follow the snapshot of this generation.
 pub fn read(folder: Path, generation: Size) -> (Head, List<Edit>) {
   head_file = io.open("{folder}/head")
@@ -105,7 +107,7 @@ pub fn read(folder: Path, generation: Size) -> (Head, List<Edit>) {
   if head.generation < generation { return (Head { generation }, []) }
   if head.log_size == 0 { return (head, []) }
 
-  file = io.open("{folder}/log")
+  file = io.open(log_path(folder))
   log = file.read_exact(0, head.log_size) else fail damage(file, file.size())
   if crc.crc32c(0, log) != head.log_checksum { fail damage(file, 0) }
   (head, decode_records(log) else fail damage(file, 0))
@@ -121,7 +123,7 @@ pub fn append(folder: Path, head: Head, edits: [Edit]) {
   claim before io.File.write_at(_, at, data) { at == head.log_size and data == records_of(edits) }
 
   records = encode_records(edits)
-  file = io.open_to_write("{folder}/log")
+  file = io.open_to_write(log_path(folder))
   file.resize(head.log_size)
   file.write_at(head.log_size, records)
   file.sync()
@@ -135,5 +137,10 @@ pub fn append(folder: Path, head: Head, edits: [Edit]) {
 // Starts an empty log to follow the snapshot of this generation.
 pub fn restart(folder: Path, generation: Size) {
   io.save("{folder}/head", encode_head(Head { generation }))
-  io.remove("{folder}/log")
+  io.remove(log_path(folder))
+}
+
+// The log is whole, but isn't one that could follow the snapshot.
+pub fn mismatch(folder: Path) -> pages.Damaged {
+  pages.Damaged { file: log_path(folder).display(), offset: 0 }
 }

@@ -259,5 +259,14 @@ fn Lexicon.all_entries(self) -> List<Entry> {
   all
 }
 
-// Fails if any part of the snapshot is damaged. The log was checked as it was read.
-pub fn Lexicon.check(self) { @snapshot.check() }
+// Fails if any part of the snapshot is damaged, or if the log can't be the one that follows it. The
+// log's own bytes were checked as it was read.
+pub fn Lexicon.check(self, folder: Path) {
+  claim every image: List<u8> {
+    every stored: List<Entry> {
+      if succeeds and @snapshot.holds(image, stored) { @is_sound(image, stored) }
+    }
+  }
+
+  if not recent.can_follow(@snapshot.check(), @logged + @unsaved) { fail edit_log.mismatch(folder) }
+}

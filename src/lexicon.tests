@@ -150,7 +150,7 @@ test "logged edits give the plan and the counts that a new snapshot would" (
   }
 }
 
-fn open_and_check() { open("d").check() }
+fn open_and_check() { open("d").check("d") }
 
 test "whichever byte of the snapshot is damaged, check says so and no search is wrong" {
   create("d")
@@ -193,4 +193,33 @@ test "a power cut leaves every confirmed change, and all or none of the next" {
 
   add_all(["g\tg"])
   expect open("d").entry_count() == left.size + 1
+}
+
+// Such a log has good checksums. It comes of copying files between two lexicons.
+test "check notices a log with an edit that changes nothing" {
+  create("d")
+  add_all(["a\ta", "b\tb", "c\tc", "d\td"])
+  [stored, missing] = samples.listed(["a\ta", "e\te"]) else panic("there are two")
+  logs: List<List<Edit>> = [
+    [:add(stored)],
+    [:remove(missing)],
+    [:add(missing), :add(missing)],
+    [:remove(stored), :remove(stored)],
+  ]
+
+  edit_log.append("d", open("d").head, logs[each(0..logs.size)])
+  expect open_and_check() fails pages.Damaged { file: "d/log", .. }
+}
+
+test "check accepts a log whose edits undo each other" {
+  create("d")
+  add_all(["a\ta", "b\tb", "c\tc", "d\td"])
+  [stored, missing] = samples.listed(["a\ta", "e\te"]) else panic("there are two")
+  edit_log.append("d", open("d").head, [
+    :remove(stored),
+    :add(missing),
+    :add(stored),
+    :remove(missing),
+  ])
+  expect open_and_check() succeeds
 }

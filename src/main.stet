@@ -137,7 +137,7 @@ fn search(folder: Path, options: Search) {
 
 fn check(folder: Path) {
   words = lexicon.open(folder)
-  words.check()
+  words.check(folder)
   entry_count = words.entry_count().with_noun("entry", "entries")
   Console.print("ok: {entry_count}, {words.logged.size.with_noun("logged edit", "logged edits")}")
 }

@@ -1,6 +1,6 @@
 // How the lexicon differs from its snapshot, once the log has been replayed.
 import ./edit_log { Edit, all_take_effect, has_after }
-import ./entries { Entry }
+import ./entries { Entry, are_ascending }
 
 // `added` has only entries that the snapshot lacks, and `removed` only ones that it has. So a count
 // is the snapshot's, plus that of `added`, less that of `removed`.
@@ -63,4 +63,42 @@ pub fn Recent.remove(edit self, entry: Entry) {
   }
 
   if not @added.swap_remove(entry) { @removed.add(entry) }
+}
+
+// Whether these edits could have been logged after a snapshot of these entries.
+pub fn can_follow(stored: [Entry], edits: [Edit]) -> Bool {
+  proved require are_ascending(stored)
+  claim result == all_take_effect(stored, edits)
+
+  var recent = Recent()
+  for done, each in edits {
+    invariant all_take_effect(stored, edits[..done]) and recent.follows(stored, edits[..done])
+
+    proof first_ones_take_effect(stored, edits, done + 1)
+    match each {
+      :add(entry) => {
+        if recent.has(entry, is_among(stored, entry)) { return false }
+        recent.add(entry)
+      }
+      :remove(entry) => {
+        if not recent.has(entry, is_among(stored, entry)) { return false }
+        recent.remove(entry)
+      }
+      :define_class(_, _) | :drop_class(_) => {}
+    }
+  }
+
+  true
+}
+
+fn is_among(stored: [Entry], wanted: Entry) -> Bool {
+  proved require are_ascending(stored)
+  claim result == stored.has(wanted)
+
+  stored.get(stored.partition_point(entry => entry < wanted)) == wanted
+}
+
+proof fn first_ones_take_effect(stored: [Entry], edits: [Edit], count: Int) {
+  require 0 <= count <= edits.size
+  claim if all_take_effect(stored, edits) { all_take_effect(stored, edits[..count]) }
 }

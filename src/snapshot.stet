@@ -374,12 +374,24 @@ pub fn Snapshot.find(edit self, field: Field, kind: Kind, probe: Str) -> List<Id
   found
 }
 
-// Reads every page, and fails unless each index is the one that the entries would be given now.
-pub fn Snapshot.check(self) {
+// Reads every page, and returns the entries. It fails unless they're in order, and each index is
+// the one that they would be given now.
+pub fn Snapshot.check(self) -> ignorable List<Entry> {
+  claim if succeeds { are_ascending(result) }
+  claim every image: List<u8> {
+    every entries: List<Entry> {
+      if succeeds and @holds(image, entries) { result == entries }
+    }
+  }
+
   entries = @all_entries()
+  is_in_order = every at in 1..entries.size { entries[at - 1] < entries[at] }
+  if not is_in_order { fail damage(@file, 0) }
   for (field, kind), index in @indexes {
     (rows, ids) = rows_and_ids(Index(entries, field, kind))
     index.rows.check_equals(@file, rows)
     index.ids.check_equals(@file, ids)
   }
+
+  entries
 }

@@ -57,3 +57,8 @@ test "check notices an index that's whole but belongs to other entries" {
   io.save("snapshot", ours[..first_index] + theirs[first_index..])
   expect open("snapshot").check() fails pages.Damaged { .. }
 }
+
+test "check notices entries that are out of order or repeated" {
+  save(samples.listed(["a\ta", "b\tb", each("b\tb", "b\ta", "a\tb")]), 2)
+  expect open("snapshot").check() fails pages.Damaged { .. }
+}
