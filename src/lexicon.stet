@@ -211,6 +211,15 @@ fn replay(
   proved require is_replayed(recent, earlier)
   claim is_replayed(recent, earlier + [change])
 
+  // A class is kept whole, until an edit names it again.
+  claim every name: Text {
+    match change {
+      :define_class(defined, members) if defined == name => classes.get(name) == members
+      :drop_class(dropped) if dropped == name => not classes.has(name)
+      else => classes.get(name) == (old classes).get(name)
+    }
+  }
+
   match change {
     :add(entry) => recent.add(entry)
     :remove(entry) => recent.remove(entry)

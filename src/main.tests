@@ -121,6 +121,24 @@ test "a removal takes one pronunciation, or all of exactly that word" with scena
   })
 }
 
+test "a removal never reads a word as a pattern" with scenarios {
+  with_words(() => {
+    word = each("c?t", "c*", "[vowel]", "???")
+    _ = output("add '{word}' K")
+    expect output("remove '{word}'") == "removed 1 entry\n" and found("").size == 9
+  })
+}
+
+test "a class of thousands stays whole in the log and in the snapshot" with scenarios {
+  with_words(() => {
+    members = "{List.filled_by(3000, n => "X{n}").join(" ")} CH"
+    _ = output("class many '{members}'")
+    if each(false, true) { _ = output("compact") }
+    expect output("classes").starts_with("many\t{members}\n")
+    expect found("-s '* AE [many] IH *' --expand {each(64, 3001)}") == ["catching"]
+  })
+}
+
 test "half of a sound matches nothing" with scenarios {
   with_words(() => {
     expect found("-s '* CH *'") == ["catching"]

@@ -91,7 +91,11 @@ fn read_plain_token(symbol: Str) -> Token {
 }
 
 fn find_class(name: Str, classes: Classes) -> Class {
-  // A pattern gets the whole of the class that it names.
+  // A pattern gets the whole of the class that it names, and nothing else.
+  claim if succeeds {
+    classes.has(name) and every member in result.members { classes[name].has(member) }
+  }
+
   claim if succeeds {
     classes.has(name) and every member in classes[name] { result.members.has(member) }
   }

@@ -36,6 +36,23 @@ pub spec fn is_match(pattern: [Token], symbols: [[u8]]) -> Bool {
   matches_from(pattern, 0, symbols, 0)
 }
 
+// A pattern of literals matches just the sequence that it spells.
+pub proof fn literals_match_themselves(
+  pattern: [Token],
+  spelled: [[u8]],
+  symbols: [[u8]],
+  from: Int,
+) {
+  require pattern.size == spelled.size, 0 <= from <= pattern.size, from <= symbols.size
+  require every at, token in pattern { token is :literal(symbol) and symbol == spelled[at] }
+  claim matches_from(pattern, from, symbols, from) == (symbols[from..] == spelled[from..])
+  decreases pattern.size - from
+
+  if from < pattern.size and from < symbols.size {
+    literals_match_themselves(pattern, spelled, symbols, from + 1)
+  }
+}
+
 fn Token.accepts(self, symbol: Str) -> Bool {
   claim result == stands_for(self, symbol)
 

@@ -108,8 +108,29 @@ pub fn Lexicon.search(edit self, query: Query, method: Method) -> Answer {
 
 // Returns every pronunciation of a word.
 pub fn Lexicon.spelled(edit self, spelling: Str) -> List<Entry> {
-  pattern = symbols.unpack(spelling).map(letter => Token.literal(letter))
-  @search(Map.of_pairs([(Field.spelling, pattern)]), :indexes(1)).matches
+  // `remove` takes what this finds, so it mustn't find any other word.
+  claim every image: List<u8> {
+    every stored: List<Entry> {
+      if succeeds and (old self).is_sound(image, stored) {
+        every entry: Entry {
+          result.has(entry)
+            == (has_after(stored, @edits(), entry)
+              and entry.sequence(:spelling) == symbols.unpacked(spelling))
+        }
+      }
+    }
+  }
+
+  letters = symbols.unpack(spelling)
+  pattern = letters.map(letter => Token.literal(letter))
+  query: Query = Map.of_pairs([(Field.spelling, pattern)])
+  prove every entry: Entry {
+    is_wanted(query, entry) == (entry.sequence(:spelling) == letters)
+  } by {
+    patterns.literals_match_themselves(query[Field.spelling], letters, entry.sequence(:spelling), 0)
+  }
+
+  @search(query, :indexes(1)).matches
 }
 
 fn Lexicon.offers(edit self, logged: LoggedIndexes, query: Query, limit: Limit) -> List<Offer> {
