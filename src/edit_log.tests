@@ -46,3 +46,16 @@ test "a changed byte or a missing end is damage, even in the last edit" {
   if each(true, false) { Fs.files[name][at] ^= 1 } else { Fs.files[name].truncate(at) }
   expect read("d", 3) fails pages.Damaged { .. }
 }
+
+test "a log that passes its checksum but doesn't hold edits is damage" {
+  start_with(some_edits())
+  log = Fs.files["d/log"] + [0xff]
+  io.save("d/log", log)
+  io.save("d/head", encode_head(Head {
+    generation: 3,
+    log_size: log.size,
+    log_checksum: crc.crc32c(0, log),
+  }))
+
+  expect read("d", 3) fails pages.Damaged { .. }
+}

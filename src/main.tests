@@ -89,6 +89,10 @@ test "a class that's too large is left whole for the final check" with scenarios
 
       """
 
+    // A lookup at the same place in the spelling doesn't expand it.
+    expect output("search -w 'ca*' -s 'K [vowel] *' --expand 6")
+      .contains("# leave [vowel] in sounds")
+
     // Only the last of these members is in any word, and by default 64 can be expanded.
     for size in [64, 65] {
       _ = output("class many {List.filled_by(size - 1, n => "X{n}").join(" ")} CH")
@@ -144,6 +148,17 @@ test "half of a sound matches nothing" with scenarios {
     expect found("-s '* CH *'") == ["catching"]
       and found("-s '? ? ?'") == ["cat", "read", "read", "sing"]
     expect found("-s '{each("* C *", "* G", "A *", "* I H *")}'") == []
+  })
+}
+
+test "an accent is the same however it's typed, in sounds and classes too" with scenarios {
+  with_words(() => {
+    (stored, asked) = each(("e\u{301}", "\u{e9}"), ("\u{e9}", "e\u{301}"))
+    _ = output("add th{stored} T {stored}")
+    _ = output("class ferm{stored} {stored}")
+    expect found("-w 'th{asked}' -s '{each("T {asked}", "T [ferm{asked}]")}'") == ["th\u{e9}"]
+    expect output("remove th{asked} T {asked}") == "removed 1 entry\n"
+    expect output("drop-class ferm{asked}") == ""
   })
 }
 
@@ -229,6 +244,37 @@ fn with_snapshot_and_log(scene: fn()) {
   })
 }
 
+// A writer that built on damage would save it under good checksums.
+test "no command reads past a damaged log, or writes over it" with scenarios {
+  with_snapshot_and_log(() => {
+    name = each("d/head", "d/log")
+    whole = read_file_bytes(name) else panic("the file is there")
+    write_file(name, each(whole[..whole.size - 1] + [whole[whole.size - 1] ^ 1], []))
+    before = stored_files()
+    for command in Change.all.map(change => change.arguments)
+        + ["d search", "d classes", "d check"] {
+      result = run_command(command)
+      expect result.exit_code == 3 and result.stdout == ""
+      expect result.stderr.starts_with("lexicon: {name} is damaged") and stored_files() == before
+    }
+  })
+}
+
+test "damaged entries are never compacted into a new snapshot" with scenarios {
+  with_snapshot_and_log(() => {
+    var image = read_file_bytes("d/snapshot") else panic("there's a snapshot")
+    at = image.find_bytes("c\ta\tt\t") else panic("the entries come first")
+    image[at] = 'b'
+    write_file("d/snapshot", image)
+    before = stored_files()
+    expect run_command("d compact").exit_code == 3 and stored_files() == before
+  })
+}
+
+fn stored_files() -> List<List<u8>?> {
+  ["d/snapshot", "d/head", "d/log"].map(name => read_file_bytes(name))
+}
+
 table Change | arguments: Str {
   add        | "d add cuttg K AH T G"
   load       | "d load more"
@@ -255,6 +301,12 @@ test "whatever fails, compacting loses nothing" with scenarios { check_faults(:c
 
 test "whatever fails, a lexicon can still be made" with scenarios {
   scenarios.run(main, autostart: false, () => check_all_or_nothing("d init", reads: ["d check"]))
+}
+
+test "of two inits at once, one makes the lexicon and the other is refused" with scenarios {
+  scenarios.run(main, autostart: false, () => check_concurrent("d init", "d init", reads: [
+    "d check",
+  ]))
 }
 
 test "two changes at once act as if one ran after the other" (first: Change, second: Change)

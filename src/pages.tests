@@ -48,3 +48,15 @@ test "a position past the end is damage" {
   expect list.page_with(io.open("list"), 2) fails Damaged { .. }
   expect range_of(list, 1, 3) fails Damaged { .. }
 }
+
+test "a page that passes its checksum but has the wrong number of items is damage" {
+  bounds = saved([1, 2, 3], 2).extent.bounds
+  list = open<u16>(Extent { size: 4, page_size: 2, bounds })
+  expect list.page_with(io.open("list"), 2) fails Damaged { .. }
+}
+
+test "a list isn't equal to its first pages alone" {
+  list = saved([1, 2, 3, 4], 2)
+  expect list.check_equals(io.open("list"), [1, 2, 3, 4]) succeeds
+  expect list.check_equals(io.open("list"), [1, 2]) fails Damaged { .. }
+}
