@@ -43,3 +43,5 @@
   entries or a damaged log can't be mended.
 - A backup is the whole folder, copied while nobody edits. An older `head` put back by itself isn't
   noticed as damage: it takes the lexicon back to fewer edits.
+- Files from two lexicons mustn't be mixed, since their checksums can still pass. `check` reports a
+  log that adds an entry which is there or removes one which isn't. Other commands don't look.

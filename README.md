@@ -40,7 +40,7 @@ Each is written `lexicon FOLDER COMMAND`.
 | `search [-w SPELLING] [-s SOUNDS]` | Prints the plan and the matches. With no pattern it prints everything, in a form that `load` reads |
 | `search … --expand N` | Expands classes to at most N keys for each lookup, in place of 64 |
 | `search … --scan` | Uses no index |
-| `check` | Reads all the data, and compares each stored index with the entries |
+| `check` | Reads all the data, and compares each stored index and logged edit with the entries |
 | `compact` | Folds the log into the snapshot and rebuilds the indexes, which also mends a damaged one |
 
 It exits with 1 if it refuses what it was given, with 2 for a wrong command line, and with 3 if a
@@ -68,24 +68,44 @@ With 135,000 entries, the search above takes about 10 ms, a full scan 50 ms and 
 a second. With a million, they take about 40 ms, 0.4 s and 5 s, and the last needs 0.5 GB of memory.
 
 ## What's proved, and what's tested
+The proofs are about calls that return. They don't rule out a panic, or running out of memory.
+
+A lexicon is *sound* if its snapshot's file reads as it was encoded, its stored entries are sorted
+with none repeated, and each logged edit adds an entry that was missing or removes one that was
+there. Proved, for every sound lexicon and every pattern:
+- A search returns exactly the entries that match, sorted and each once, whichever lookups it makes.
+  That covers reading pages, the stored indexes, combining lookups and the logged edits. It can fail
+  only if a file can't be read.
+- Each count in the plan, and the number of entries, is what a full scan would count.
+- Adding or removing an entry does so, changes no other entry, and leaves the lexicon sound. An
+  addition or a removal that would change nothing isn't recorded.
+- Looking up a word, as `remove` does, finds all of its pronunciations and no other word's.
+- A new snapshot is encoded from exactly the lexicon's entries, sorted and each once.
+
 Proved, for every input:
-- The final check accepts exactly the sequences that a pattern describes, comparing whole symbols,
-  and a search returns only entries that pass it.
-- If an entry matches, every lookup taken from the pattern finds it in an index that's built in
-  memory. The planner chooses only among the lookups that it's offered, starting from the lowest
-  count.
-- A class that's expanded is there with every member, and no lookup has more keys than the limit.
-- In the record of recent edits, adding a missing entry or removing a present one has just that
-  effect, and touches no other entry.
-- The log is synced before the head commits an addition to it.
+- Encoded entries open again as those entries, with a right index of every kind, as long as the file
+  reads as it was encoded. A log's bytes decode as the edits that were encoded, in order.
+- If a snapshot's file reads as it was encoded and `check` passes, the lexicon is sound.
+- The final check accepts exactly the sequences that a pattern describes, comparing whole symbols. A
+  search returns only entries that pass it, even if the lexicon isn't sound.
+- Symbols unpack just as they were packed, and a packed prefix matches only whole symbols. So once
+  text has been split into sounds, none is split again or joined to another.
+- Replaying an edit keeps all the members of a class, and a pattern gets just those members. A class
+  that's expanded is there with every one, and no lookup has more keys than the limit.
+- The planner chooses only among the lookups that it's offered, starting from the lowest count.
+- An addition to the log is written after the committed edits, and synced before the head commits
+  it. The log is started again only after the new snapshot is saved.
 
 Only tested:
-- Splitting text into symbols, unpacking stored symbols, reading patterns, and printing.
-- That the planner offers every prefix, suffix and fragment that it could.
-- Saving an index and reading it back, combining lookups, and keeping counts in step with the log.
-  Whole searches are compared with a plain model on generated dictionaries, and with regular
-  expressions on 135,000 entries.
+- Where text is split into letters and sounds, reading patterns and listings, and printing. So is
+  what each command asks of the lexicon, such as which pronunciation `remove` takes.
+- That the planner offers every prefix, suffix and fragment that it could, and lists them all.
+- That one run's files hold what an earlier run encoded, which is what keeps a lexicon sound between
+  commands. So is reading the classes back from a snapshot. Whole searches are compared with a plain
+  model on generated dictionaries, and with regular expressions on 135,000 entries.
 - That a change is made wholly or not at all, and lasts once it's confirmed, through kills, power
   cuts, failing disks and other commands that run at the same time.
+- That damage is reported, and never saved under new checksums.
 
-Checked at run time: the checksums of the head, the log and each page that's read.
+Checked at run time: the checksums of the head, the log and each page that's read, and that no typed
+symbol holds a tab as it's packed.

@@ -27,8 +27,8 @@ pub type Lexicon {
   pub readonly logged: List<Edit>,
   unsaved: List<Edit> = [],
 }
+  // `recent` is just how the edits leave the snapshot, and only `apply` adds to them.
   claim is_replayed(@recent, @logged + @unsaved)
-
   claim every pub method except [apply] { @edits() == (old self).edits() }
 
   // No method spoils a sound lexicon. In particular, none logs an edit that changes nothing.
@@ -42,7 +42,7 @@ pub type Lexicon {
     }
   }
 
-// The condition of the claims below: the snapshot's file has read as `image`, which was encoded
+// The condition of most claims here: the snapshot's file has read as `image`, which was encoded
 // from the sorted entries `stored`, and every edit since then changed something.
 pub spec fn Lexicon.is_sound(self, image: [u8], stored: [Entry]) -> Bool {
   @snapshot.holds(image, stored) and are_ascending(stored) and all_take_effect(stored, @edits())

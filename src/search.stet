@@ -91,7 +91,6 @@ pub fn Lexicon.search(edit self, query: Query, method: Method) -> Answer {
   plan = planner.choose(offers, @entry_count())
   ids = @candidates(logged, proof_only(query), plan)
   var found = @final_check(query, ids)
-  spec passed = found.matches
   prove every stored: List<Entry> {
     if are_ascending(stored)
         and all_take_effect(stored, @edits())
