@@ -231,6 +231,21 @@ test "a damaged index is reported, and compacting mends it" with scenarios {
   })
 }
 
+// The first build wrote these, with cat, cut and [vowel] in the snapshot. The log adds coat and
+// [stop], and removes cut.
+const first_format = embed "first_format/"
+
+test "a lexicon that the first build wrote can be searched and edited" with scenarios {
+  scenarios.run(main, autostart: false, () => {
+    for (name, contents) in first_format { write_file("d/{name}", contents) }
+    expect output("check") == "ok: 2 entries, 3 logged edits\n"
+    _ = output("add kite K AY T")
+    if each(false, true) { _ = output("compact") }
+    expect found("-s 'K [vowel] [stop]'") == ["cat", "coat"] and found("").size == 3
+    expect output("classes") == "stop\tK T\nvowel\tAE AH OW\n"
+  })
+}
+
 // Between them, these show the entries, the class and what the indexes find.
 const reads: List<Text> = ["d search", "d search -w 'c*g' -s '* K [vowel] T *'"]
 

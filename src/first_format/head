@@ -1,0 +1,1 @@
+ФЮ,ѓ6F2eЮ=JВuй
