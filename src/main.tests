@@ -286,6 +286,27 @@ test "damaged entries are never compacted into a new snapshot" with scenarios {
   })
 }
 
+test "a colleague's snapshot isn't taken to follow our log" with scenarios {
+  with_words(() => {
+    for name in ["snapshot", "head", "log"] { copy_file(name, from: "d", to: "theirs") }
+    expect run_command("theirs add dog D AO G").exit_code == 0
+    expect run_command("theirs compact").exit_code == 0
+    if each(false, true) { _ = output("compact") }
+    _ = output("add {each("dog D AO G", "owl AW L")}")
+
+    copy_file("snapshot", from: "theirs", to: "d")
+    before = stored_files()
+    for command in ["search", "check", "compact", "add eel IY L"] {
+      result = run_command("d {command}")
+      expect result.exit_code == 3 and result.stdout == "" and stored_files() == before
+    }
+  })
+}
+
+fn copy_file(name: Str, from: Str, to: Str) {
+  write_file("{to}/{name}", read_file_bytes("{from}/{name}") else panic("the file is there"))
+}
+
 fn stored_files() -> List<List<u8>?> {
   ["d/snapshot", "d/head", "d/log"].map(name => read_file_bytes(name))
 }
