@@ -223,3 +223,56 @@ test "check accepts a log whose edits undo each other" {
   ])
   expect open_and_check() succeeds
 }
+
+data State { entries: List<Entry>, classes: Classes }
+
+fn state_of(folder: Path) -> State {
+  lexicon = open(folder)
+  State { entries: lexicon.all_entries(), classes: lexicon.classes }
+}
+
+fn Step.as_edit(self) -> Edit {
+  match self {
+    :add(word) => :add(word.entry())
+    :remove(word) => :remove(word.entry())
+    :define(name, member) => :define_class("{name}", [member.sound])
+    :drop(name) => :drop_class("{name}")
+  }
+}
+
+data Turn { steps: List<Step>, compacts: Bool }
+type Turns = List<Turn> where it.size <= 3
+
+// Makes a lexicon, and returns each state that it has been in.
+fn history(folder: Path, turns: [Turn]) -> List<State> {
+  create(folder)
+  var states: List<State> = [state_of(folder)]
+  for turn in turns {
+    change(
+      folder,
+      small(),
+      (edit lexicon) => for step in turn.steps { lexicon.apply(step.as_edit()) },
+    )
+
+    if turn.compacts { compact(folder, small()) }
+    states.push(state_of(folder))
+  }
+
+  states
+}
+
+test "a snapshot from another copy is refused, unless it loses no edit and makes up no state" (
+  common: Turns,
+  ours: Turns,
+  theirs: Turns,
+) {
+  our_states = history("ours", common + ours)
+  their_states = history("theirs", common + theirs)
+  latest = our_states[our_states.size - 1]
+  io.copy_file("theirs/snapshot", "ours/snapshot")
+  seen = state_of("ours") catch pages.Damaged(_) { return }
+
+  // Either nothing changed, or their copy went on from where ours stopped.
+  expect seen == latest or (their_states.has(latest) and their_states.has(seen))
+  expect open("ours").check("ours") succeeds
+}
