@@ -6,6 +6,11 @@
   spelling, `sh` is two symbols, since nothing says which letters of a word spell which sound.
 - **What is a small class?** The spec gives no size. A class is expanded while the lookup that it's
   in needs at most 64 keys, and a search can choose another limit.
+- **Should an older `head`, put back by itself, be reported?** If it's the one that the snapshot
+  replaced, or any since, the lexicon goes back to fewer edits, `check` says ok, and the next edit
+  writes over the rest. Those are the very files that a kill leaves just before a commit. Telling
+  the two apart would take one more write after each commit, and an older log put back with the head
+  would still pass.
 
 ## Rules that must always hold
 1. A search finds exactly the words that reading the whole dictionary would: an index never drops
@@ -41,7 +46,7 @@
 - Writers take turns. A search waits for a writer that's at work, and then sees one fixed state.
 - A search notices damage only in the pages that it reads, and `check` notices it anywhere. Damaged
   entries or a damaged log can't be mended.
-- A backup is the whole folder, copied while nobody edits. An older `head` put back by itself isn't
-  noticed as damage: it takes the lexicon back to fewer edits.
-- Files from two lexicons mustn't be mixed, since their checksums can still pass. `check` reports a
-  log that adds an entry which is there or removes one which isn't. Other commands don't look.
+- A backup is the whole folder, copied while nobody edits.
+- Every command refuses a head and a snapshot that don't belong together, with exit code 3. Files
+  that the first build wrote aren't tied like that until their next snapshot, so `check` and then
+  `compact` such a lexicon. The first build reports damage in one that has been tied.

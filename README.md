@@ -62,7 +62,7 @@ accents is a symbol. Sounds are parted by spaces, so `tʃ` is one symbol and `t 
   reads only the pages that it needs.
 - `log` has the edits since then, which each search indexes in memory and adds to the stored counts.
   A change that would take it past 1,000 edits writes a new snapshot instead.
-- `head` says how much of the log is committed.
+- `head` says how much of the log is committed, and which snapshot it follows.
 
 With 135,000 entries, the search above takes about 10 ms, a full scan 50 ms and a new snapshot under
 a second. With a million, they take about 40 ms, 0.4 s and 5 s, and the last needs 0.5 GB of memory.
@@ -105,7 +105,8 @@ Only tested:
   model on generated dictionaries, and with regular expressions on 135,000 entries.
 - That a change is made wholly or not at all, and lasts once it's confirmed, through kills, power
   cuts, failing disks and other commands that run at the same time.
-- That damage is reported, and never saved under new checksums.
+- That damage is reported, and never saved under new checksums, and that a snapshot from another
+  copy is refused if it would lose an edit or doesn't fit the log.
 
 Checked at run time: the checksums of the head, the log and each page that's read, and that no typed
 symbol holds a tab as it's packed.

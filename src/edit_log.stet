@@ -34,8 +34,34 @@ pub spec fn all_take_effect(stored: [Entry], edits: [Edit]) -> Bool {
   }
 }
 
-// `generation` is that of the snapshot which the log continues.
-pub data Head { generation: Size, log_size: Size = 0, log_checksum: u32 = 0 }
+// `generation` and `fingerprint` are those of the snapshot which the log continues.
+pub data Head {
+  generation: Size,
+  log_size: Size = 0,
+  log_checksum: u32 = 0,
+  fingerprint: u64? = none,
+}
+
+// A hash of a snapshot's entries and classes, and the head that was there when it was saved.
+pub data Origin { fingerprint: u64, replaced: Head }
+
+// What a snapshot says about the heads that go with it. `generation` is how many snapshots came
+// before it. The empty one that `init` saves has no origin, and nor has one from the first build.
+pub data Stamp { generation: Size, origin: Origin? = none }
+
+pub fn Stamp.first_head(self) -> Head {
+  Head { generation: @generation, fingerprint: @origin?.fingerprint }
+}
+
+fn Stamp.is_continued_by(self, head: Head) -> Bool {
+  head.generation == @generation and head.fingerprint == @origin?.fingerprint
+}
+
+// Whether the snapshot already has the edits that this head commits.
+fn Stamp.has_replaced(self, head: Head) -> Bool {
+  origin = @origin else return head.fingerprint is none and head.generation < @generation
+  head == origin.replaced
+}
 
 Edit is Bytes
 Head is Bytes
@@ -97,14 +123,23 @@ proof fn next_record(edits: [Edit], done: Int) {
 
 fn log_path(folder: Path) -> Path { "{folder}/log" }
 
-// Returns the committed edits that follow the snapshot of this generation.
-pub fn read(folder: Path, generation: Size) -> (Head, List<Edit>) {
-  head_file = io.open("{folder}/head")
-  head = pages.read_page<Head>(head_file, 0, head_file.size())
-  if head.generation > generation { fail damage(head_file, 0) }
+fn head_path(folder: Path) -> Path { "{folder}/head" }
+
+pub fn read_head(folder: Path) -> Head {
+  file = io.open(head_path(folder))
+  pages.read_page<Head>(file, 0, file.size())
+}
+
+// The head and the snapshot are each whole, but one is from another lexicon or another time.
+pub data Mixed {}
+
+// Returns the committed edits that follow the snapshot with this stamp.
+pub fn read(folder: Path, stamp: Stamp) -> (Head, List<Edit>) {
+  head = read_head(folder)
 
   // A run stopped after it had saved a new snapshot, which has the log's edits in it.
-  if head.generation < generation { return (Head { generation }, []) }
+  if stamp.has_replaced(head) { return (stamp.first_head(), []) }
+  if not stamp.is_continued_by(head) { fail Mixed {} }
   if head.log_size == 0 { return (head, []) }
 
   file = io.open(log_path(folder))
@@ -127,16 +162,19 @@ pub fn append(folder: Path, head: Head, edits: [Edit]) {
   file.resize(head.log_size)
   file.write_at(head.log_size, records)
   file.sync()
-  io.save("{folder}/head", encode_head(Head {
-    generation: head.generation,
-    log_size: head.log_size + records.size,
-    log_checksum: crc.crc32c(head.log_checksum, records),
-  }))
+  io.save(
+    head_path(folder),
+    encode_head(Head {
+      ..head,
+      log_size: head.log_size + records.size,
+      log_checksum: crc.crc32c(head.log_checksum, records),
+    }),
+  )
 }
 
-// Starts an empty log to follow the snapshot of this generation.
-pub fn restart(folder: Path, generation: Size) {
-  io.save("{folder}/head", encode_head(Head { generation }))
+// Starts an empty log to follow the snapshot with this stamp.
+pub fn restart(folder: Path, stamp: Stamp) {
+  io.save(head_path(folder), encode_head(stamp.first_head()))
   io.remove(log_path(folder))
 }
 

@@ -1,7 +1,7 @@
 // A lexicon is a folder with a snapshot, and a log of the edits since then.
 import file_trees
 import io
-import ./edit_log { Edit, Head, all_take_effect, has_after }
+import ./edit_log { Edit, Head, Origin, Stamp, all_take_effect, has_after }
 import ./entries { Entry, are_ascending }
 import ./notation { Classes }
 import ./pages { PageSize }
@@ -66,15 +66,16 @@ pub fn create(folder: Path) {
   _lock = io.lock("{folder}/")
 
   // An earlier try may have stopped between the two saves.
-  first_head = edit_log.encode_head(Head { generation: 0 })
+  stamp = Stamp { generation: 0 }
+  first_head = edit_log.encode_head(stamp.first_head())
   for name in io.list_names(folder) {
     is_left_over =
       file_trees.is_unfinished(name) or (name == "head" and io.read("{folder}/head") == first_head)
     if not is_left_over { fail FolderProblem.not_empty }
   }
 
-  edit_log.restart(folder, 0)
-  io.save(snapshot_path(folder), snapshot.encode([], Map(), 0, snapshot.usual_page_size))
+  edit_log.restart(folder, stamp)
+  io.save(snapshot_path(folder), snapshot.encode([], Map(), stamp, snapshot.usual_page_size))
 }
 
 fn lock(folder: Path, shared: Bool) -> io.Lock {
@@ -103,7 +104,7 @@ fn load(folder: Path) -> Lexicon {
   }
 
   stored = snapshot.open(snapshot_path(folder))
-  (head, logged) = edit_log.read(folder, stored.generation)
+  (head, logged) = edit_log.read(folder, stored.stamp)
   var recent = Recent(), classes = copy stored.classes
   for done, each in logged {
     invariant is_replayed(recent, logged[..done])
@@ -162,9 +163,16 @@ fn Lexicon.write_snapshot(self, folder: Path, page_size: PageSize) {
   // The log goes only once that snapshot is saved.
   claim before edit_log.restart(_, _) { io.save returned _ }
 
-  generation = @snapshot.generation + 1
-  io.save(snapshot_path(folder), snapshot.encode(@all_entries(), @classes, generation, page_size))
-  edit_log.restart(folder, generation)
+  // The head on disk isn't `@head` if the run before this one stopped at the same point.
+  replaced = edit_log.read_head(folder)
+  all = @all_entries()
+  stamp = Stamp {
+    generation: @snapshot.stamp.generation + 1,
+    origin: Origin { fingerprint: snapshot.fingerprint(all, @classes), replaced },
+  }
+
+  io.save(snapshot_path(folder), snapshot.encode(all, @classes, stamp, page_size))
+  edit_log.restart(folder, stamp)
 }
 
 // Returns false if the edit would change nothing. Such an edit isn't logged, which `Recent` relies

@@ -195,7 +195,21 @@ test "a power cut leaves every confirmed change, and all or none of the next" {
   expect open("d").entry_count() == left.size + 1
 }
 
-// Such a log has good checksums. It comes of copying files between two lexicons.
+test "nothing is lost when runs in a row each stop between the snapshot and the head" {
+  create("d")
+  add_all(["a\ta"])
+  head = io.read("d/head")
+  for _ in 0..3 {
+    compact("d", small())
+    io.save("d/head", head)
+    expect open("d").entry_count() == 1
+  }
+
+  add_all(["b\tb"])
+  expect open("d").entry_count() == 2
+}
+
+// Such a log has good checksums. It comes of mixing files that the first build wrote.
 test "check notices a log with an edit that changes nothing" {
   create("d")
   add_all(["a\ta", "b\tb", "c\tc", "d\td"])
@@ -270,7 +284,7 @@ test "a snapshot from another copy is refused, unless it loses no edit and makes
   their_states = history("theirs", common + theirs)
   latest = our_states[our_states.size - 1]
   io.copy_file("theirs/snapshot", "ours/snapshot")
-  seen = state_of("ours") catch pages.Damaged(_) { return }
+  seen = state_of("ours") catch edit_log.Mixed(_) { return }
 
   // Either nothing changed, or their copy went on from where ours stopped.
   expect seen == latest or (their_states.has(latest) and their_states.has(seen))

@@ -5,6 +5,7 @@
 import cli { AnyText }
 import io
 import system
+import ./edit_log
 import ./entries { Entry, Field }
 import ./lexicon { Query, Tuning }
 import ./lookups
@@ -175,6 +176,8 @@ fn main() -> u8 {
       lexicon.FolderProblem(problem) => io.report(1, "lexicon: {options.folder}: {problem.message}")
       pages.Damaged(damage) =>
         io.report(3, "lexicon: {damage.file} is damaged, at or after byte {damage.offset}")
+      edit_log.Mixed(_) =>
+        io.report(3, "lexicon: {options.folder}: the head and the snapshot don't belong together")
       io.Error(error) => io.report(3, "lexicon: {error}")
     }
   }

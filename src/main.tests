@@ -291,14 +291,22 @@ test "a colleague's snapshot isn't taken to follow our log" with scenarios {
     for name in ["snapshot", "head", "log"] { copy_file(name, from: "d", to: "theirs") }
     expect run_command("theirs add dog D AO G").exit_code == 0
     expect run_command("theirs compact").exit_code == 0
-    if each(false, true) { _ = output("compact") }
-    _ = output("add {each("dog D AO G", "owl AW L")}")
+    (compacts, is_same_word) = (each(false, true), each(false, true))
+    if compacts { _ = output("compact") }
+    _ = output(if is_same_word { "add dog D AO G" } else { "add owl AW L" })
 
     copy_file("snapshot", from: "theirs", to: "d")
+    if is_same_word and not compacts {
+      // Their snapshot was made from a log just like ours.
+      expect output("check") == "ok: 10 entries, 0 logged edits\n"
+      return
+    }
+
     before = stored_files()
     for command in ["search", "check", "compact", "add eel IY L"] {
       result = run_command("d {command}")
       expect result.exit_code == 3 and result.stdout == "" and stored_files() == before
+      expect result.stderr == "lexicon: d: the head and the snapshot don't belong together\n"
     }
   })
 }

@@ -4,6 +4,8 @@
 //   the signature, the pages of each list, a page of Contents, and that page's offset in 8 bytes
 import bytes { Bytes }
 import io
+import xxh
+import ./edit_log { Origin, Stamp }
 import ./entries { Entry, Field, are_ascending }
 import ./indexes { Id, Index, Kind, ids_in, is_answer }
 import ./notation { Classes }
@@ -16,7 +18,14 @@ const signature = "lexicon snapshot 1\n"
 const footer_size = 8
 pub const usual_page_size: PageSize = 128
 
-data Contents { generation: Size, classes: Classes, entries: Extent, indexes: List<IndexExtents> }
+data Contents {
+  generation: Size,
+  classes: Classes,
+  entries: Extent,
+  indexes: List<IndexExtents>,
+  origin: Origin? = none,
+}
+
 data IndexExtents { field: Field, kind: Kind, rows: Extent, ids: Extent }
 
 // An index is a sorted list of rows, and a list of all of their ids. `ids_before` is the stored
@@ -100,21 +109,25 @@ fn add_index(
   IndexExtents { field, kind, rows: row_extent, ids: id_extent }
 }
 
+// Tells a snapshot of these from one of any others.
+pub fn fingerprint(entries: [Entry], classes: Classes) -> u64 {
+  var hash = xxh.Xxh64.new()
+  for some_entries in entries.chunks(usual_page_size) { hash.add(bytes.encode(some_entries)) }
+  hash.add(bytes.encode(classes))
+  hash.digest()
+}
+
 // The entries have to be sorted, with none repeated.
-pub fn encode(
-  entries: [Entry],
-  classes: Classes,
-  generation: Size,
-  page_size: PageSize,
-) -> List<u8> {
+pub fn encode(entries: [Entry], classes: Classes, stamp: Stamp, page_size: PageSize) -> List<u8> {
   claim is_image_of(result, entries)
 
   var image = copy signature.bytes
   var contents = Contents {
-    generation,
+    generation: stamp.generation,
     classes,
     entries: pages.add_list(edit image, entries, page_size),
     indexes: [],
+    origin: stamp.origin,
   }
 
   for field in Field.all {
@@ -138,7 +151,7 @@ pub fn encode(
 type StoredIndex { rows: PagedList<Row>, ids: PagedList<Id> }
 
 pub type Snapshot {
-  pub readonly generation: Size,  // How many snapshots came before it.
+  pub readonly stamp: Stamp,
   pub readonly classes: Classes,
   file: io.File,
   entries: PagedList<Entry>,
@@ -220,7 +233,7 @@ pub fn open(path: Path) -> Snapshot {
   }
 
   Snapshot {
-    generation: contents.generation,
+    stamp: Stamp { generation: contents.generation, origin: contents.origin },
     classes: contents.classes,
     file,
     entries: pages.open<Entry>(contents.entries),

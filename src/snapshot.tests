@@ -4,8 +4,15 @@ import ./symbols
 
 with Fs, Disk, FileInfo, FileControl = FakeDisk.new()
 
+fn stamp() -> Stamp {
+  Stamp {
+    generation: 7,
+    origin: Origin { fingerprint: 9, replaced: edit_log.Head { generation: 6 } },
+  }
+}
+
 fn save(entries: [Entry], page_size: PageSize) {
-  io.save("snapshot", encode(entries, Map.of_pairs([("vowel", ["a", "i"])]), 7, page_size))
+  io.save("snapshot", encode(entries, Map.of_pairs([("vowel", ["a", "i"])]), stamp(), page_size))
 }
 
 fn sorted_entries(words: [Word]) -> List<Entry> {
@@ -18,7 +25,7 @@ test "a snapshot holds its entries and classes" (words: List<Word>, other: Word)
   var snapshot = open("snapshot")
   expect snapshot.all_entries() == entries and entries.all(entry => snapshot.has(entry))
   expect snapshot.has(other.entry()) == entries.has(other.entry())
-  expect snapshot.generation == 7 and snapshot.classes["vowel"] == ["a", "i"]
+  expect snapshot.stamp == stamp() and snapshot.classes["vowel"] == ["a", "i"]
 }
 
 test "a stored index finds and counts what one in memory does" (words: List<Word>, part: Sequence) {
@@ -48,8 +55,8 @@ test "a snapshot that's cut short doesn't open" {
 }
 
 test "check notices an index that's whole but belongs to other entries" {
-  ours = encode(samples.listed(["cat\tk a t"]), Map(), 0, 2)
-  theirs = encode(samples.listed(["cot\tk o t"]), Map(), 0, 2)
+  ours = encode(samples.listed(["cat\tk a t"]), Map(), stamp(), 2)
+  theirs = encode(samples.listed(["cot\tk o t"]), Map(), stamp(), 2)
   io.save("snapshot", ours)
   open("snapshot").check()
 
