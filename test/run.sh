@@ -13,3 +13,8 @@ code=0
 "$PROGRAM" words add "$(printf 'caf\351')" k a f e 2> err || code=$?
 test "$code" = 1
 grep -q "isn't UTF-8" err
+
+# Output that can't be written ends a command with 3.
+code=0
+"$PROGRAM" words add cat k æ t > /dev/full 2> err || code=$?
+test "$code" = 3
