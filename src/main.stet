@@ -53,6 +53,8 @@ fn typed_sounds(arguments: [AnyText]) -> symbols.Packed {
   symbols.read_sounds(system.raw_name_bytes(arguments.map(each => "{each.text()}").join(" ")))
 }
 
+fn print_line(line: Str) { io.with_stdout(print => print("{line}\n")) }
+
 fn add_entries(folder: Path, take new_entries: List<Entry>) {
   var added = 0
   lexicon.change(
@@ -65,7 +67,7 @@ fn add_entries(folder: Path, take new_entries: List<Entry>) {
 
   known = new_entries.size - added
   note = if known > 0 { " ({known.with_commas()} already there)" } else { "" }
-  Console.print("added {added.with_noun("entry", "entries")}{note}")
+  print_line("added {added.with_noun("entry", "entries")}{note}")
 }
 
 fn read_listing(path: Path?) -> List<Entry> {
@@ -99,13 +101,13 @@ fn remove_entries(folder: Path, spelling: symbols.Packed, sounds: symbols.Packed
   )
 
   if removed == 0 { fail Refusal { message: "there's no such entry" } }
-  Console.print("removed {removed.with_noun("entry", "entries")}")
+  print_line("removed {removed.with_noun("entry", "entries")}")
 }
 
 fn define_class(folder: Path, name: Str, sounds: symbols.Packed) {
   members = Set.of(symbols.unpack(sounds).map(member => "{member}")).keys()
   lexicon.change(folder, Tuning {}, (edit words) => { words.apply(:define_class(name, members)) })
-  Console.print("[{name}] has {members.size.with_noun("member", "members")}")
+  print_line("[{name}] has {members.size.with_noun("member", "members")}")
 }
 
 fn drop_class(folder: Path, name: Str) {
@@ -117,7 +119,7 @@ fn drop_class(folder: Path, name: Str) {
 fn list_classes(folder: Path) {
   words = lexicon.open(folder)
   for name in words.classes.keys().sorted() {
-    Console.print("{name}\t{words.classes[name].join(" ")}")
+    print_line("{name}\t{words.classes[name].join(" ")}")
   }
 }
 
@@ -140,7 +142,7 @@ fn check(folder: Path) {
   words = lexicon.open(folder)
   words.check(folder)
   entry_count = words.entry_count().with_noun("entry", "entries")
-  Console.print("ok: {entry_count}, {words.logged.size.with_noun("logged edit", "logged edits")}")
+  print_line("ok: {entry_count}, {words.logged.size.with_noun("logged edit", "logged edits")}")
 }
 
 fn run(folder: Path, command: Command) {
