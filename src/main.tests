@@ -1,6 +1,6 @@
 // These tests run the real main on a simulated machine.
 import server/scenarios {
-  CommandResult, check_all_or_nothing, check_concurrent, read_file_bytes, run_command,
+  CommandResult, check_all_or_nothing, check_concurrent, read_file_bytes, remove_file, run_command,
   start_command, write_file,
 }
 
@@ -272,6 +272,22 @@ test "no command reads past a damaged log, or writes over it" with scenarios {
       expect result.exit_code == 3 and result.stdout == ""
       expect result.stderr.starts_with("lexicon: {name} is damaged") and stored_files() == before
     }
+  })
+}
+
+test "whichever file is lost, every command names it and changes nothing" with scenarios {
+  with_snapshot_and_log(() => {
+    name = each("d/snapshot", "d/head", "d/log")
+    remove_file(name)
+    before = stored_files()
+    for command in Change.all.map(change => change.arguments)
+        + ["d search", "d classes", "d check"] {
+      expect run_command(command)
+        == CommandResult { exit_code: 3, stderr: "lexicon: \"{name}\": no such file or folder\n" }
+    }
+
+    expect run_command("d init") == refusal("d: the folder isn't empty")
+      and stored_files() == before
   })
 }
 
