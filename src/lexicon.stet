@@ -61,25 +61,36 @@ spec fn is_replayed(recent: Recent, edits: [Edit]) -> Bool {
   }
 }
 
+const first_stamp = Stamp { generation: 0 }
+
+// Whether the folder has any head but the one that `create` saves.
+fn has_had_edits(folder: Path) -> Bool {
+  head = io.read("{folder}/head") catch io.Error { reason: :missing | :not_folder, .. } {
+    return false
+  }
+
+  head != edit_log.encode_head(first_stamp.first_head())
+}
+
 pub fn create(folder: Path) {
   io.make_folders(folder)
   _lock = io.lock("{folder}/")
 
   // An earlier try may have stopped between the two saves.
-  stamp = Stamp { generation: 0 }
-  first_head = edit_log.encode_head(stamp.first_head())
   for name in io.list_names(folder) {
-    is_left_over =
-      file_trees.is_unfinished(name) or (name == "head" and io.read("{folder}/head") == first_head)
+    is_left_over = file_trees.is_unfinished(name) or (name == "head" and not has_had_edits(folder))
     if not is_left_over { fail FolderProblem.not_empty }
   }
 
-  edit_log.restart(folder, stamp)
-  io.save(snapshot_path(folder), snapshot.encode([], Map(), stamp, snapshot.usual_page_size))
+  edit_log.restart(folder, first_stamp)
+  io.save(snapshot_path(folder), snapshot.encode([], Map(), first_stamp, snapshot.usual_page_size))
 }
 
 fn lock(folder: Path, shared: Bool) -> io.Lock {
-  if not io.exists(snapshot_path(folder)) { fail FolderProblem.no_lexicon }
+  if not io.exists(snapshot_path(folder)) and not has_had_edits(folder) {
+    fail FolderProblem.no_lexicon
+  }
+
   io.lock("{folder}/", shared: shared)
 }
 
