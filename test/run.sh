@@ -18,3 +18,14 @@ grep -q "isn't UTF-8" err
 code=0
 "$PROGRAM" words add cat k æ t > /dev/full 2> err || code=$?
 test "$code" = 3
+
+# Each file keeps the permissions that it was given, whether they're private or shared.
+umask 022
+for mode in 600 664; do
+  "$PROGRAM" "mode$mode" init
+  chmod "$mode" "mode$mode"/*
+  for command in 'add cat k' compact 'add dog d'; do
+    "$PROGRAM" "mode$mode" $command
+    test -z "$(find "mode$mode" -type f ! -perm "$mode")"
+  done
+done
