@@ -46,6 +46,7 @@
 - Writers take turns. A search waits for a writer that's at work, and then sees one fixed state.
 - A search notices damage only in the pages that it reads, and `check` notices it anywhere. Damaged
   entries or a damaged log can't be mended.
+- Each file keeps its permissions, so one `chmod` makes a lexicon private or shares it.
 - A backup is the whole folder, copied while nobody edits.
 - Every command refuses a head and a snapshot that don't belong together, with exit code 3. Files
   that the first build wrote aren't tied like that until their next snapshot, so `check` and then

@@ -175,7 +175,7 @@ pub fn append(folder: Path, head: Head, edits: [Edit]) {
 // Starts an empty log to follow the snapshot with this stamp.
 pub fn restart(folder: Path, stamp: Stamp) {
   io.save(head_path(folder), encode_head(stamp.first_head()))
-  io.remove(log_path(folder))
+  io.save(log_path(folder), [])  // Removing it would lose its permissions.
 }
 
 // The log is whole, but isn't one that could follow the snapshot.

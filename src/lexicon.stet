@@ -76,9 +76,11 @@ pub fn create(folder: Path) {
   io.make_folders(folder)
   _lock = io.lock("{folder}/")
 
-  // An earlier try may have stopped between the two saves.
+  // An earlier try may have stopped between its saves.
   for name in io.list_names(folder) {
-    is_left_over = file_trees.is_unfinished(name) or (name == "head" and not has_had_edits(folder))
+    is_left_over = file_trees.is_unfinished(name)
+      or (name == "head" and not has_had_edits(folder))
+      or (name == "log" and io.read("{folder}/log").is_empty())
     if not is_left_over { fail FolderProblem.not_empty }
   }
 
