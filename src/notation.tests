@@ -36,6 +36,12 @@ test "a class's name can be written in any pattern" {
   expect read_class_name(each("", "a b", "a]", "*")) fails Mistake.bad_class_name(_)
 }
 
+// These say "vowel" in Hindi and Yoruba, and "final consonant" in Thai.
+test "a class can be named in a language that's written with marks" {
+  name = each("स्वर", "fáwẹ̀lì", "ตัวสะกด")
+  expect read_class_name(name) == name
+}
+
 test "a pattern is shown as it was written" {
   for (field, text) in [
     (Field.spelling, `*é[vowel]? \*\\`),
