@@ -42,6 +42,20 @@ test "a class can be named in a language that's written with marks" {
   expect read_class_name(name) == name
 }
 
+test "any mark may follow a letter in a class's name, and none may begin one" {
+  for code in 0..0x20000 {
+    mark = Char.of(u32(code)) else continue
+    if not unicode.category(mark).label.starts_with("M") { continue }
+    name = read_class_name("a{mark}")
+    for field in Field.all {
+      expect read_pattern(field, "[a{mark}]", Map.of_pairs([(name, ["a"])]))
+        == [:class(Class { name, members: Set.of(["a"]) })]
+    }
+
+    expect read_class_name("{mark}a") fails Mistake.bad_class_name(_)
+  }
+}
+
 test "a pattern is shown as it was written" {
   for (field, text) in [
     (Field.spelling, `*é[vowel]? \*\\`),
