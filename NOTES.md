@@ -32,8 +32,8 @@
 - A symbol in a pattern that holds `*`, `?`, `[` or `]`, such as `K*`, is refused unless it's
   written after a `\`. So is a class that isn't defined.
 - A class can be used in a spelling pattern only if each of its members is one letter.
-- A class's name has only letters, digits, `-` and `_`. A class has at least one member, and its
-  members are symbols, never other classes.
+- A class's name has only letters with their accents, digits, `-` and `_`. A class has at least one
+  member, and its members are symbols, never other classes.
 - Matches are sorted by spelling and then by sounds, in the order of code points. A search that
   finds nothing exits with 0.
 - A lookup's count is the number of index items under its keys, so a word with two of its fragments

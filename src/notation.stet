@@ -37,9 +37,17 @@ pub Mistake is Shown {
 
 pub fn read_class_name(typed: [u8]) -> Text {
   name = symbols.normalize(typed)
-  is_plain = name.chars.all(c => unicode.is_letter(c) or c.is_digit() or c is '-' | '_')
-  if name.is_empty() or not is_plain { fail Mistake.bad_class_name(name) }
+  first = name.chars.first() else fail Mistake.bad_class_name(name)
+  is_plain =
+    name.chars.all(c => unicode.is_letter(c) or is_accent(c) or c.is_digit() or c is '-' | '_')
+
+  // In a pattern, an accent at the start would sit on the [.
+  if is_accent(first) or not is_plain { fail Mistake.bad_class_name(name) }
   name
+}
+
+fn is_accent(c: Char) -> Bool {
+  unicode.category(c) is :nonspacing_mark | :spacing_mark | :enclosing_mark
 }
 
 pub fn read_pattern(field: Field, typed: [u8], classes: Classes) -> List<Token> {
