@@ -90,8 +90,9 @@ Proved, for every input:
   search returns only entries that pass it, even if the lexicon isn't sound.
 - Symbols unpack just as they were packed, and a packed prefix matches only whole symbols. So once
   text has been split into sounds, none is split again or joined to another.
-- Replaying an edit keeps all the members of a class, and a pattern gets just those members. A class
-  that's expanded is there with every one, and no lookup has more keys than the limit.
+- Replaying an edit keeps all the members of a class, and looking it up by name gives just those
+  members. A class that's expanded is there with every one, and no lookup has more keys than the
+  limit.
 - The planner chooses only among the lookups that it's offered, starting from the lowest count.
 - An addition to the log is written after the committed edits, and synced before the head commits
   it. The log is started again only after the new snapshot is saved.

@@ -151,7 +151,13 @@ pub fn read(folder: Path, stamp: Stamp) -> (Head, List<Edit>) {
 // Commits all of the edits or none of them.
 pub fn append(folder: Path, head: Head, edits: [Edit]) {
   // The head never points at bytes that a power cut could take away.
-  claim before io.save(_, _, _) { io.File.sync returned _ }
+  claim before io.save(_, _, _) {
+    io.File.write_at returned _
+      and after io.File.write_at(_, _, _) returned _ { io.File.sync returned _ }
+  }
+
+  // A change is confirmed only once the head has been saved.
+  claim if succeeds { io.save returned _ }
 
   // The committed edits are never cut off or written over.
   claim before io.File.resize(_, size) { size == head.log_size }

@@ -173,8 +173,14 @@ fn Lexicon.write_snapshot(self, folder: Path, page_size: PageSize) {
     }
   }
 
-  // The log goes only once that snapshot is saved.
-  claim before edit_log.restart(_, _) { io.save returned _ }
+  // The log goes only once that snapshot is durably saved in the old one's place.
+  claim before edit_log.restart(_, next) {
+    any snapshot.encode(_, _, encoded, _) returned image {
+      encoded == next and any io.save(path, data, durable) returned _ {
+        path.bytes == snapshot_path(folder).bytes and data == image and durable
+      }
+    }
+  }
 
   // The head on disk isn't `@head` if the run before this one stopped at the same point.
   replaced = edit_log.read_head(folder)
