@@ -4,6 +4,14 @@
 - **Is a digraph in a spelling one symbol?** "A sound written with several letters" is taken to be
   about sound sequences, where spaces part the sounds, so `tʃ` and `AE1` are one symbol each. In a
   spelling, `sh` is two symbols, since nothing says which letters of a word spell which sound.
+- **Is a syllable of Hindi or Thai one symbol?** In a spelling, a vowel sign or a joined consonant
+  counts as part of its letter, as an accent does. So `क*` doesn't find `कि`, and `*ि` is refused.
+  The alternative is a symbol for each code point, where `?` could match half of an accented letter.
+- **Should invisible characters be refused?** A zero-width space or a byte-order mark is kept as
+  part of the word, except for a mark at the very start of a listing. So joining two such listings
+  stores a word that looks right and isn't found. Some scripts do need zero-width joiners.
+- **Will people on several machines edit one folder?** Writers take turns by a lock on the folder,
+  which on NFS or SMB may hold on only one machine. They would need a lock file that all can write.
 - **What is a small class?** The spec gives no size. A class is expanded while the lookup that it's
   in needs at most 64 keys, and a search can choose another limit.
 - **Should an older `head`, put back by itself, be reported?** If it's the one that the snapshot
@@ -34,15 +42,15 @@
 - A class can be used in a spelling pattern only if each of its members is one letter.
 - A class's name has only letters with their accents, digits, `-` and `_`. A class has at least one
   member, and its members are symbols, never other classes.
-- Matches are sorted by spelling and then by sounds, in the order of code points. A search that
-  finds nothing exits with 0.
+- Matches are sorted by spelling and then by sounds, a symbol at a time, and symbols by their code
+  points. A search that finds nothing exits with 0.
 - A lookup's count is the number of index items under its keys, so a word with two of its fragments
   counts twice. If no count is below the number of entries, the planner scans.
 - Adding an entry that's already there succeeds and changes nothing. Removing an entry or a class
   that isn't there is refused.
 - In a listing, blank lines are skipped, and so are lines that begin with `#` and have no tab.
-- An edit is confirmed when its command exits with 0. After a kill or exit code 3, it may have been
-  made, though never in part, and it's safe to run the command again.
+- An edit is confirmed when its command exits with 0, unless it was asked for help. After a kill or
+  exit code 3 or 141, it may have been made, though never in part, and it's safe to run it again.
 - Writers take turns. A search waits for a writer that's at work, and then sees one fixed state.
 - A search notices damage only in the pages that it reads, and `check` notices it anywhere. Damaged
   entries or a damaged log can't be mended.

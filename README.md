@@ -43,8 +43,11 @@ Each is written `lexicon FOLDER COMMAND`.
 | `check` | Reads all the data, and compares each stored index and logged edit with the entries |
 | `compact` | Folds the log into the snapshot and rebuilds the indexes, which also mends a damaged one |
 
+`-h` and `--help` print help wherever they stand, so a script should put `--` before its words and
+sounds, as in `add -- -h HH`.
+
 It exits with 1 if it refuses what it was given, with 2 for a wrong command line, and with 3 if a
-file is damaged or can't be read or written.
+file is damaged or can't be read or written. That includes standard output.
 
 ## Patterns
 A pattern has to match the whole spelling, or all of the sounds. In a spelling, each letter with its

@@ -170,6 +170,21 @@ test "a word is added once, with its sounds in one argument or several" with sce
   })
 }
 
+test "a word or a sound that's written -h has to come after --" with scenarios {
+  with_words(() => {
+    expect output("add -h HH").starts_with("usage: ") and found("-w -h") == []
+    expect output("add -- -h -h") == "added 1 entry\n" and found("-s -h") == ["-h"]
+    expect output("remove -- -h") == "removed 1 entry\n"
+  })
+}
+
+test "matches are sorted a whole symbol at a time" with scenarios {
+  with_words(() => {
+    _ = output("load -", input: "q\u{303}\tK\nqя\tK\nqa\tK\n")
+    expect found("-s K") == ["qa", "qя", "q\u{303}"]
+  })
+}
+
 test "a search's output can be loaded into another lexicon" with scenarios {
   with_words(() => {
     expect run_command("copy init").exit_code == 0
