@@ -261,6 +261,42 @@ test "a lexicon that the first build wrote can be searched and edited" with scen
   })
 }
 
+// A build that allowed invisible characters wrote these. The log has kit and [breaks], and the
+// snapshot has the rest.
+const with_invisibles = embed "with_invisibles/"
+
+fn with_older_words(scene: fn()) {
+  scenarios.run(main, autostart: false, () => {
+    for (name, contents) in with_invisibles { write_file("d/{name}", contents) }
+    if each(false, true) { _ = output("compact") }
+    scene()
+  })
+}
+
+test "an older lexicon keeps its invisible characters, and can be edited" with scenarios {
+  with_older_words(() => {
+    expect output("check").starts_with("ok: 4 entries")
+    expect found("") == ["cat", "hy\u{ad}phen", "kit", "\u{feff}coat"]
+    expect output("classes") == "breaks\t- \u{ad}\nstop\tK\u{200b} T\n"
+    _ = output("add coat K OW T")
+    expect found("-w '*coat'") == ["coat", "\u{feff}coat"]
+    expect found("-w '*[breaks]*'") == ["hy\u{ad}phen"] and found("-s '[stop] *'") == ["kit"]
+  })
+}
+
+test "older words with invisible characters can be found and removed" with scenarios {
+  with_older_words(() => {
+    expect found("-w '\\\u{feff}c*'") == ["\u{feff}coat"]
+    expect found("-w 'hy\\\u{ad}phen'") == ["hy\u{ad}phen"]
+    expect found("-s '\\K\u{200b} * T'") == ["kit"]
+    for entry in ["\u{feff}coat", "hy\u{ad}phen", "kit K\u{200b} IH T"] {
+      expect output("remove {entry}") == "removed 1 entry\n"
+    }
+
+    expect found("") == ["cat"] and output("drop-class breaks") == ""
+  })
+}
+
 // Between them, these show the entries, the class and what the indexes find.
 const reads: List<Text> = ["d search", "d search -w 'c*g' -s '* K [vowel] T *'"]
 

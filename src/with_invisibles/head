@@ -1,0 +1,1 @@
+]¦v”„6F2eήχώ*λ{+Mµv{©Ò

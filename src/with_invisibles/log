@@ -1,0 +1,1 @@
+มM)BวüFk	i	t	JKโ€	IH	T	ยัFbreaksbA-Bยญ
