@@ -193,6 +193,29 @@ test "a search's output can be loaded into another lexicon" with scenarios {
   })
 }
 
+test "a byte-order mark where two exports were joined isn't part of a word" with scenarios {
+  scenarios.run(main, autostart: false, () => {
+    _ = output("init")
+    joined = "\u{feff}cat\tK AE T\r\n\u{feff}coat\tK OW T\r\n"
+    expect output("load -", input: joined) == "added 2 entries\n"
+    expect found("-w 'c*'") == ["cat", "coat"]
+
+    more = "\u{feff}# second export\u{200b}\n\u{feff}\n\u{feff}\u{feff}cut\tK AH T\n"
+      + "می\u{200c}روم\tm i r a v a m\n"
+    expect output("load -", input: joined + more) == "added 2 entries (2 already there)\n"
+    expect output("search -w 'c*' --expand 100000") == """
+      # use  forward index of spelling: c (1 key, count 3)
+      # checked 3 of 4 entries, found 3
+      cat\tK AE T
+      coat\tK OW T
+      cut\tK AH T
+
+      """
+
+    expect output("remove coat") == "removed 1 entry\n"
+  })
+}
+
 test "one bad line refuses a whole listing" with scenarios {
   with_words(() => {
     expect run_command("d load -", input: "dog\tD AO G\nowl AW L\n")
