@@ -216,6 +216,42 @@ test "a byte-order mark where two exports were joined isn't part of a word" with
   })
 }
 
+table LineKind | text: Str       | word: Str? {
+  entry        | "cat\tK AE T"   | "cat"
+  other_entry  | "été\te t e"    | "été"
+  like_comment | "#tag\tT AE G"  | "#tag"
+  comment      | "# \u{feff}a b" | none
+  blank        | ""              | none
+  spaces       | "  "            | none
+}
+
+type MarkCount = Int where 0 <= it <= 3
+data Line { marks: MarkCount, kind: LineKind, is_crlf: Bool }
+type Export = List<Line> where it.size <= 4
+type Exports = List<Export> where it.size <= 3
+
+fn Line.text(self) -> Text {
+  "\u{feff}".repeat(@marks) + @kind.text + if @is_crlf { "\r\n" } else { "\n" }
+}
+
+test "listings load the same words joined as they do one by one" (exports: Exports) with scenarios {
+  scenarios.run(main, autostart: false, () => {
+    texts = exports.map(lines => lines.map(line => line.text()).join(""))
+    _ = output("init")
+    _ = output("load -", input: texts.join(""))
+    words =
+      exports.flat_map(lines => lines.filter_map(line => line.kind.word.map(word => "{word}")))
+    expect Set.of(found("")) == Set.of(words)
+
+    expect run_command("apart init").exit_code == 0
+    for text in texts {
+      expect run_command("apart load -", input: text).exit_code == 0
+    }
+
+    expect run_command("apart search").stdout == output("search")
+  })
+}
+
 test "one bad line refuses a whole listing" with scenarios {
   with_words(() => {
     expect run_command("d load -", input: "dog\tD AO G\nowl AW L\n")
