@@ -30,6 +30,7 @@
 5. A confirmed edit is never lost, and no edit is half made, whether the program is killed, the
    power fails or a colleague edits at the same time.
 6. A damaged file is reported. It never turns into a wrong answer.
+7. Joining listings that each end with a newline loads the same entries as loading them one by one.
 
 ## Other rules
 - Text is stored and searched in Unicode's composed form (NFC). Case matters, and so do stress
@@ -48,7 +49,8 @@
   counts twice. If no count is below the number of entries, the planner scans.
 - Adding an entry that's already there succeeds and changes nothing. Removing an entry or a class
   that isn't there is refused.
-- In a listing, blank lines are skipped, and so are lines that begin with `#` and have no tab.
+- In a listing, byte-order marks at the start of any line are dropped. Then blank lines are skipped,
+  and so are comments, which begin with `#`, have no tab, and may hold anything else.
 - An edit is confirmed when its command exits with 0, unless it was asked for help. After a kill or
   exit code 3 or 141, it may have been made, though never in part, and it's safe to run it again.
 - Writers take turns. A search waits for a writer that's at work, and then sees one fixed state.

@@ -38,10 +38,18 @@ pub data MissingTab {}
 
 // Returns none for a blank line or a comment. A line with a tab is never a comment, since a
 // spelling may begin with #.
-pub fn read_line(line: [u8]) -> Entry? {
+pub fn read_line(raw_line: [u8]) -> Entry? {
+  line = without_byte_order_marks(raw_line)
   if line.trim().is_empty() { return none }
   (spelling, rest) = line.cut('\t')
   if rest is none and line.starts_with("#") { return none }
   sounds = rest else fail MissingTab {}
   Entry { spelling: symbols.read_spelling(spelling), sounds: symbols.read_sounds(sounds) }
+}
+
+// Where files have been joined, the mark that began each one is at the start of a line.
+fn without_byte_order_marks(line: [u8]) -> [u8] {
+  var rest = line
+  while rest.strip_prefix("\u{feff}") is some(after) { rest = after }
+  rest
 }
