@@ -261,6 +261,41 @@ test "one bad line refuses a whole listing" with scenarios {
   })
 }
 
+fn has_invisible(code: Str) -> Text { "the text has the invisible character U+{code}" }
+
+test "a spelling, a sound or a member with an invisible character is refused" with scenarios {
+  with_words(() => {
+    write_file("more.tsv", "cot\tK AA T\nhy\u{ad}phen\tHH AY F AH N\n")
+    before = stored_files()
+    expect run_command("d load more.tsv") == refusal("line 2: {has_invisible("00AD")}")
+    for (command, code) in [
+      ("add cit K\u{200b} IH T", "200B"),
+      ("add \u{feff}cot K AA T", "FEFF"),
+      ("add c\u{2060}o\u{ad}t K\u{200b} AA T", "2060"),
+      ("class vowel AE 'AH \u{200f}' \u{61c}", "200F"),
+    ] {
+      expect run_command("d {command}") == refusal(has_invisible(code))
+    }
+
+    // The last two look like a blank line and a comment.
+    for line in ["cot\t\u{200e}K", "\u{feff}\u{200e}\u{feff}cot\tK", "\u{200e}", "\u{200e}# a"] {
+      expect run_command("d load -", input: "# a\n\n{line}\n")
+        == refusal("line 3: {has_invisible("200E")}")
+    }
+
+    expect stored_files() == before
+  })
+}
+
+test "the joiners that Persian and Hindi need can be stored and found" with scenarios {
+  with_words(() => {
+    word = each("می\u{200c}روم", "क्\u{200d}ष")
+    _ = output("add {word} {word}")
+    _ = output("class joined {word}")
+    expect found("-w {word} -s {each(word, "'[joined]'")}") == [word]
+  })
+}
+
 test "each kind of failure has its exit code" with scenarios {
   with_words(() => {
     expect run_command("d init") == refusal("d: the folder isn't empty")
