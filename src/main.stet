@@ -5,14 +5,26 @@
 import cli { AnyText }
 import io
 import system
-import ./edit_log
+import ./edit_log { Edit }
 import ./entries { Entry, Field }
+import ./invisible
 import ./lexicon { Query, Tuning }
 import ./lookups
 import ./notation
 import ./pages
 import ./report
 import ./symbols
+
+// **No command stores an invisible character,** however the text came in.
+claim before lexicon.Lexicon.apply(_, change) { adds_nothing_invisible(change) }
+
+spec fn adds_nothing_invisible(change: Edit) -> Bool {
+  match change {
+    :add(entry) => not invisible.is_in(entry.spelling) and not invisible.is_in(entry.sounds)
+    :define_class(_, members) => every member in members { not invisible.is_in(member) }
+    :remove(_) | :drop_class(_) => true
+  }
+}
 
 // Keeps a pronunciation dictionary in FOLDER, and answers wildcard searches over it.
 data Options { folder: cli.File, command: Command }
