@@ -7,9 +7,6 @@
 - **Is a syllable of Hindi or Thai one symbol?** In a spelling, a vowel sign or a joined consonant
   counts as part of its letter, as an accent does. So `क*` doesn't find `कि`, and `*ि` is refused.
   The alternative is a symbol for each code point, where `?` could match half of an accented letter.
-- **Should invisible characters be refused?** A zero-width space or a byte-order mark is kept as
-  part of the word, except for a mark at the very start of a listing. So joining two such listings
-  stores a word that looks right and isn't found. Some scripts do need zero-width joiners.
 - **Will people on several machines edit one folder?** Writers take turns by a lock on the folder,
   which on NFS or SMB may hold on only one machine. They would need a lock file that all can write.
 - **What is a small class?** The spec gives no size. A class is expanded while the lookup that it's
@@ -31,6 +28,8 @@
    power fails or a colleague edits at the same time.
 6. A damaged file is reported. It never turns into a wrong answer.
 7. Joining listings that each end with a newline loads the same entries as loading them one by one.
+8. No command puts a new invisible character into a lexicon, by whatever way the text came in.
+9. Every entry that an older lexicon holds can still be found and removed.
 
 ## Other rules
 - Text is stored and searched in Unicode's composed form (NFC). Case matters, and so do stress

@@ -37,7 +37,7 @@ Each is written `lexicon FOLDER COMMAND`.
 | `load FILE` | Adds every line of a spelling, a tab and sounds, or none if a line is wrong. `-` is standard input |
 | `remove WORD [SOUNDS...]` | Removes one pronunciation, or with no sounds all of them |
 | `class NAME MEMBERS...` | Defines or replaces a class. `drop-class NAME` removes one, and `classes` lists them |
-| `search [-w SPELLING] [-s SOUNDS]` | Prints the plan and the matches. With no pattern it prints everything, in a form that `load` reads |
+| `search [-w SPELLING] [-s SOUNDS]` | Prints the plan and the matches. With no pattern it prints everything, as a listing for `load` |
 | `search … --expand N` | Expands classes to at most N keys for each lookup, in place of 64 |
 | `search … --scan` | Uses no index |
 | `check` | Reads all the data, and compares each stored index and logged edit with the entries |
@@ -59,6 +59,18 @@ accents is a symbol. Sounds are parted by spaces, so `tʃ` is one symbol and `t 
 | `?` | Any one symbol |
 | `[name]` | Any one member of the class |
 | `\` and a symbol | That symbol itself, as in `\?` for X-SAMPA's glottal stop |
+
+## Invisible characters
+These make a word look right and keep it from being found: U+00AD, U+061C, U+200B, U+200E, U+200F,
+U+202A to U+202E, U+2060, U+2066 to U+2069 and U+FEFF. No others count as invisible, so the joiners
+U+200C and U+200D, which Persian and Hindi need, are allowed.
+
+- `add`, `load` and `class` refuse a spelling, a sound or a member that holds one, and change
+  nothing. The message names the first, as in `U+200B`, and `load` gives the line's number.
+- `load` first drops byte-order marks (U+FEFF) from the start of each line, so exports can be joined.
+  A comment may hold anything.
+- An older lexicon keeps the ones that it has. `search` prints them as they are, and `remove` accepts
+  them, but `load` won't copy them into another lexicon.
 
 ## The files
 - `snapshot` has the sorted entries, six indexes and their counts, in pages with checksums. A search

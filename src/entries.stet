@@ -1,11 +1,25 @@
 // An entry is one pronunciation of one word, and a listing is a text with an entry on each line.
 import bytes { Bytes }
+import ./invisible
 import ./symbols { Packed }
 
 pub data Entry { spelling: Packed, sounds: Packed }
 
 pub Entry is Ordered
 pub Entry is Bytes
+
+pub spec fn Entry.is_visible(self) -> Bool {
+  not invisible.is_in(@spelling) and not invisible.is_in(@sounds)
+}
+
+// Makes an entry that's to be added. One that's stored already may hold invisible characters.
+pub fn new_entry(take spelling: Packed, take sounds: Packed) -> Entry {
+  claim if succeeds { result.is_visible() }
+
+  invisible.refuse(spelling)
+  invisible.refuse(sounds)
+  Entry { spelling, sounds }
+}
 
 // Whether the entries are sorted, with none repeated.
 pub spec fn are_ascending(entries: [Entry]) -> Bool {
@@ -43,8 +57,12 @@ pub fn read_line(raw_line: [u8]) -> Entry? {
   if line.trim().is_empty() { return none }
   (spelling, rest) = line.cut('\t')
   if rest is none and line.starts_with("#") { return none }
-  sounds = rest else fail MissingTab {}
-  Entry { spelling: symbols.read_spelling(spelling), sounds: symbols.read_sounds(sounds) }
+  sounds = rest else {
+    invisible.refuse(line.utf8_lossy())  // It may look just like a blank line or a comment.
+    fail MissingTab {}
+  }
+
+  new_entry(symbols.read_spelling(spelling), symbols.read_sounds(sounds))
 }
 
 // Where files have been joined, the mark that began each one is at the start of a line.

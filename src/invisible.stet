@@ -1,5 +1,6 @@
 // Characters that make a word look like another, so that nobody can find it. Older lexicons may
 // hold them, but no more are let in.
+import system
 
 // The joiners U+200C and U+200D aren't among them, since Persian and Hindi need those.
 fn is_invisible(c: Char) -> Bool {
@@ -7,4 +8,22 @@ fn is_invisible(c: Char) -> Bool {
     | 0xfeff
 }
 
-pub fn is_in(text: Str) -> Bool { text.chars.any(c => is_invisible(c)) }
+fn first_in(text: Str) -> Char? { text.chars.first_where(c => is_invisible(c)) }
+
+pub fn is_in(text: Str) -> Bool { first_in(text) is not none }
+
+pub data Found { first: Char }
+
+pub Found is Shown {
+  fn text(self) -> LogLine {
+    system.unquoted_line(
+      "the text has the invisible character U+{Int(@first).hex(4).upper_ascii()}"
+    )
+  }
+}
+
+pub fn refuse(text: Str) {
+  claim fails == is_in(text)
+
+  if first_in(text) is some(first) { fail Found { first } }
+}

@@ -20,7 +20,7 @@ claim before lexicon.Lexicon.apply(_, change) { adds_nothing_invisible(change) }
 
 spec fn adds_nothing_invisible(change: Edit) -> Bool {
   match change {
-    :add(entry) => not invisible.is_in(entry.spelling) and not invisible.is_in(entry.sounds)
+    :add(entry) => entry.is_visible()
     :define_class(_, members) => every member in members { not invisible.is_in(member) }
     :remove(_) | :drop_class(_) => true
   }
@@ -68,6 +68,8 @@ fn typed_sounds(arguments: [AnyText]) -> symbols.Packed {
 fn print_line(line: Str) { io.with_stdout(print => print("{line}\n")) }
 
 fn add_entries(folder: Path, take new_entries: List<Entry>) {
+  proved require every entry in new_entries { entry.is_visible() }
+
   var added = 0
   lexicon.change(
     folder,
@@ -83,13 +85,20 @@ fn add_entries(folder: Path, take new_entries: List<Entry>) {
 }
 
 fn read_listing(path: Path?) -> List<Entry> {
+  claim if succeeds {
+    every entry in result { entry.is_visible() }
+  }
+
   var listed = List<Entry>(), line_number = 0
   io.reader_or_stdin(path).each_line(line => {
+    invariant every entry in listed { entry.is_visible() }
+
     line_number += 1
     entry = entries.read_line(line) catch e {
       problem = match e {
         entries.MissingTab(_) => "expected a spelling, a tab and the sounds"
         symbols.Problem(problem) => "{problem.message}"
+        invisible.Found(found) => "{found}"
       }
 
       fail Refusal { message: "line {line_number}: {problem}" }
@@ -118,6 +127,7 @@ fn remove_entries(folder: Path, spelling: symbols.Packed, sounds: symbols.Packed
 
 fn define_class(folder: Path, name: Str, sounds: symbols.Packed) {
   members = Set.of(symbols.unpack(sounds).map(member => "{member}")).keys()
+  for member in members { invisible.refuse(member) }
   lexicon.change(folder, Tuning {}, (edit words) => { words.apply(:define_class(name, members)) })
   print_line("[{name}] has {members.size.with_noun("member", "members")}")
 }
@@ -162,7 +172,7 @@ fn run(folder: Path, command: Command) {
     :init => lexicon.create(folder)
     :add(word, sounds) => {
       add_entries(folder, [
-        Entry { spelling: symbols.read_spelling(typed(word)), sounds: typed_sounds(sounds) },
+        entries.new_entry(symbols.read_spelling(typed(word)), typed_sounds(sounds)),
       ])
     }
     :load(file) => add_entries(folder, read_listing(file.path()))
@@ -186,6 +196,7 @@ fn main() -> u8 {
     return match e {
       Refusal(refusal) => io.report(1, "lexicon: {system.unquoted_line(refusal.message)}")
       symbols.Problem(problem) => io.report(1, "lexicon: {problem.message}")
+      invisible.Found(found) => io.report(1, "lexicon: {found}")
       notation.Mistake(mistake) => io.report(1, "lexicon: {mistake}")
       lexicon.FolderProblem(problem) => io.report(1, "lexicon: {options.folder}: {problem.message}")
       pages.Damaged(damage) =>
