@@ -287,6 +287,18 @@ test "a spelling, a sound or a member with an invisible character is refused" wi
   })
 }
 
+test "a pattern with an invisible character is refused, unless a backslash comes first"
+    with scenarios {
+  with_older_words(() => {
+    expect run_command("d search -w \u{200e}cat") == refusal(has_invisible("200E"))
+    expect run_command("d search -s 'K\u{200b} * T'") == refusal(has_invisible("200B"))
+    expect output("search -w 'hy\\\u{ad}*' -s '* \\K\u{200b}'").starts_with("""
+      # use  reversed index of sounds: \\K\u{200b} (1 key, count 0)
+      # skip forward index of spelling: hy\\\u{ad} (1 key, count 1)
+      """)
+  })
+}
+
 test "the joiners that Persian and Hindi need can be stored and found" with scenarios {
   with_words(() => {
     word = each("می\u{200c}روم", "क्\u{200d}ष")
