@@ -64,3 +64,58 @@ test "a pattern is shown as it was written" {
     expect show(field, read_pattern(field, text, classes())) == text
   }
 }
+
+table Hidden      | character: Char | code: Str {
+  soft_hyphen     | '\u{ad}'        | "00AD"
+  zero_width      | '\u{200b}'      | "200B"
+  isolate         | '\u{2066}'      | "2066"
+  byte_order_mark | '\u{feff}'      | "FEFF"
+}
+
+test "wherever an invisible character is pasted into a pattern, it's named" (
+  first: Hidden,
+  later: Hidden,
+) {
+  for (field, text) in [(Field.spelling, "*ab[vowel]? c"), (Field.sounds, "* tʃ [vowel] ? a")] {
+    characters = text.char_list().map(c => "{c}")
+    for at in 0..=characters.size {
+      (start, end) = (characters[..at].join(""), characters[at..].join(""))
+      typed = "{start}{first.character}{end}{later.character}"
+      outcome = show(field, read_pattern(field, typed, classes())) catch e { "{e}" }
+      expect outcome.ends_with("invisible character U+{first.code}")
+    }
+  }
+}
+
+// Each of these joins its neighbor, parts from it, or means something in a pattern.
+table Piece   | text: Str {
+  letter      | "a"
+  accent      | "\u{301}"
+  joiner      | "\u{200d}"
+  joins_next  | "\u{d4e}"
+  space       | " "
+  backslash   | "\\"
+  star        | "*"
+  bracket     | "["
+  soft_hyphen | "\u{ad}"
+  zero_width  | "\u{200b}"
+}
+
+test "whatever an older lexicon holds can be asked for, as the plan would show it" (
+  pieces: List<Piece>,
+) {
+  text = symbols.normalize(pieces.map(piece => piece.text).join(""))
+  for (field, stored) in [
+    (Field.spelling, symbols.letters(text)),
+    (Field.sounds, symbols.sounds(text)),
+  ] {
+    if stored.is_empty() { continue }
+    pattern = stored.map(symbol => Token.literal(symbol))
+    expect read_pattern(field, show(field, pattern), classes()) == pattern
+    for symbol in stored.filter(
+      symbol => symbol.contains("\u{ad}") or symbol.contains("\u{200b}")
+    ) {
+      expect show(field, [:literal(symbol)]) == "\\{symbol}"
+    }
+  }
+}
