@@ -69,6 +69,9 @@ U+200C and U+200D, which Persian and Hindi need, are allowed.
   nothing. The message names the first, as in `U+200B`, and `load` gives the line's number.
 - `load` first drops byte-order marks (U+FEFF) from the start of each line, so exports can be joined.
   A comment may hold anything.
+- A pattern that holds one is refused too, unless that symbol is written after a `\`, which is how
+  the plan shows it. In a spelling the character is a symbol by itself, and in sounds the `\` goes
+  before the whole sound. So in bash, `-w $'*\\\u00ad*'` finds the words with a soft hyphen.
 - An older lexicon keeps the ones that it has. `search` prints them as they are, and `remove` accepts
   them, but `load` won't copy them into another lexicon.
 

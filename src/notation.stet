@@ -2,6 +2,7 @@
 import system
 import unicode
 import ./entries { Field }
+import ./invisible
 import ./patterns { Class, Token }
 import ./symbols
 
@@ -63,14 +64,16 @@ pub fn read_pattern(field: Field, typed: [u8], classes: Classes) -> List<Token> 
 
 fn read_spelling_pattern(text: Str, classes: Classes) -> List<Token> {
   var pattern = List<Token>(), letters = unicode.graphemes(text)
-  while letters.next() is some(letter) {
+  while next_letter(edit letters) is some(letter) {
     if letter == "\\" {
-      pattern.push(:literal(letters.next() else fail Mistake.lone_backslash))
+      pattern.push(:literal(next_letter(edit letters) else fail Mistake.lone_backslash))
     } else if letter == "[" {
       (name, rest) = letters.rest.cut(']')
+      invisible.refuse(name)
       letters = unicode.graphemes(rest else fail Mistake.unclosed_class)
       pattern.push(:class(find_letter_class(name, classes)))
     } else {
+      invisible.refuse(letter)
       pattern.push(read_plain_token(letter))
     }
   }
@@ -78,9 +81,25 @@ fn read_spelling_pattern(text: Str, classes: Classes) -> List<Token> {
   pattern
 }
 
+// A few signs, such as Malayalam's dot reph, join whatever follows them. They're kept from joining
+// the `\` before an invisible character, or a word that has the two in a row couldn't be asked for.
+fn next_letter(edit letters: unicode.Graphemes) -> Str? {
+  text = letters.rest
+  letter = try letters.next()
+  if letter.strip_suffix("\\") is some(sign)
+      and not sign.is_empty()
+      and invisible.is_in(unicode.first_graphemes(letters.rest, 1)) {
+    letters = unicode.graphemes(text[sign.size..])
+    return sign
+  }
+
+  letter
+}
+
 fn read_sound_token(word: Str, classes: Classes) -> Token {
   if word == "\\" { fail Mistake.lone_backslash }
   if word.strip_prefix("\\") is some(symbol) { return :literal(symbol) }
+  invisible.refuse(word)
   if word.strip_prefix("[")?.strip_suffix("]") is some(name) {
     return :class(find_class(name, classes))
   }
@@ -129,11 +148,14 @@ pub fn show(field: Field, tokens: [Token]) -> Text {
 
 fn show_token(token: Token) -> Text {
   match token {
-    :literal(symbol) if symbol.find_in(marks) is not none or symbol.starts_with("\\") =>
-      "\\{symbol}"
+    :literal(symbol) if needs_backslash(symbol) => "\\{symbol}"
     :literal(symbol) => symbol
     :class(class) => "[{class.name}]"
     :unknown => "?"
     :gap => "*"
   }
+}
+
+fn needs_backslash(symbol: Str) -> Bool {
+  symbol.find_in(marks) is not none or symbol.starts_with("\\") or invisible.is_in(symbol)
 }

@@ -87,6 +87,23 @@ test "wherever an invisible character is pasted into a pattern, it's named" (
   }
 }
 
+test "a backslash covers just the symbol after it" {
+  expect read_pattern(
+    :spelling,
+    each("\\a\u{ad}", "\\\\\u{ad}", "\\\u{200b}\u{ad}"),
+    classes(),
+  ) fails invisible.Found { first: '\u{ad}' }
+  expect read_pattern(:sounds, each("\\K \u{ad}", "K\\\u{ad}"), classes()) fails invisible.Found {
+    first: '\u{ad}',
+  }
+}
+
+test "a sign that joins what follows it leaves an invisible character its backslash" {
+  expect read_pattern(:spelling, each("\u{d4e}\\\u{ad}", "\\\u{d4e}\\\u{ad}"), classes())
+    == [:literal("\u{d4e}"), :literal("\u{ad}")]
+  expect read_pattern(:spelling, "\u{d4e}\\a", classes()) == [:literal("\u{d4e}\\"), :literal("a")]
+}
+
 // Each of these joins its neighbor, parts from it, or means something in a pattern.
 table Piece   | text: Str {
   letter      | "a"
