@@ -320,6 +320,22 @@ test "each kind of failure has its exit code" with scenarios {
   })
 }
 
+fn wrong_line(message: Str) -> CommandResult {
+  CommandResult { exit_code: 2, stderr: "lexicon: {message} (see --help)\n" }
+}
+
+test "--expand takes 1 to 100,000, and says so" with scenarios {
+  with_words(() => {
+    expect found("-s 'K [vowel] T' --expand {each(1, 100_000)}") == ["cat"]
+    for number in ["100001", "30000000", "99999999999999999999999", "0", "-1"] {
+      expect run_command("d search -w 'c*' --expand {number}")
+        == wrong_line("--expand must be 1 to 100000")
+    }
+
+    expect output("search --help").contains("for each lookup (1 to 100000)")
+  })
+}
+
 test "a reader that goes away ends the tool with 141" with scenarios {
   with_words(() => {
     process = start_command("d search")
