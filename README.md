@@ -38,7 +38,7 @@ Each is written `lexicon FOLDER COMMAND`.
 | `remove WORD [SOUNDS...]` | Removes one pronunciation, or with no sounds all of them |
 | `class NAME MEMBERS...` | Defines or replaces a class. `drop-class NAME` removes one, and `classes` lists them |
 | `search [-w SPELLING] [-s SOUNDS]` | Prints the plan and the matches. With no pattern it prints everything, as a listing for `load` |
-| `search … --expand N` | Expands classes to at most N keys for each lookup, in place of 64 |
+| `search … --expand N` | Expands classes to at most N keys for each lookup, in place of 64. N is 1 to 100,000 |
 | `search … --scan` | Uses no index |
 | `check` | Reads all the data, and compares each stored index and logged edit with the entries |
 | `compact` | Folds the log into the snapshot and rebuilds the indexes, which also mends a damaged one |

@@ -7,7 +7,9 @@ import ./symbols { Packed, packed }
 part proofs/lookups
 
 // The most probes that the classes of one lookup may be expanded to.
-pub type Limit = Int where it >= 1
+pub type Limit = Int where 1 <= it <= max_limit
+
+pub const max_limit = 100_000
 
 // Every match is found by at least one of the probes. They stand for the tokens `from..to`.
 pub data Lookup { field: Field, kind: Kind, from: Size, to: Size, probes: List<Packed> }

@@ -190,8 +190,17 @@ fn run(folder: Path, command: Command) {
   }
 }
 
+// For a number that's too long for an Int, cli would only say that it's out of range.
+fn with_range(take e: cli.Error) -> cli.Error {
+  if e.reason is :invalid and e.name == "--expand" {
+    return cli.invalid("lexicon", "--expand must be 1 to {lookups.max_limit}")
+  }
+
+  e
+}
+
 fn main() -> u8 {
-  options = cli.read<Options>("lexicon") catch e { return cli.report(e) }
+  options = cli.read<Options>("lexicon") catch e { return cli.report(with_range(e)) }
   run(options.folder.path(), options.command) catch e {
     return match e {
       Refusal(refusal) => io.report(1, "lexicon: {system.unquoted_line(refusal.message)}")
