@@ -336,6 +336,13 @@ test "--expand takes 1 to 100,000, and says so" with scenarios {
   })
 }
 
+test "a second pattern is refused, and doesn't take the first one's place" with scenarios {
+  with_words(() => {
+    expect run_command("d search -w 'c*' {each("-w", "--spelling")} '*t'")
+      == wrong_line("--spelling was given twice")
+  })
+}
+
 test "a reader that goes away ends the tool with 141" with scenarios {
   with_words(() => {
     process = start_command("d search")
