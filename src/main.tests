@@ -343,6 +343,35 @@ test "a second pattern is refused, and doesn't take the first one's place" with 
   })
 }
 
+// The options come from the help, so one that's added to `search` later is tried too.
+test "no option can be given twice, in any of its forms" with scenarios {
+  with_words(() => {
+    var tried = 0
+    for line in output("search --help").lines() {
+      if not line.starts_with("  -") or line.contains("--help") { continue }
+      words = line.trim().cut_text("  ").0.replace(",", "").words().map(word => "{word}")
+      names = words.filter(word => word.starts_with("-"))
+      long = names[names.size - 1]
+      forms: List<Text> = if names == words {
+        names
+      } else {
+        names.map(name => "{name} 1") + ["{long}=2"]
+      }
+
+      for first in forms {
+        _ = output("search {first}")
+        for second in forms {
+          expect run_command("d search {first} {second}") == wrong_line("{long} was given twice")
+        }
+      }
+
+      tried += 1
+    }
+
+    expect tried >= 4
+  })
+}
+
 test "a reader that goes away ends the tool with 141" with scenarios {
   with_words(() => {
     process = start_command("d search")
