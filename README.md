@@ -46,8 +46,9 @@ Each is written `lexicon FOLDER COMMAND`.
 `-h` and `--help` print help wherever they stand, so a script should put `--` before its words and
 sounds, as in `add -- -h HH`.
 
-It exits with 1 if it refuses what it was given, with 2 for a wrong command line, and with 3 if a
-file is damaged or can't be read or written. That includes standard output.
+It exits with 1 if it refuses what it was given, with 2 for a wrong command line, such as one that
+gives an option twice, and with 3 if a file is damaged or can't be read or written. That includes
+standard output.
 
 ## Patterns
 A pattern has to match the whole spelling, or all of the sounds. In a spelling, each letter with its

@@ -199,8 +199,27 @@ fn with_range(take e: cli.Error) -> cli.Error {
   e
 }
 
+// `reject_repeats` lets a flag through, and the help would say that a List of them can be repeated.
+fn count_scan_flags() -> Size {
+  var count = 0, is_pattern = false
+  for argument in Env.args() {
+    if not is_pattern and argument == "--scan" { count += 1 }
+    is_pattern =
+      not is_pattern and ["-w", "--spelling", "-s", "--sounds"].any(name => argument == name)
+  }
+
+  count
+}
+
 fn main() -> u8 {
-  options = cli.read<Options>("lexicon") catch e { return cli.report(with_range(e)) }
+  options = cli.read<Options>("lexicon", reject_repeats: true) catch e {
+    return cli.report(with_range(e))
+  }
+
+  if options.command is :search(_) and count_scan_flags() > 1 {
+    return cli.report(cli.invalid("lexicon", "--scan was given twice"))
+  }
+
   run(options.folder.path(), options.command) catch e {
     return match e {
       Refusal(refusal) => io.report(1, "lexicon: {system.unquoted_line(refusal.message)}")

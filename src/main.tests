@@ -372,6 +372,17 @@ test "no option can be given twice, in any of its forms" with scenarios {
   })
 }
 
+test "a word, a sound or a pattern that's written like an option doesn't repeat it" with scenarios {
+  with_words(() => {
+    expect output("add --scan --scan") == "added 1 entry\n"
+    expect found("{each("-w", "--spelling")} --scan --scan {each("-s", "--sounds")} --scan")
+      == ["--scan"]
+    expect run_command("d search {each("-w -s", "--spelling=--scan")} --scan --scan")
+      == wrong_line("--scan was given twice")
+    expect not output("search --help").contains("repeated")
+  })
+}
+
 test "a reader that goes away ends the tool with 141" with scenarios {
   with_words(() => {
     process = start_command("d search")
