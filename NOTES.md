@@ -1,21 +1,7 @@
 # Notes
 
 ## Open questions about the spec
-- **Is a digraph in a spelling one symbol?** "A sound written with several letters" is taken to be
-  about sound sequences, where spaces part the sounds, so `tʃ` and `AE1` are one symbol each. In a
-  spelling, `sh` is two symbols, since nothing says which letters of a word spell which sound.
-- **Is a syllable of Hindi or Thai one symbol?** In a spelling, a vowel sign or a joined consonant
-  counts as part of its letter, as an accent does. So `क*` doesn't find `कि`, and `*ि` is refused.
-  The alternative is a symbol for each code point, where `?` could match half of an accented letter.
-- **Will people on several machines edit one folder?** Writers take turns by a lock on the folder,
-  which on NFS or SMB may hold on only one machine. They would need a lock file that all can write.
-- **What is a small class?** The spec gives no size. A class is expanded while the lookup that it's
-  in needs at most 64 keys, and a search can choose another limit.
-- **Should an older `head`, put back by itself, be reported?** If it's the one that the snapshot
-  replaced, or any since, the lexicon goes back to fewer edits, `check` says ok, and the next edit
-  writes over the rest. Those are the very files that a kill leaves just before a commit. Telling
-  the two apart would take one more write after each commit, and an older log put back with the head
-  would still pass.
+None.
 
 ## Rules that must always hold
 1. A search finds exactly the words that reading the whole dictionary would: an index never drops
@@ -26,7 +12,8 @@
 4. Once an edit is confirmed, every index and every count shows it.
 5. A confirmed edit is never lost, and no edit is half made, whether the program is killed, the
    power fails or a colleague edits at the same time.
-6. A damaged file is reported. It never turns into a wrong answer.
+6. A damaged file is reported. It never turns into a wrong answer. The one exception is an older
+   `head` put back by itself, which reads as the earlier state. No write is added to notice it.
 7. Joining listings that each end with a newline loads the same entries as loading them one by one.
 8. No command puts a new invisible character into a lexicon, by whatever way the text came in.
 9. Every entry that an older lexicon holds can still be found and removed.
@@ -56,7 +43,6 @@
 - A search notices damage only in the pages that it reads, and `check` notices it anywhere. Damaged
   entries or a damaged log can't be mended.
 - Each file keeps its permissions, so one `chmod` makes a lexicon private or shares it.
-- A backup is the whole folder, copied while nobody edits.
 - Every command refuses a head and a snapshot that don't belong together, with exit code 3. Files
   that the first build wrote aren't tied like that until their next snapshot, so `check` and then
   `compact` such a lexicon. The first build reports damage in one that has been tied.

@@ -86,6 +86,21 @@ U+200C and U+200D, which Persian and Hindi need, are allowed.
 With 135,000 entries, the search above takes about 10 ms, a full scan 50 ms and a new snapshot under
 a second. With a million, they take about 40 ms, 0.4 s and 5 s, and the last needs 0.5 GB of memory.
 
+## Limits
+- **In a spelling, `sh` is two symbols.** Only a sound can be written with several letters.
+- **A Hindi or Thai letter with its vowel signs is one symbol,** so `क*` doesn't find `कि`. A class of
+  syllables does:
+
+      ./lexicon words class k-syllable क का कि की कु कू के कै को कौ
+      ./lexicon words search -w '[k-syllable]*'
+
+- **A class is small enough to expand** while its lookup needs at most 64 keys. `--expand` changes
+  that for one search, which may change its speed but never its matches.
+- **One machine edits a folder.** Several, over a network, aren't supported.
+- **Restore a backup as a whole folder,** and copy it while nobody edits. An older `head` put back by
+  itself reads as the earlier state, unless it's too old to fit the snapshot. The edits since then
+  are lost, and `check` says ok.
+
 ## What's proved, and what's tested
 The proofs are about calls that return. They don't rule out a panic, or running out of memory.
 

@@ -162,6 +162,19 @@ test "an accent is the same however it's typed, in sounds and classes too" with 
   })
 }
 
+test "a spelling's symbol is a letter with its signs, and never two letters" with scenarios {
+  with_words(() => {
+    _ = output(
+      "load -",
+      input: "she\tSH IY\nकि\tk i\nकम\tk a m\nकाम\tk aː m\nमन\tm a n\nกิน\tk i n\n",
+    )
+    expect found("-w '??e'") == ["she"] and found("-w '?e'") == []
+    expect found("-w 'क*'") == ["कम"] and found("-w 'ก*'") == []
+    _ = output("class k-syllable क का कि की कु कू के कै को कौ")
+    expect found("-w '[k-syllable]*'") == ["कम", "काम", "कि"]
+  })
+}
+
 test "a word is added once, with its sounds in one argument or several" with scenarios {
   with_words(() => {
     expect output("add -ing IH NG") == "added 1 entry\n"
@@ -544,6 +557,17 @@ test "a colleague's snapshot isn't taken to follow our log" with scenarios {
       expect result.exit_code == 3 and result.stdout == "" and stored_files() == before
       expect result.stderr == "lexicon: d: the head and the snapshot don't belong together\n"
     }
+  })
+}
+
+// These are the very files that a kill leaves just before a commit.
+test "an older head that's put back by itself reads as the earlier state" with scenarios {
+  with_snapshot_and_log(() => {
+    earlier = output("search")
+    copy_file("head", from: "d", to: "backup")
+    _ = output("load more")
+    copy_file("head", from: "backup", to: "d")
+    expect output("search") == earlier and output("check") == "ok: 10 entries, 1 logged edit\n"
   })
 }
 
