@@ -95,7 +95,9 @@ a second. With a million, they take about 40 ms, 0.4 s and 5 s, and the last nee
       ./lexicon words search -w '[k-syllable]*'
 
 - **A class is small enough to expand** while its lookup needs at most 64 keys. `--expand` changes
-  that for one search, which may change its speed but never its matches.
+  that for one search, which may change its speed but never its matches. It bounds each lookup, and
+  a pattern has about one for each symbol, so at 100,000 a long run of large classes takes some 10 MB
+  for each.
 - **One machine edits a folder.** Several, over a network, aren't supported.
 - **Restore a backup as a whole folder,** and copy it while nobody edits. An older `head` put back by
   itself reads as the earlier state, unless it's too old to fit the snapshot. The edits since then
@@ -126,7 +128,9 @@ Proved, for every input:
   text has been split into sounds, none is split again or joined to another.
 - Replaying an edit keeps all the members of a class, and looking it up by name gives just those
   members. A class that's expanded is there with every one, and no lookup has more keys than the
-  limit.
+  limit, or than 100,000.
+- No edit that a command makes adds a spelling, a sound or a member with an invisible character.
+  Telling which characters those are is only tested, on every code point.
 - The planner chooses only among the lookups that it's offered, starting from the lowest count.
 - An addition to the log is written after the committed edits, and synced before the head commits
   it. The log is started again only after the new snapshot is saved.
@@ -134,6 +138,9 @@ Proved, for every input:
 Only tested:
 - Where text is split into letters and sounds, reading patterns and listings, and printing. So is
   what each command asks of the lexicon, such as which pronunciation `remove` takes.
+- That joined listings load as they would one by one, that a class's name has no invisible
+  character, and that older words which have one can be typed in a search or a removal.
+- That a wrong command line is refused.
 - That the planner offers every prefix, suffix and fragment that it could, and lists them all.
 - That one run's files hold what an earlier run encoded, which is what keeps a lexicon sound between
   commands. So is reading the classes back from a snapshot. Whole searches are compared with a plain

@@ -36,6 +36,14 @@ test "a class's name can be written in any pattern" {
   expect read_class_name(each("", "a b", "a]", "*")) fails Mistake.bad_class_name(_)
 }
 
+test "no invisible character gets into a lexicon by a class's name" {
+  for code in 0..0x10000 {
+    if Char.of(u32(code)) is some(c) and invisible.is_in("{c}") {
+      expect read_class_name("a{c}b") fails Mistake.bad_class_name(_)
+    }
+  }
+}
+
 // These say "vowel" in Hindi and Yoruba, and "final consonant" in Thai.
 test "a class can be named in a language that's written with marks" {
   name = each("स्वर", "fáwẹ̀lì", "ตัวสะกด")

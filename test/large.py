@@ -54,6 +54,7 @@ def check_searches():
     assert check_search("*", "t ʃ * [vowel] z") < size / 100
     check_search("*", "* [consonant] [vowel] tʃ *")
     check_search("*", "* [consonant] [vowel] [consonant] *", "--expand", "4096")
+    check_search("*", "[consonant] [vowel] [consonant] [vowel] [consonant]", "--expand", "100000")
     check_search("*", "*")
 
 
