@@ -100,7 +100,7 @@ pub fn of_pattern(field: Field, pattern: [Token], limit: Limit) -> List<Lookup> 
   claim every lookup in result { lookup.field == field and lookup.probes.size <= limit }
   claim every lookup in result { lookup.has_whole_probes() }
 
-  // A lookup's probes are all held in memory, so there's a most, whatever limit is asked for.
+  // A lookup's probes are all held in memory, so no limit that's asked for allows more than this.
   claim every lookup in result { lookup.probes.size <= 100_000 }
 
   // **An index never drops a match.**

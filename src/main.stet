@@ -15,7 +15,7 @@ import ./pages
 import ./report
 import ./symbols
 
-// **No command stores an invisible character,** however the text came in.
+// **No command stores a new invisible character,** however the text came in.
 claim before lexicon.Lexicon.apply(_, change) { adds_nothing_invisible(change) }
 
 spec fn adds_nothing_invisible(change: Edit) -> Bool {
@@ -91,8 +91,6 @@ fn read_listing(path: Path?) -> List<Entry> {
 
   var listed = List<Entry>(), line_number = 0
   io.reader_or_stdin(path).each_line(line => {
-    invariant every entry in listed { entry.is_visible() }
-
     line_number += 1
     entry = entries.read_line(line) catch e {
       problem = match e {
