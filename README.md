@@ -68,13 +68,13 @@ U+200C and U+200D, which Persian and Hindi need, are allowed.
 
 - `add`, `load` and `class` refuse a spelling, a sound or a member that holds one, and change
   nothing. The message names the first, as in `U+200B`, and `load` gives the line's number.
-- `load` first drops byte-order marks (U+FEFF) from the start of each line, so exports can be joined.
-  A comment may hold anything.
+- `load` first drops byte-order marks (U+FEFF) from the start of each line, so exports can be
+  joined. A comment may hold anything.
 - A pattern that holds one is refused too, unless that symbol is written after a `\`, which is how
   the plan shows it. In a spelling the character is a symbol by itself, and in sounds the `\` goes
   before the whole sound. So in bash, `-w $'*\\\u00ad*'` finds the words with a soft hyphen.
-- An older lexicon keeps the ones that it has. `search` prints them as they are, and `remove` accepts
-  them, but `load` won't copy them into another lexicon.
+- An older lexicon keeps the ones that it has. `search` prints them as they are, and `remove`
+  accepts them, but `load` won't copy them into another lexicon.
 
 ## The files
 - `snapshot` has the sorted entries, six indexes and their counts, in pages with checksums. A search
@@ -88,20 +88,20 @@ a second. With a million, they take about 40 ms, 0.4 s and 5 s, and the last nee
 
 ## Limits
 - **In a spelling, `sh` is two symbols.** Only a sound can be written with several letters.
-- **A Hindi or Thai letter with its vowel signs is one symbol,** so `क*` doesn't find `कि`. A class of
-  syllables does:
+- **A Hindi or Thai letter with its vowel signs is one symbol,** so `क*` doesn't find `कि`. A class
+  of syllables does:
 
       ./lexicon words class k-syllable क का कि की कु कू के कै को कौ
       ./lexicon words search -w '[k-syllable]*'
 
 - **A class is small enough to expand** while its lookup needs at most 64 keys. `--expand` changes
   that for one search, which may change its speed but never its matches. It bounds each lookup, and
-  a pattern has about one for each symbol, so at 100,000 a long run of large classes takes some 10 MB
-  for each.
+  a pattern has about one for each symbol, so at 100,000 a long run of large classes takes some 10
+  MB for each.
 - **One machine edits a folder.** Several, over a network, aren't supported.
-- **Restore a backup as a whole folder,** and copy it while nobody edits. An older `head` put back by
-  itself reads as the earlier state, unless it's too old to fit the snapshot. The edits since then
-  are lost, and `check` says ok.
+- **Restore a backup as a whole folder,** and copy it while nobody edits. An older `head` put back
+  by itself reads as the earlier state, unless it's too old to fit the snapshot. The edits since
+  then are lost, and `check` says ok.
 
 ## What's proved, and what's tested
 The proofs are about calls that return. They don't rule out a panic, or running out of memory.
