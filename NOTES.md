@@ -17,6 +17,11 @@ None.
 7. Joining listings that each end with a newline loads the same entries as loading them one by one.
 8. No command puts a new invisible character into a lexicon, by whatever way the text came in.
 9. Every entry that an older lexicon holds can still be found and removed.
+10. After a rewrite, the lexicon holds exactly what rewriting each chosen entry by itself gives, with
+    all other entries untouched. No word is lost.
+11. A rewrite is one change, from reading its classes and entries to writing, whatever colleagues do
+    meanwhile.
+12. A dry run changes no file.
 
 ## Other rules
 - Text is stored and searched in Unicode's composed form (NFC). Case matters, and so do stress
@@ -38,7 +43,15 @@ None.
 - In a listing, byte-order marks at the start of any line are dropped. Then blank lines are skipped,
   and so are comments, which begin with `#`, have no tab, and may hold anything else.
 - An edit is confirmed when its command exits with 0, unless it was asked for help. After a kill or
-  exit code 3 or 141, it may have been made, though never in part, and it's safe to run it again.
+  exit code 3 or 141, it may have been made, though never in part. It's safe to run it again,
+  unless it's a rewrite.
+- In a rewrite, a TO, `--left` or `--right` that has only spaces is empty. A pair that fits is
+  applied even if it changes nothing, so it shields those sounds from later pairs.
+- A rewrite is refused if a changed entry would hold an invisible character in its spelling or its
+  sounds, even with `--keep`. The message names the first. An entry that comes out the same is never
+  refused.
+- A FROM or TO that looks like an option has to follow `--` or `\`. Otherwise a mistyped option and
+  its value would be taken for a pair, and more entries would be rewritten than were meant.
 - Writers take turns. A search waits for a writer that's at work, and then sees one fixed state.
 - A search notices damage only in the pages that it reads, and `check` notices it anywhere. Damaged
   entries or a damaged log can't be mended.
