@@ -63,9 +63,17 @@ fn Token.accepts(self, symbol: Str) -> Bool {
   }
 }
 
-// Takes a step for each pair of a token and a symbol, so no number of gaps makes it blow up.
 pub fn matches(pattern: [Token], symbols: [Str]) -> Bool {
   claim result == is_match(pattern, symbols)
+
+  matches_after(pattern, symbols)[0]
+}
+
+// For each position, the end included, whether the pattern matches all of the symbols from there
+// on. Takes a step for each pair of a token and a symbol, so no number of gaps makes it blow up.
+pub fn matches_after(pattern: [Token], symbols: [Str]) -> List<Bool> {
+  claim result.size == symbols.size + 1
+  claim every at in 0..=symbols.size { result[at] == matches_from(pattern, 0, symbols, at) }
 
   // For each position, whether the tokens that are done match the symbols from there on.
   var rest_matches = List.filled(symbols.size + 1, false)
@@ -90,5 +98,27 @@ pub fn matches(pattern: [Token], symbols: [Str]) -> Bool {
     }
   }
 
-  rest_matches[0]
+  rest_matches
+}
+
+// For each position, the end included, whether the pattern matches all of the symbols before it.
+pub fn matches_before(pattern: [Token], symbols: [Str]) -> List<Bool> {
+  // For each position, whether the tokens that are done match the symbols before it.
+  var start_matches = List.filled(symbols.size + 1, false)
+  start_matches[0] = true
+  for token in pattern {
+    if token is :gap {
+      for at in 0..symbols.size {
+        start_matches[at + 1] = start_matches[at + 1] or start_matches[at]
+      }
+    } else {
+      for at in reverse 0..symbols.size {
+        start_matches[at + 1] = start_matches[at] and token.accepts(symbols[at])
+      }
+
+      start_matches[0] = false
+    }
+  }
+
+  start_matches
 }
