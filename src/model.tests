@@ -65,3 +65,41 @@ pub fn typed(pattern: [Piece], is_spelling: Bool) -> Text {
 pub fn line(word: Word) -> Text {
   "{word.spelling.map(symbol => symbol.letter).join("")}\t{word.sounds.map(symbol => symbol.sound).join(" ")}"
 }
+
+type Single = symbol(Symbol) | in_some | one
+type From = List<Single> where 1 <= it.size <= 2
+type To = List<Symbol> where it.size <= 2
+pub data Pair { from: From, to: To }
+type Pairs = List<Pair> where 1 <= it.size <= 3
+type Context = List<Piece> where it.size <= 3
+
+// A side that's none isn't given.
+pub data Rule { pairs: Pairs, left: Context?, right: Context? }
+
+pub fn Pair.pattern(self) -> List<Piece> {
+  @from.map(single => match single {
+    :symbol(symbol) => Piece.symbol(symbol)
+    :in_some => Piece.in_some
+    :one => Piece.one
+  })
+}
+
+pub fn Pair.typed(self) -> (Text, Text) {
+  (typed(@pattern(), false), @to.map(symbol => symbol.sound).join(" "))
+}
+
+// What the rule makes of the sounds from `at` on.
+pub fn Rule.rewritten(self, sounds: [Symbol], at: Size = 0) -> List<Symbol> {
+  if at == sounds.size { return [] }
+  for pair in @pairs {
+    for end in at..=sounds.size {
+      if fits(pair.pattern(), sounds[at..end])
+          and (if @left is some(left) { fits(left, sounds[..at]) } else { true })
+          and (if @right is some(right) { fits(right, sounds[end..]) } else { true }) {
+        return pair.to + @rewritten(sounds, end)
+      }
+    }
+  }
+
+  [sounds[at]] + @rewritten(sounds, at + 1)
+}

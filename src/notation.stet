@@ -4,6 +4,7 @@ import unicode
 import ./entries { Field }
 import ./invisible
 import ./patterns { Class, Token }
+import ./rules { Pair }
 import ./symbols
 
 // The members of each class, by its name.
@@ -17,6 +18,8 @@ pub type Mistake =
   | bad_class_name(Text)
   | unknown_class(Text)
   | not_a_letter(class: Text, member: Text)
+  | gap_in_from
+  | wildcard_in_to
 
 pub Mistake is Shown {
   fn text(self) -> LogLine {
@@ -30,6 +33,8 @@ pub Mistake is Shown {
       :unknown_class(name) => "there's no class [{name}]"
       :not_a_letter(class, member) =>
         "[{class}] can't be used in a spelling: " + "its member {member} isn't one letter"
+      :gap_in_from => "FROM can't have a gap: use --left and --right for what's around it"
+      :wildcard_in_to => "TO can't have a gap, a ? or a class"
     }
 
     system.unquoted_line(message)
@@ -55,11 +60,35 @@ pub fn read_pattern(field: Field, typed: [u8], classes: Classes) -> List<Token> 
   text = symbols.normalize(typed)
   pattern = match field {
     :spelling => read_spelling_pattern(text, classes)
-    :sounds => symbols.sounds(text).map(word => read_sound_token(word, classes))
+    :sounds => read_sound_pattern(text, classes)
   }
 
   if pattern.is_empty() { fail Mistake.empty }
   pattern
+}
+
+// What a rewrite asks of the sounds on one side. It may be empty, which means the word's edge.
+pub fn read_context(typed: [u8], classes: Classes) -> List<Token> {
+  read_sound_pattern(symbols.normalize(typed), classes)
+}
+
+pub fn read_pair(typed_from: [u8], typed_to: [u8], classes: Classes) -> Pair {
+  from = read_pattern(:sounds, typed_from, classes)
+  if from.any(token => token is :gap) { fail Mistake.gap_in_from }
+
+  to = symbols.normalize(typed_to)
+  invisible.refuse(to)  // A `\` doesn't excuse one here, since it would be stored.
+  var sounds = List<Text>()
+  for token in read_sound_pattern(to, classes) {
+    :literal(sound) = token else fail Mistake.wildcard_in_to
+    sounds.push(sound)
+  }
+
+  Pair { from, to: symbols.pack_typed(sounds) }
+}
+
+fn read_sound_pattern(text: Str, classes: Classes) -> List<Token> {
+  symbols.sounds(text).map(word => read_sound_token(word, classes))
 }
 
 fn read_spelling_pattern(text: Str, classes: Classes) -> List<Token> {

@@ -24,6 +24,34 @@ test "mistakes are refused" {
   expect read_pattern(:sounds, "K[vowel]T", classes()) fails Mistake.stray_mark("K[vowel]T")
 }
 
+test "a pair has a pattern with no gap, and plain sounds" {
+  expect read_pair(`[vowel] ? \*`, ` tʃ  \? \[vowel] r\ `, classes()) == Pair {
+    from: [vowel(), :unknown, :literal("*")],
+    to: symbols.pack(["tʃ", "?", "[vowel]", "r\\"]),
+  }
+
+  expect read_pair("a", "e\u{301}", classes()).to == symbols.pack(["\u{e9}"])
+  expect read_pair(each("", " "), "a", classes()) fails Mistake.empty
+  expect read_pair(each("*", "a * e"), "a", classes()) fails Mistake.gap_in_from
+  expect read_pair("a", each("*", "a ?", "[vowel] a"), classes()) fails Mistake.wildcard_in_to
+  expect read_pair("a", "K*", classes()) fails Mistake.stray_mark("K*")
+  expect read_pair("a", "a \\", classes()) fails Mistake.lone_backslash
+  expect read_pair("a", "a\te", classes()) fails symbols.Problem.control
+}
+
+test "TO and a context may be empty" {
+  expect read_pair("a", each("", " "), classes()).to == symbols.pack([])
+  expect read_context(each("", " "), classes()) == []
+}
+
+test "a backslash lets an invisible character into FROM, and never into TO" {
+  expect read_pair("\\K\u{200b}", "K", classes()).from == [:literal("K\u{200b}")]
+  expect read_pair("K\u{200b}", "K", classes()) fails invisible.Found { first: '\u{200b}' }
+  expect read_pair("K", each("K\u{200b}", "\\K\u{200b}"), classes()) fails invisible.Found {
+    first: '\u{200b}',
+  }
+}
+
 test "a class with a sound of several letters is refused in a spelling, and not shortened" {
   expect read_pattern(:spelling, "[affricate]", classes()) fails Mistake.not_a_letter(
     "affricate",

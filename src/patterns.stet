@@ -53,7 +53,7 @@ pub proof fn literals_match_themselves(
   }
 }
 
-fn Token.accepts(self, symbol: Str) -> Bool {
+pub fn Token.accepts(self, symbol: Str) -> Bool {
   claim result == stands_for(self, symbol)
 
   match self {

@@ -70,7 +70,7 @@ pub fn letters(text: Str) -> List<Str> { unicode.graphemes(text).list() }
 pub fn sounds(text: Str) -> List<Str> { unicode.words(text) }
 
 // `normalize` has refused every tab, but a proof can't see that unicode's functions make none.
-fn pack_typed(symbols: [Str]) -> Packed {
+pub fn pack_typed(symbols: [Str]) -> Packed {
   require symbols.all(symbol => not symbol.has('\t'))
 
   pack(symbols)

@@ -1,0 +1,34 @@
+// What a rule makes of one pronunciation.
+import ./patterns { Token }
+import ./symbols { Packed }
+
+// Each token of `from` stands for one sound, so none is a gap.
+pub data Pair { from: List<Token>, to: Packed } where from.size > 0
+
+// `left` has to match all of the sounds before a pair's `from`, and `right` all of those after it.
+pub data Rule { pairs: List<Pair>, left: List<Token>, right: List<Token> }
+
+pub fn Rule.apply(self, sounds: [Str]) -> List<Str> {
+  // Matching these afresh at each place would make a long entry slow.
+  fits_left = patterns.matches_before(@left, sounds)
+  fits_right = patterns.matches_after(@right, sounds)
+
+  var written = List<Str>(), at = 0
+  while at < sounds.size {
+    if fits_left[at]
+        and @pairs.first_where(pair => pair.is_at(sounds, at) and fits_right[at + pair.from.size])
+          is some(pair) {
+      written.append(symbols.unpack(pair.to))
+      at += pair.from.size
+    } else {
+      written.push(sounds[at])
+      at += 1
+    }
+  }
+
+  written
+}
+
+fn Pair.is_at(self, sounds: [Str], at: Size) -> Bool {
+  at + @from.size <= sounds.size and every i, token in @from { token.accepts(sounds[at + i]) }
+}
