@@ -43,10 +43,12 @@ pub fn Entry.symbols(self, field: Field) -> List<Str> {
   }
 }
 
-// Returns the entry as a line of a listing, without the line's end.
-pub fn Entry.line(self) -> Text {
-  "{@symbols(:spelling).join("")}\t{@symbols(:sounds).join(" ")}"
+pub fn Entry.written(self, field: Field) -> Text {
+  @symbols(field).join(if field is :spelling { "" } else { " " })
 }
+
+// Returns the entry as a line of a listing, without the line's end.
+pub fn Entry.line(self) -> Text { "{@written(:spelling)}\t{@written(:sounds)}" }
 
 pub data MissingTab {}
 

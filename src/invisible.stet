@@ -14,11 +14,11 @@ pub fn is_in(text: Str) -> Bool { first_in(text) is not none }
 
 pub data Found { first: Char }
 
+pub fn Found.code(self) -> Text { "U+{Int(@first).hex(4).upper_ascii()}" }
+
 pub Found is Shown {
   fn text(self) -> LogLine {
-    system.unquoted_line(
-      "the text has the invisible character U+{Int(@first).hex(4).upper_ascii()}"
-    )
+    system.unquoted_line("the text has the invisible character {@code()}")
   }
 }
 

@@ -8,6 +8,7 @@ part proofs/lookups
 
 // The most probes that the classes of one lookup may be expanded to.
 pub type Limit = Int where 1 <= it <= max_limit
+pub const usual_limit: Limit = 64
 
 pub const max_limit = 100_000
 

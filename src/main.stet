@@ -8,11 +8,13 @@ import system
 import ./edit_log { Edit }
 import ./entries { Entry, Field }
 import ./invisible
-import ./lexicon { Query, Tuning }
+import ./lexicon { Lexicon, Query, Tuning }
 import ./lookups
-import ./notation
+import ./notation { Classes }
 import ./pages
 import ./report
+import ./rewrite
+import ./rules { Rule }
 import ./symbols
 
 // **No command stores a new invisible character,** however the text came in.
@@ -34,6 +36,7 @@ type Command =
   | add(word: AnyText, sounds: Sounds)  // add a pronunciation of a word
   | load(file: cli.FileOrDash)  // add the entries of a listing
   | remove(word: AnyText, sounds: List<AnyText>)  // remove one pronunciation of a word, or all
+  | rewrite(pairs: Pairs, Rewrite)  // replace sounds, where PAIRS is FROM TO [FROM TO]...
   | class(name: AnyText, members: Sounds)  // define or replace a class
   | drop_class(name: AnyText)  // remove a class
   | classes  // list the classes
@@ -44,16 +47,35 @@ type Command =
 type Sounds = List<AnyText> where it.size > 0
 
 data Search {
-  spelling: AnyText?,          // a pattern of letters, * ? and [class], such as '*ing'
-  sounds: AnyText?,            // the same with spaces between, such as '* K [vowel] T *'
-  expand: lookups.Limit = 64,  // expand classes to at most N keys for each lookup
-  scan: Bool,                  // use no index, and check every entry
+  spelling: AnyText?,  // a pattern of letters, * ? and [class], such as '*ing'
+  sounds: AnyText?,  // the same with spaces between, such as '* K [vowel] T *'
+  expand: lookups.Limit = lookups.usual_limit,  // expand classes to at most N keys for each lookup
+  scan: Bool,  // use no index, and check every entry
+}
+
+// These aren't AnyText, or a mistyped option and its value would be taken for a pair.
+type Operands = List<Text> where it.size > 0
+type Pairs = Operands where it.size % 2 == 0, "each FROM needs a TO"
+
+data Rewrite {
+  left: AnyText?,      // a pattern for all the sounds before FROM, or '' for none (* by default)
+  right: AnyText?,     // the same for those after it
+  spelling: AnyText?,  // rewrite only the entries whose spelling matches
+  sounds: AnyText?,    // rewrite only the entries whose sounds match
+  keep: Bool,          // keep the old pronunciations too
 }
 
 Options is cli.Cli { folder as "FOLDER", command as "COMMAND" }
 
 Search is cli.Cli {
   spelling as "-w --spelling PATTERN", sounds as "-s --sounds PATTERN", expand as "--expand N"
+}
+
+Rewrite is cli.Cli {
+  left as "--left PATTERN",
+  right as "--right PATTERN",
+  spelling as "-w --spelling PATTERN",
+  sounds as "-s --sounds PATTERN"
 }
 
 data Refusal { message: Text }
@@ -79,9 +101,12 @@ fn add_entries(folder: Path, take new_entries: List<Entry>) {
     },
   )
 
-  known = new_entries.size - added
-  note = if known > 0 { " ({known.with_commas()} already there)" } else { "" }
-  print_line("added {added.with_noun("entry", "entries")}{note}")
+  print_line(summary("added", added, new_entries.size - added, "already there"))
+}
+
+fn summary(verb: Str, entry_count: Int, noted_count: Int, note: Str) -> Text {
+  brackets = if noted_count > 0 { " ({noted_count.with_commas()} {note})" } else { "" }
+  "{verb} {entry_count.with_noun("entry", "entries")}{brackets}"
 }
 
 fn read_listing(path: Path?) -> List<Entry> {
@@ -143,18 +168,62 @@ fn list_classes(folder: Path) {
   }
 }
 
-fn search(folder: Path, options: Search) {
-  var words = lexicon.open(folder), query: Query = Map()
-  for (field, given) in [(Field.spelling, options.spelling), (Field.sounds, options.sounds)] {
+fn read_query(spelling: AnyText?, sounds: AnyText?, classes: Classes) -> Query {
+  var query: Query = Map()
+  for (field, given) in [(Field.spelling, spelling), (Field.sounds, sounds)] {
     if given is some(text) {
-      query[field] = notation.read_pattern(field, typed(text), words.classes)
+      query[field] = notation.read_pattern(field, typed(text), classes)
     }
   }
 
+  query
+}
+
+fn search(folder: Path, options: Search) {
+  var words = lexicon.open(folder)
+  query = read_query(options.spelling, options.sounds, words.classes)
   answer = words.search(query, if options.scan { :full_scan } else { :indexes(options.expand) })
   io.with_stdout(print => {
     print(report.plan_text(query, answer, words.entry_count()))
     for entry in answer.matches { print("{entry.line()}\n") }
+  })
+}
+
+fn read_rule(pairs: Pairs, options: Rewrite, classes: Classes) -> Rule {
+  typed_pairs = pairs.map(text => system.raw_name_bytes(text))
+  Rule {
+    pairs: typed_pairs.chunks(2).map(pair => notation.read_pair(pair[0], pair[1], classes)),
+    left: notation.read_context(options.left.map(text => typed(text)) else ['*'], classes),
+    right: notation.read_context(options.right.map(text => typed(text)) else ['*'], classes),
+  }
+}
+
+// The patterns are read here, so that their classes are of the same moment as the entries.
+fn rewrite_in(edit words: Lexicon, pairs: Pairs, options: Rewrite) -> rewrite.Outcome {
+  rule = read_rule(pairs, options, words.classes)
+  query = read_query(options.spelling, options.sounds, words.classes)
+  rewrite.run(edit words, query, rule, options.keep)
+}
+
+fn rewrite_entries(folder: Path, pairs: Pairs, options: Rewrite) {
+  var outcome = rewrite.Outcome {}
+  lexicon.change(folder, Tuning {}, (edit words) => {
+    outcome = rewrite_in(edit words, pairs, options)
+  })
+
+  spare = outcome.changes.size - outcome.added
+  io.with_stdout(print => {
+    for change in outcome.changes {
+      print("{change.before.line()}\t{change.after.written(:sounds)}\n")
+    }
+
+    print(
+      if options.keep {
+        "{summary("added", outcome.added, spare, "already there")}\n"
+      } else {
+        "{summary("rewrote", outcome.changes.size, spare, "merged")}\n"
+      }
+    )
   })
 }
 
@@ -178,6 +247,7 @@ fn run(folder: Path, command: Command) {
       only = if sounds.is_empty() { none } else { some(typed_sounds(sounds)) }
       remove_entries(folder, symbols.read_spelling(typed(word)), only)
     }
+    :rewrite(pairs, options) => rewrite_entries(folder, pairs, options)
     :class(name, members) =>
       define_class(folder, notation.read_class_name(typed(name)), typed_sounds(members))
     :drop_class(name) => drop_class(folder, notation.read_class_name(typed(name)))
@@ -224,6 +294,7 @@ fn main() -> u8 {
       symbols.Problem(problem) => io.report(1, "lexicon: {problem.message}")
       invisible.Found(found) => io.report(1, "lexicon: {found}")
       notation.Mistake(mistake) => io.report(1, "lexicon: {mistake}")
+      rewrite.Refused(refused) => io.report(1, "lexicon: {refused}")
       lexicon.FolderProblem(problem) => io.report(1, "lexicon: {options.folder}: {problem.message}")
       pages.Damaged(damage) =>
         io.report(3, "lexicon: {damage.file} is damaged, at or after byte {damage.offset}")

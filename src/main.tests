@@ -479,6 +479,151 @@ test "older words with invisible characters can be found and removed" with scena
   })
 }
 
+test "the ticket's rewrites" with scenarios {
+  scenarios.run(main, autostart: false, () => {
+    _ = output("init")
+    expect output("load -", input: """
+      author\tAO TH ER
+      awe\tAO
+      butter\tB AH T ER
+      butter\tB AH DX ER
+      cat\tK AE T
+      catch\tK AE CH
+      catch\tK AE T SH
+      caught\tK AA T
+      caught\tK AO T
+      cot\tK AA T
+      last\tL AE S T
+      next\tN EH K S
+      next\tN EH K S T
+      potato\tP AH T EY T OW
+      stop\tS T AA P
+      """)
+      == "added 15 entries\n"
+
+    expect output("class vowel AA AE AH AO EH ER EY OW") == "[vowel] has 8 members\n"
+    expect output("rewrite T DX --left '* [vowel]' --right '[vowel] *' --keep") == """
+      butter\tB AH T ER\tB AH DX ER
+      potato\tP AH T EY T OW\tP AH DX EY DX OW
+      added 1 entry (1 already there)
+
+      """
+
+    expect run_command("d rewrite AO ''") == refusal("awe would have no sounds")
+    expect output("rewrite AA AO AO AA 'T SH' CH -w 'c*'") == """
+      catch\tK AE T SH\tK AE CH
+      caught\tK AA T\tK AO T
+      caught\tK AO T\tK AA T
+      cot\tK AA T\tK AO T
+      rewrote 4 entries (1 merged)
+
+      """
+
+    expect output("search") == """
+      # scan every entry
+      # checked 15 of 15 entries, found 15
+      author\tAO TH ER
+      awe\tAO
+      butter\tB AH DX ER
+      butter\tB AH T ER
+      cat\tK AE T
+      catch\tK AE CH
+      caught\tK AA T
+      caught\tK AO T
+      cot\tK AO T
+      last\tL AE S T
+      next\tN EH K S
+      next\tN EH K S T
+      potato\tP AH DX EY DX OW
+      potato\tP AH T EY T OW
+      stop\tS T AA P
+
+      """
+  })
+}
+
+test "a rewrite that changes nothing succeeds, and writes nothing" with scenarios {
+  with_words(() => {
+    before = stored_files()
+    rule = each("ZH SH", "T T", "'K AE' 'K AE'", "K G -w dog", "K G --left '' --right ''")
+    expect output("rewrite {rule}") == "rewrote 0 entries\n"
+    expect output("rewrite {rule} --keep") == "added 0 entries\n" and stored_files() == before
+  })
+}
+
+test "a rewrite merges with a pronunciation that wasn't chosen, or with another new one"
+    with scenarios {
+  with_words(() => {
+    rule = each("'R ?' 'R IY' -s '* EH *'", "EH IY -w read")
+    expect output("rewrite {rule}") == "read\tR EH D\tR IY D\nrewrote 1 entry (1 merged)\n"
+    _ = output("add read R EH D")
+    expect output("rewrite [vowel] AH -w read --keep")
+      .ends_with("added 1 entry (1 already there)\n")
+    expect output("rewrite [vowel] OW -w read").ends_with("rewrote 3 entries (2 merged)\n")
+    expect output("search -w read").ends_with("found 1\nread\tR OW D\n")
+  })
+}
+
+test "a refused rewrite says why, and changes and prints nothing" with scenarios {
+  with_words(() => {
+    before = stored_files()
+    for (rule, message) in [
+      ("K G '' T", "the pattern is empty"),
+      ("K G {each("-w", "-s")} ''", "the pattern is empty"),
+      ("'K *' G", "FROM can't have a gap: use --left and --right for what's around it"),
+      ("K G ZH [vowel]", "TO can't have a gap, a ? or a class"),
+      ("K G --left [nasal]", "there's no class [nasal]"),
+      ("K G --right T\u{200b}", has_invisible("200B")),
+      ("ZH '\\G\u{200b}'", has_invisible("200B")),
+      ("'? ? ?' ''", "cat would have no sounds"),
+      ("? '' --keep", "acting would have no sounds"),
+    ] {
+      expect run_command("d rewrite {rule}") == refusal(message)
+    }
+
+    expect stored_files() == before
+  })
+}
+
+test "a changed entry can't keep an older invisible character" with scenarios {
+  with_older_words(() => {
+    before = stored_files()
+    keep = each("", "--keep")
+    for (rule, spelling, code) in [
+      ("T D", "kit", "200B"),
+      ("? X", "hy\u{ad}phen", "00AD"),
+      ("? '' -w '*coat'", "\u{feff}coat", "FEFF"),
+    ] {
+      expect run_command("d rewrite {rule} {keep}")
+        == refusal("{spelling} would still have the invisible character U+{code}")
+    }
+
+    expect stored_files() == before
+  })
+}
+
+test "an older invisible character can be left alone, or rewritten away" with scenarios {
+  with_older_words(() => {
+    expect output("rewrite AE AA IH IH") == "cat\tK AE T\tK AA T\nrewrote 1 entry\n"
+    expect output("rewrite {each("'\\K\u{200b}'", "[stop]", "?")} K --left '' -w kit")
+      == "kit\tK\u{200b} IH T\tK IH T\nrewrote 1 entry\n"
+    expect found("-s 'K ? T' -w '???'") == ["cat", "kit"]
+  })
+}
+
+test "a rewrite needs whole pairs, and never takes a mistyped option for one" with scenarios {
+  with_words(() => {
+    before = stored_files()
+    for rest in ["", "--keep", "K", "K G T", "D T --rigth ''", "D T -W cat", "D T --expand 5"] {
+      result = run_command("d rewrite {rest}")
+      expect result.exit_code == 2 and result.stdout == "" and stored_files() == before
+    }
+
+    expect output("rewrite -w cat -- T -h") == "cat\tK AE T\tK AE -h\nrewrote 1 entry\n"
+    expect output("rewrite '\\-h' T") == "cat\tK AE -h\tK AE T\nrewrote 1 entry\n"
+  })
+}
+
 // Between them, these show the entries, the class and what the indexes find.
 const reads: List<Text> = ["d search", "d search -w 'c*g' -s '* K [vowel] T *'"]
 
