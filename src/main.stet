@@ -268,15 +268,21 @@ fn with_range(take e: cli.Error) -> cli.Error {
 }
 
 // `reject_repeats` lets a flag through, and the help would say that a List of them can be repeated.
-fn count_scan_flags() -> Size {
-  var count = 0, is_pattern = false
+fn repeated_flag() -> Text? {
+  var flags = Set<Text>(), is_pattern = false
   for argument in Env.args() {
-    if not is_pattern and argument == "--scan" { count += 1 }
+    if is_pattern {
+      is_pattern = false
+      continue
+    }
+
+    if argument == "--" { break }
+    if argument.starts_with("--") and not flags.add("{argument}") { return "{argument}" }
     is_pattern =
-      not is_pattern and ["-w", "--spelling", "-s", "--sounds"].any(name => argument == name)
+      ["-w", "--spelling", "-s", "--sounds", "--left", "--right"].any(name => argument == name)
   }
 
-  count
+  none
 }
 
 fn main() -> u8 {
@@ -284,8 +290,8 @@ fn main() -> u8 {
     return cli.report(with_range(e))
   }
 
-  if options.command is :search(_) and count_scan_flags() > 1 {
-    return cli.report(cli.invalid("lexicon", "--scan was given twice"))
+  if options.command is :search(_) | :rewrite(_, _) and repeated_flag() is some(flag) {
+    return cli.report(cli.invalid("lexicon", "{system.unquoted_line(flag)} was given twice"))
   }
 
   run(options.folder.path(), options.command) catch e {

@@ -356,11 +356,12 @@ test "a second pattern is refused, and doesn't take the first one's place" with 
   })
 }
 
-// The options come from the help, so one that's added to `search` later is tried too.
+// The options come from the help, so one that's added to these commands later is tried too.
 test "no option can be given twice, in any of its forms" with scenarios {
   with_words(() => {
+    (command, option_count) = each(("search", 4), ("rewrite ZH SH", 5))
     var tried = 0
-    for line in output("search --help").lines() {
+    for line in output("{command} --help").lines() {
       if not line.starts_with("  -") or line.contains("--help") { continue }
       words = line.trim().cut_text("  ").0.replace(",", "").words().map(word => "{word}")
       names = words.filter(word => word.starts_with("-"))
@@ -372,16 +373,16 @@ test "no option can be given twice, in any of its forms" with scenarios {
       }
 
       for first in forms {
-        _ = output("search {first}")
+        _ = output("{command} {first}")
         for second in forms {
-          expect run_command("d search {first} {second}") == wrong_line("{long} was given twice")
+          expect run_command("d {command} {first} {second}") == wrong_line("{long} was given twice")
         }
       }
 
       tried += 1
     }
 
-    expect tried >= 4
+    expect tried >= option_count
   })
 }
 
@@ -393,6 +394,12 @@ test "a word, a sound or a pattern that's written like an option doesn't repeat 
     expect run_command("d search {each("-w -s", "--spelling=--scan")} --scan --scan")
       == wrong_line("--scan was given twice")
     expect not output("search --help").contains("repeated")
+
+    pattern = each("--left", "--right")
+    expect output("rewrite K G {pattern} --keep --keep") == "added 0 entries\n"
+    expect output("rewrite --keep -- --keep --keep") == "added 0 entries\n"
+    expect run_command("d rewrite --keep K G {pattern} -- --keep")
+      == wrong_line("--keep was given twice")
   })
 }
 
