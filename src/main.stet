@@ -63,6 +63,7 @@ data Rewrite {
   spelling: AnyText?,  // rewrite only the entries whose spelling matches
   sounds: AnyText?,    // rewrite only the entries whose sounds match
   keep: Bool,          // keep the old pronunciations too
+  dry_run: Bool,       // print what would happen, and change nothing
 }
 
 Options is cli.Cli { folder as "FOLDER", command as "COMMAND" }
@@ -205,25 +206,46 @@ fn rewrite_in(edit words: Lexicon, pairs: Pairs, options: Rewrite) -> rewrite.Ou
   rewrite.run(edit words, query, rule, options.keep)
 }
 
-fn rewrite_entries(folder: Path, pairs: Pairs, options: Rewrite) {
+fn commit_rewrite(folder: Path, pairs: Pairs, options: Rewrite) -> rewrite.Outcome {
   var outcome = rewrite.Outcome {}
   lexicon.change(folder, Tuning {}, (edit words) => {
     outcome = rewrite_in(edit words, pairs, options)
   })
 
-  spare = outcome.changes.size - outcome.added
+  outcome
+}
+
+// Makes the same edits in memory, and drops them.
+fn try_rewrite(folder: Path, pairs: Pairs, options: Rewrite) -> rewrite.Outcome {
+  var words = lexicon.open(folder)
+  rewrite_in(edit words, pairs, options)
+}
+
+fn rewrite_entries(folder: Path, pairs: Pairs, options: Rewrite) {
+  // **A dry run changes no file.** It only locks the folder, as a search does.
+  claim never uses files except [files.read, io.lock, commit_rewrite]
+  claim if options.dry_run { commit_rewrite never called }
+
+  outcome = if options.dry_run {
+    try_rewrite(folder, pairs, options)
+  } else {
+    commit_rewrite(folder, pairs, options)
+  }
+
+  not_added = outcome.changes.size - outcome.added
+  total = if options.keep {
+    summary("added", outcome.added, not_added, "already there")
+  } else {
+    summary("rewrote", outcome.changes.size, not_added, "merged")
+  }
+
   io.with_stdout(print => {
     for change in outcome.changes {
       print("{change.before.line()}\t{change.after.written(:sounds)}\n")
     }
 
-    print(
-      if options.keep {
-        "{summary("added", outcome.added, spare, "already there")}\n"
-      } else {
-        "{summary("rewrote", outcome.changes.size, spare, "merged")}\n"
-      }
-    )
+    print("{total}\n")
+    if options.dry_run { print("dry run: nothing was changed\n") }
   })
 }
 

@@ -359,7 +359,7 @@ test "a second pattern is refused, and doesn't take the first one's place" with 
 // The options come from the help, so one that's added to these commands later is tried too.
 test "no option can be given twice, in any of its forms" with scenarios {
   with_words(() => {
-    (command, option_count) = each(("search", 4), ("rewrite ZH SH", 5))
+    (command, option_count) = each(("search", 4), ("rewrite ZH SH", 6))
     var tried = 0
     for line in output("{command} --help").lines() {
       if not line.starts_with("  -") or line.contains("--help") { continue }
@@ -526,6 +526,14 @@ test "the ticket's rewrites" with scenarios {
 
       """
 
+    expect output("rewrite 'S T' S --right '' --dry-run") == """
+      last\tL AE S T\tL AE S
+      next\tN EH K S T\tN EH K S
+      rewrote 2 entries (1 merged)
+      dry run: nothing was changed
+
+      """
+
     expect output("search") == """
       # scan every entry
       # checked 15 of 15 entries, found 15
@@ -586,6 +594,7 @@ test "a refused rewrite says why, and changes and prints nothing" with scenarios
       ("? '' --keep", "acting would have no sounds"),
     ] {
       expect run_command("d rewrite {rule}") == refusal(message)
+      expect run_command("d rewrite {rule} --dry-run") == refusal(message)
     }
 
     expect stored_files() == before
@@ -628,6 +637,21 @@ test "a rewrite needs whole pairs, and never takes a mistyped option for one" wi
 
     expect output("rewrite -w cat -- T -h") == "cat\tK AE T\tK AE -h\nrewrote 1 entry\n"
     expect output("rewrite '\\-h' T") == "cat\tK AE -h\tK AE T\nrewrote 1 entry\n"
+  })
+}
+
+test "a dry run prints what the rewrite would, and changes no file" with scenarios {
+  with_words(() => {
+    // Rewriting this many would write a new snapshot.
+    if each(false, true) {
+      _ = output("load -", input: List.filled_by(1001, n => "w{n}\tK\n").join(""))
+    }
+
+    command = "rewrite EH IY K G {each("", "--keep")}"
+    before = stored_files()
+    tried = output("{command} --dry-run")
+    expect stored_files() == before
+    expect tried == output(command) + "dry run: nothing was changed\n" and stored_files() != before
   })
 }
 
