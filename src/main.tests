@@ -762,6 +762,7 @@ table Change | arguments: Str {
   class      | "d class vowel AH"
   drop_class | "d drop-class vowel"
   compact    | "d compact"
+  rewrite    | "d rewrite [vowel] AE --left K"
 }
 
 fn check_faults(change: Change) {
@@ -774,6 +775,24 @@ test "whatever fails, a listing is loaded wholly or not at all" with scenarios {
 
 test "whatever fails, a word is removed wholly or not at all" with scenarios {
   check_faults(:remove)
+}
+
+test "whatever fails, entries are rewritten all at once or not at all" with scenarios {
+  check_faults(:rewrite)
+}
+
+test "whatever fails, so are enough of them for a new snapshot" with scenarios {
+  with_words(() => {
+    _ = output("load -", input: List.filled_by(501, n => "w{n}\tN K\n").join(""))
+
+    // A stop just after the snapshot leaves the head and the log that it replaced. They read as an
+    // empty log, so `check` compares them, and not their bytes.
+    check_all_or_nothing(
+      "d rewrite N NG --right 'K *'",
+      reads: ["d search -s '* K'", "d check"],
+      ignored_files: ["d/head", "d/log"],
+    )
+  })
 }
 
 test "whatever fails, a class is the old one or the new one" with scenarios { check_faults(:class) }
@@ -792,6 +811,13 @@ test "of two inits at once, one makes the lexicon and the other is refused" with
 test "two changes at once act as if one ran after the other" (first: Change, second: Change)
     with scenarios {
   with_snapshot_and_log(() => check_concurrent(first.arguments, second.arguments, reads: reads))
+}
+
+// The other commands change both the entries and the class that this one reads.
+test "a rewrite or a dry run is one step, whatever a colleague does meanwhile" with scenarios {
+  ours = "d rewrite AH OW [vowel] AH {each("", "--dry-run")}"
+  theirs = Change.all[each(0..Change.all.size)].arguments
+  with_snapshot_and_log(() => check_concurrent(ours, theirs, reads: reads))
 }
 
 test "a search sees all of a change or none of it" (change: Change, is_search_first: Bool)

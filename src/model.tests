@@ -88,6 +88,8 @@ pub fn Pair.typed(self) -> (Text, Text) {
   (typed(@pattern(), false), @to.map(symbol => symbol.sound).join(" "))
 }
 
+pub fn typed_context(side: Context?) -> Text { side.map(pattern => typed(pattern, false)) else "*" }
+
 // What the rule makes of the sounds from `at` on.
 pub fn Rule.rewritten(self, sounds: [Symbol], at: Size = 0) -> List<Symbol> {
   if at == sounds.size { return [] }

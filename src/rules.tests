@@ -43,8 +43,7 @@ test "a sound of several letters is rewritten whole or not at all" {
 
 test "a rule gives what the model does" (rule: model.Rule, sequences: List<Sequence>) {
   pairs = rule.pairs.map(pair => pair.typed())
-  left = rule.left.map(side => model.typed(side, false)) else "*"
-  right = rule.right.map(side => model.typed(side, false)) else "*"
+  (left, right) = (model.typed_context(rule.left), model.typed_context(rule.right))
   for sounds in sequences {
     expect rewrite(sounds.map(symbol => symbol.sound).join(" "), pairs, left, right)
       == rule.rewritten(sounds).map(symbol => symbol.sound).join(" ")

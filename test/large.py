@@ -1,7 +1,7 @@
 #!/usr/bin/env python3
 # Runs the built program on a dictionary the size of CMUdict, or of the size given as an argument,
 # and compares its searches with Python's regular expressions. It starts in an empty folder.
-import os, random, re, subprocess, sys, time
+import functools, os, random, re, subprocess, sys, time
 from concurrent.futures import ThreadPoolExecutor
 
 size = int(sys.argv[1]) if len(sys.argv) > 1 else 135_000
@@ -58,6 +58,43 @@ def check_searches():
     check_search("*", "*")
 
 
+def check_rewrite(pairs, left=None, right=None, keep=False):
+    @functools.cache
+    def fits(pattern, sounds):
+        return pattern is None or regexes[pattern].fullmatch("".join(sound + " " for sound in sounds))
+
+    def rewritten(sounds):
+        written, at = [], 0
+        while at < len(sounds):
+            for old, new in pairs:
+                end = at + len(old.split())
+                if fits(old, sounds[at:end]) and fits(left, sounds[:at]) and fits(right, sounds[end:]):
+                    break
+            else:
+                new, end = sounds[at], at + 1
+            written += new.split()
+            at = end
+        return " ".join(written)
+
+    sides = {name: side for name, side in [("--left", left), ("--right", right)] if side is not None}
+    regexes = {pattern: sounds_regex(pattern) for pattern in [*dict(pairs), *sides.values()]}
+    results = [(word, sounds, rewritten(tuple(sounds.split()))) for word, sounds in sorted(entries)]
+    lines = ["\t".join(result) for result in results if result[1] != result[2]]
+    after = {(word, new) for word, _, new in results} | (entries if keep else set())
+    more = len(after) - len(entries)
+    total = f"added {more:,} entries" if keep else f"rewrote {len(lines):,} entries"
+    noted = len(lines) - more if keep else -more
+    if noted:
+        total += f" ({noted:,} {'already there' if keep else 'merged'})"
+
+    arguments = [text for pair in [*pairs, *sides.items()] for text in pair] + ["--keep"] * keep
+    assert timed("rewrite", *arguments).splitlines() == lines + [total], arguments
+    entries.clear()
+    entries.update(after)
+    assert set(run("search").splitlines()[2:]) == {f"{word}\t{sounds}" for word, sounds in after}
+    check_search("*ing", "* k [vowel] t *")
+
+
 def load(some):
     timed("load", "-", input="".join(f"{spelling}\t{sounds}\n" for spelling, sounds in some))
 
@@ -86,3 +123,16 @@ assert timed("check") == f"ok: {len(entries):,} entries, {len(added) + 41} logge
 
 timed("compact")
 check_search("*ing", "* k [vowel] t *")
+
+# The last of these changes every entry.
+check_rewrite([("n", "ŋ")], right="k *")
+check_rewrite([("t ʃ", "tʃ"), ("t", "d"), ("d", "t")], left="* [vowel]", keep=True)
+check_rewrite([("a", "e"), ("[vowel]", "a"), ("d", "t")])
+timed("check")
+
+# Matching each side afresh at each of these sounds would take minutes.
+run("load", "-", input="long\t" + "a " * 200_000 + "\n")
+start = time.monotonic()
+output = run("rewrite", "a", "e", "--left", "* a *", "--right", "* a *", "-w", "long", "-s", "a a *")
+assert output.endswith("\ta " + "e " * 199_998 + "a\nrewrote 1 entry\n")
+assert time.monotonic() - start < 30
