@@ -1,5 +1,7 @@
 // What a pattern means, and the final check of a candidate against one.
 
+part proofs/patterns
+
 pub data Class { name: Text, members: Set<Text> }
 
 pub type Token =
@@ -73,7 +75,9 @@ pub fn matches(pattern: [Token], symbols: [Str]) -> Bool {
 // on. Takes a step for each pair of a token and a symbol, so no number of gaps makes it blow up.
 pub fn matches_after(pattern: [Token], symbols: [Str]) -> List<Bool> {
   claim result.size == symbols.size + 1
-  claim every at in 0..=symbols.size { result[at] == matches_from(pattern, 0, symbols, at) }
+  claim every at in 0..=symbols.size { result[at] == is_match(pattern, symbols[at..]) } by {
+    skipping(pattern, 0, symbols, at, 0)
+  }
 
   // For each position, whether the tokens that are done match the symbols from there on.
   var rest_matches = List.filled(symbols.size + 1, false)
@@ -103,16 +107,35 @@ pub fn matches_after(pattern: [Token], symbols: [Str]) -> List<Bool> {
 
 // For each position, the end included, whether the pattern matches all of the symbols before it.
 pub fn matches_before(pattern: [Token], symbols: [Str]) -> List<Bool> {
+  claim result.size == symbols.size + 1
+  claim every at in 0..=symbols.size { result[at] == is_match(pattern, symbols[..at]) }
+
   // For each position, whether the tokens that are done match the symbols before it.
   var start_matches = List.filled(symbols.size + 1, false)
   start_matches[0] = true
-  for token in pattern {
+  for done, token in pattern {
+    invariant every at in 0..=symbols.size {
+      start_matches[at] == is_match(pattern[..done], symbols[..at])
+    }
+
+    prove every at in 0..=symbols.size { follows_from_end(pattern, done, symbols, at, 0, 0) } by {
+      one_more_token(pattern, done, symbols, at, 0, 0)
+    }
+
     if token is :gap {
       for at in 0..symbols.size {
+        invariant every i in 0..=at {
+          start_matches[i] == is_match(pattern[..done + 1], symbols[..i])
+        }
+
         start_matches[at + 1] = start_matches[at + 1] or start_matches[at]
       }
     } else {
       for at in reverse 0..symbols.size {
+        invariant every i in at + 1..=symbols.size {
+          start_matches[i] == is_match(pattern[..done + 1], symbols[..i])
+        }
+
         start_matches[at + 1] = start_matches[at] and token.accepts(symbols[at])
       }
 
