@@ -1,8 +1,9 @@
 // Rewrites the chosen entries of a lexicon by a rule.
 import system
+import ./edit_log { has_after }
 import ./entries { Entry }
 import ./invisible
-import ./lexicon { Lexicon, Query }
+import ./lexicon { Lexicon, Query, is_wanted }
 import ./lookups
 import ./rules { Rule }
 import ./symbols
@@ -26,16 +27,92 @@ pub Refused is Shown {
   }
 }
 
+spec fn is_altered(entry: Entry, rule: Rule) -> Bool {
+  rule.output(entry.sequence(:sounds), 0) != entry.sequence(:sounds)
+}
+
+spec fn is_output(before: Entry, after: Entry, rule: Rule) -> Bool {
+  after.spelling == before.spelling
+    and after.sounds.bytes == symbols.packed(rule.output(before.sequence(:sounds), 0))
+}
+
+// Whether rewriting `source` by itself leaves `entry`.
+spec fn gives(source: Entry, entry: Entry, query: Query, rule: Rule, keep: Bool) -> Bool {
+  if is_wanted(query, source) and is_altered(source, rule) {
+    is_output(source, entry, rule) or (keep and entry == source)
+  } else {
+    entry == source
+  }
+}
+
 pub fn run(edit words: Lexicon, query: Query, rule: Rule, keep: Bool) -> Outcome {
+  // **The lexicon holds exactly what rewriting each of its entries by itself gives.**
+  claim every image: List<u8> {
+    every stored: List<Entry> {
+      if succeeds and (old words).is_sound(image, stored) {
+        every entry: Entry {
+          has_after(stored, words.edits(), entry) == any source: Entry {
+            has_after(stored, (old words).edits(), source)
+              and gives(source, entry, query, rule, keep)
+          }
+        }
+      }
+    }
+  }
+
+  // **No word is lost,** and no entry is left without sounds.
+  claim every image: List<u8> {
+    every stored: List<Entry> {
+      if succeeds and (old words).is_sound(image, stored) {
+        every source: Entry {
+          if has_after(stored, (old words).edits(), source) {
+            any entry: Entry {
+              has_after(stored, words.edits(), entry)
+                and entry.spelling == source.spelling
+                and (entry == source or not entry.sounds.is_empty())
+            }
+          }
+        }
+      }
+    }
+  }
+
   changes = changes_to(words.search(query, :indexes(lookups.usual_limit)).matches, rule)
 
   // All of the old entries go first, since one change's old entry may be another's new one.
   if not keep {
-    for change in changes { words.apply(:remove(change.before)) }
+    for done, change in changes {
+      invariant every image: List<u8> {
+        every stored: List<Entry> {
+          if (old words).is_sound(image, stored) {
+            words.is_sound(image, stored) and every entry: Entry {
+              has_after(stored, words.edits(), entry)
+                == (has_after(stored, (old words).edits(), entry)
+                  and not any each in changes[..done] { each.before == entry })
+            }
+          }
+        }
+      }
+
+      words.apply(:remove(change.before))
+    }
   }
 
+  spec thinned = words.edits()
   var added = 0
-  for change in changes {
+  for done, change in changes {
+    invariant every image: List<u8> {
+      every stored: List<Entry> {
+        if (old words).is_sound(image, stored) {
+          words.is_sound(image, stored) and every entry: Entry {
+            has_after(stored, words.edits(), entry)
+              == (has_after(stored, thinned, entry)
+                or any each in changes[..done] { each.after == entry })
+          }
+        }
+      }
+    }
+
     if words.apply(:add(change.after)) { added += 1 }
   }
 
@@ -43,6 +120,18 @@ pub fn run(edit words: Lexicon, query: Query, rule: Rule, keep: Bool) -> Outcome
 }
 
 fn changes_to(chosen: [Entry], rule: Rule) -> List<Change> {
+  claim if succeeds {
+    result.map(change => change.before) == chosen.filter(entry => is_altered(entry, rule))
+  }
+
+  claim if succeeds {
+    every change in result {
+      is_output(change.before, change.after, rule)
+        and change.after.is_visible()
+        and not change.after.sounds.is_empty()
+    }
+  }
+
   var changes = List<Change>()
   for before in chosen {
     if rewritten(before, rule) is some(after) { changes.push(Change { before, after }) }
@@ -53,6 +142,11 @@ fn changes_to(chosen: [Entry], rule: Rule) -> List<Change> {
 
 // Returns none if the sounds come out the same.
 fn rewritten(entry: Entry, rule: Rule) -> Entry? {
+  claim if succeeds { (result is not none) == is_altered(entry, rule) }
+  claim if succeeds and result is some(after) {
+    is_output(entry, after, rule) and after.is_visible() and not after.sounds.is_empty()
+  }
+
   old_sounds = entry.symbols(:sounds)
   sounds = rule.apply(old_sounds)
   if sounds == old_sounds { return none }
