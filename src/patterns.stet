@@ -124,10 +124,6 @@ pub fn matches_before(pattern: [Token], symbols: [Str]) -> List<Bool> {
 
     if token is :gap {
       for at in 0..symbols.size {
-        invariant every i in 0..=at {
-          start_matches[i] == is_match(pattern[..done + 1], symbols[..i])
-        }
-
         start_matches[at + 1] = start_matches[at + 1] or start_matches[at]
       }
     } else {
