@@ -36,6 +36,7 @@ Each is written `lexicon FOLDER COMMAND`.
 | `add WORD SOUNDS...` | Adds a pronunciation. A word may have several |
 | `load FILE` | Adds every line of a spelling, a tab and sounds, or none if a line is wrong. `-` is standard input |
 | `remove WORD [SOUNDS...]` | Removes one pronunciation, or with no sounds all of them |
+| `rewrite FROM TO [FROM TO]...` | Rewrites sounds by rule, as one change. See below |
 | `class NAME MEMBERS...` | Defines or replaces a class. `drop-class NAME` removes one, and `classes` lists them |
 | `search [-w SPELLING] [-s SOUNDS]` | Prints the plan and the matches. With no pattern it prints everything, as a listing for `load` |
 | `search … --expand N` | Expands classes to at most N keys for each lookup, in place of 64. N is 1 to 100,000 |
@@ -61,6 +62,38 @@ accents is a symbol. Sounds are parted by spaces, so `tʃ` is one symbol and `t 
 | `[name]` | Any one member of the class |
 | `\` and a symbol | That symbol itself, as in `\?` for X-SAMPA's glottal stop |
 
+## Rewriting
+    lexicon FOLDER rewrite FROM TO [FROM TO]... [--left PATTERN] [--right PATTERN]
+                           [-w SPELLING] [-s SOUNDS] [--keep] [--dry-run]
+
+    ./lexicon words rewrite N NG --right 'K *'   # N K becomes NG K
+    ./lexicon words rewrite D T --right ''       # a final D becomes T
+    ./lexicon words rewrite AA AO AO AA -w 'c*'  # two sounds swap, in the words that begin with c
+
+**Unlike other edits, a rewrite isn't always safe to repeat.** A second swap undoes the first. After
+a kill, or exit code 3 or 141 (as with `| head`), the change may have been made, so look with
+`search` before you run it again.
+
+- FROM is a pattern of sounds with no gap. TO has only sounds, written as in a pattern, and an empty
+  one deletes. If either looks like an option, put `\` before it, or `--` before the pairs.
+- `--left` has to match all of the sounds before FROM, and `--right` all of those after it. Both are
+  `*` if not given, and an empty one means the word's edge.
+- `-w` and `-s` choose entries, as in `search`. With neither, all are chosen.
+- Each entry is read from left to right. At each place the first pair that fits is applied, and
+  reading goes on after the sounds that it replaced. Everything is judged on the entry as it was, so
+  `rewrite A B --left '* A'` turns `A A A` into `A B B`.
+- Each new pronunciation replaces its old one, and those of a word that end up alike merge. With
+  `--keep`, the old ones stay too.
+- If a changed entry would have no sounds, or would still hold an invisible character, nothing is
+  changed, and the message gives the first such entry's spelling.
+
+It prints the spelling, the old sounds and the new sounds of each entry that came out different,
+with tabs between. Then comes `rewrote 3 entries (1 merged)`, or with `--keep`,
+`added 2 entries (1 already there)`. `--dry-run` prints or refuses just the same, changes no file,
+and ends with `dry run: nothing was changed`.
+
+Rewriting all of 135,000 entries takes about a second. A million take 9 s and 1.2 GB of memory.
+
 ## Invisible characters
 These make a word look right and keep it from being found: U+00AD, U+061C, U+200B, U+200E, U+200F,
 U+202A to U+202E, U+2060, U+2066 to U+2069 and U+FEFF. No others count as invisible, so the joiners
@@ -75,6 +108,9 @@ U+200C and U+200D, which Persian and Hindi need, are allowed.
   before the whole sound. So in bash, `-w $'*\\\u00ad*'` finds the words with a soft hyphen.
 - An older lexicon keeps the ones that it has. `search` prints them as they are, and `remove`
   accepts them, but `load` won't copy them into another lexicon.
+- `rewrite` refuses one in TO, even after a `\`. It can rewrite one away, as in
+  `rewrite $'\\K\u200b' K`, but won't change an entry that would keep one, in its sounds or its
+  spelling.
 
 ## The files
 - `snapshot` has the sorted entries, six indexes and their counts, in pages with checksums. A search
@@ -116,6 +152,9 @@ there. Proved, for every sound lexicon and every pattern:
 - Adding or removing an entry does so, changes no other entry, and leaves the lexicon sound. An
   addition or a removal that would change nothing isn't recorded.
 - Looking up a word, as `remove` does, finds all of its pronunciations and no other word's.
+- After a rewrite that isn't refused, the lexicon holds exactly what rewriting each chosen entry by
+  itself gives, and the other entries as they were. No word is lost, and no entry loses all its
+  sounds.
 - A new snapshot is encoded from exactly the lexicon's entries, sorted and each once.
 
 Proved, for every input:
@@ -131,6 +170,8 @@ Proved, for every input:
   limit, or than 100,000.
 - No edit that a command makes adds a spelling, a sound or a member with an invisible character.
   Telling which characters those are is only tested, on every code point.
+- A rule applies the first pair that fits at each place, judged on the old sounds alone.
+- A dry run writes no file.
 - The planner chooses only among the lookups that it's offered, starting from the lowest count.
 - An addition to the log is written after the committed edits, and synced before the head commits
   it. The log is started again only after the new snapshot is saved.
@@ -141,12 +182,16 @@ Only tested:
 - That joined listings load as they would one by one, that a class's name has no invisible
   character, and that older words which have one can be typed in a search or a removal.
 - That a wrong command line is refused.
+- Reading a rewrite's rule, which rewrites are refused, and the lines and numbers that one prints.
+  Rewrites are compared with a plain model on generated dictionaries, and with one in Python on
+  135,000 entries.
 - That the planner offers every prefix, suffix and fragment that it could, and lists them all.
 - That one run's files hold what an earlier run encoded, which is what keeps a lexicon sound between
   commands. So is reading the classes back from a snapshot. Whole searches are compared with a plain
   model on generated dictionaries, and with regular expressions on 135,000 entries.
 - That a change is made wholly or not at all, and lasts once it's confirmed, through kills, power
-  cuts, failing disks and other commands that run at the same time.
+  cuts, failing disks and other commands that run at the same time. For a rewrite, that includes
+  reading its classes and entries.
 - That damage is reported, and never saved under new checksums, and that a snapshot from another
   copy is refused if it would lose an edit or doesn't fit the log.
 
