@@ -17,8 +17,8 @@ None.
 7. Joining listings that each end with a newline loads the same entries as loading them one by one.
 8. No command puts a new invisible character into a lexicon, by whatever way the text came in.
 9. Every entry that an older lexicon holds can still be found and removed.
-10. After a rewrite, the lexicon holds exactly what rewriting each chosen entry by itself gives, with
-    all other entries untouched. No word is lost.
+10. After a rewrite, the lexicon holds exactly what rewriting each chosen entry by itself gives,
+    with all other entries untouched. No word is lost.
 11. A rewrite is one change, from reading its classes and entries to writing, whatever colleagues do
     meanwhile.
 12. A dry run changes no file.
