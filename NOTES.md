@@ -1,7 +1,10 @@
 # Notes
 
 ## Open questions about the spec
-None.
+- **What should `remove 'read(2)' R IY1 D` take from an older lexicon that holds that very entry?**
+  The ticket on variant numbers says that it means `read`, and that nothing stored is respelled.
+  Then `read(2)` could never be removed, which breaks rule 9. So for now it takes the older entry,
+  and leaves `read` alone. Once that entry is gone, the same command means `read`.
 
 ## Rules that must always hold
 1. A search finds exactly the words that reading the whole dictionary would: an index never drops
@@ -22,12 +25,19 @@ None.
 11. A rewrite is one change, from reading its classes and entries to writing, whatever colleagues do
     meanwhile.
 12. A dry run changes no file.
+13. A listing with variant numbers loads the same entries as that listing without them.
+14. Dropping a variant number changes no other part of a spelling, and no sound.
 
 ## Other rules
 - Text is stored and searched in Unicode's composed form (NFC). Case matters, and so do stress
   marks: `AE1` and `AE0` are different sounds, which a class can join.
 - Text with a control character is refused. A spelling may have spaces inside it, but not at its
   ends, and every entry has at least one sound.
+- `load`, `add` and `remove` drop each variant number, such as `(2)`, from the end of a word, with
+  the spaces before it. Those are all of Unicode's spaces, such as the no-break one. A word is
+  checked before its numbers are dropped, so `read(2) ` and ` (2)` are refused for their spaces.
+- `remove` refuses a word with a variant number and no sounds, even if an older lexicon holds that
+  spelling. `remove read` takes none of an older `read(2)`'s pronunciations.
 - Any sound may be used without being declared. One that no word has finds nothing.
 - A symbol in a pattern that holds `*`, `?`, `[` or `]`, such as `K*`, is refused unless it's
   written after a `\`. So is a class that isn't defined.
@@ -44,7 +54,7 @@ None.
   and so are comments, which begin with `#`, have no tab, and may hold anything else.
 - An edit is confirmed when its command exits with 0, unless it was asked for help. After a kill or
   exit code 3 or 141, it may have been made, though never in part. It's safe to run it again,
-  unless it's a rewrite.
+  unless it's a rewrite, or removes an older entry that has a variant number.
 - In a rewrite, a TO, `--left` or `--right` that has only spaces is empty. A pair that fits is
   applied even if it changes nothing, so it shields those sounds from later pairs.
 - A rewrite is refused if a changed entry would hold an invisible character in its spelling or its
