@@ -260,9 +260,7 @@ fn run(folder: Path, command: Command) {
   match command {
     :init => lexicon.create(folder)
     :add(word, sounds) => {
-      add_entries(folder, [
-        entries.new_entry(symbols.read_spelling(typed(word)), typed_sounds(sounds)),
-      ])
+      add_entries(folder, [entries.new_entry(symbols.read_word(typed(word)), typed_sounds(sounds))])
     }
     :load(file) => add_entries(folder, read_listing(file.path()))
     :remove(word, sounds) => {

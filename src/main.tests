@@ -486,6 +486,55 @@ test "older words with invisible characters can be found and removed" with scena
   })
 }
 
+test "load and add drop variant numbers" with scenarios {
+  scenarios.run(main, autostart: false, () => {
+    _ = output("init")
+    expect output("load -", input: """
+      coating\tK OW1 T IH0 NG
+      coating(2)\tK OW1 DX IH0 NG
+      read(1)\tR EH1 D
+      read(2)\tR IY1 D
+      read(3)\tR IY1 D
+      new york (12)\tN UW1 Y AO1 R K
+      (2)\tT UW1
+      friend(s)\tF R EH1 N D Z
+      b(2)b\tB IY1 T UW1 B IY1
+      """)
+      == "added 8 entries (1 already there)\n"
+
+    expect output("add 'coating(2)(1)' K OW1 T IH0 N") == "added 1 entry\n"
+    expect output("search -w '*ing'") == """
+      # use  reversed index of spelling: ing (1 key, count 3)
+      # skip fragment index of spelling: ing (1 key, count 3)
+      # checked 3 of 9 entries, found 3
+      coating\tK OW1 DX IH0 NG
+      coating\tK OW1 T IH0 N
+      coating\tK OW1 T IH0 NG
+
+      """
+  })
+}
+
+test "a variant number excuses nothing that's refused without one" with scenarios {
+  with_words(() => {
+    before = stored_files()
+    for (word, message) in [
+      (" (2)", "the spelling begins or ends with a space"),
+      (" cot(2)", "the spelling begins or ends with a space"),
+      ("cot(2) ", "the spelling begins or ends with a space"),
+      ("cot\u{85}(2)", "the text has a control character"),
+      ("cot\u{200b}(2)", has_invisible("200B")),
+      ("cot (2\u{ad})", has_invisible("00AD")),
+      ("cot(2)\u{200e}", has_invisible("200E")),
+    ] {
+      expect run_command("d add '{word}' K") == refusal(message)
+      expect run_command("d load -", input: "{word}\tK\n") == refusal("line 1: {message}")
+    }
+
+    expect stored_files() == before
+  })
+}
+
 test "the ticket's rewrites" with scenarios {
   scenarios.run(main, autostart: false, () => {
     _ = output("init")

@@ -1,6 +1,7 @@
 // A spelling and a pronunciation are both sequences of symbols. This module splits what people type
 // into symbols, and packs a sequence into one text for storing and comparing.
 import unicode
+import ./variants
 
 part proofs/symbols
 
@@ -79,10 +80,20 @@ pub fn pack_typed(symbols: [Str]) -> Packed {
 pub fn read_spelling(typed: [u8]) -> Packed {
   claim if succeeds { unpacked(result) == letters(normalize(typed)) }
 
+  pack_typed(letters(checked_spelling(typed)))
+}
+
+// Reads a spelling, and drops its variant numbers. They go before it's split into letters, since a
+// few signs would join the `(` after them.
+pub fn read_word(typed: [u8]) -> Packed {
+  pack_typed(letters(variants.without_numbers(checked_spelling(typed))))
+}
+
+fn checked_spelling(typed: [u8]) -> Text {
   text = normalize(typed)
   if text.is_empty() { fail Problem.no_spelling }
   if unicode.trim(text) != text { fail Problem.padded_spelling }
-  pack_typed(letters(text))
+  text
 }
 
 pub fn read_sounds(typed: [u8]) -> Packed {
