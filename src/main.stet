@@ -135,15 +135,31 @@ fn read_listing(path: Path?) -> List<Entry> {
 }
 
 // With no sounds, it removes every pronunciation.
-fn remove_entries(folder: Path, spelling: symbols.Packed, sounds: symbols.Packed?) {
+fn remove_entries(folder: Path, word: [u8], sounds: symbols.Packed?) {
+  (as_typed, spelling) = (symbols.read_spelling(word), symbols.read_word(word))
+
+  // An older lexicon may hold this very entry, number and all, and nothing else could remove it.
+  numbered: Entry? = if as_typed == spelling {
+    none
+  } else {
+    given = sounds else fail Refusal {
+      message: "a variant number doesn't say which pronunciation to remove: give the sounds",
+    }
+
+    Entry { spelling: as_typed, sounds: given }
+  }
+
   var removed = 0
-  lexicon.change(
-    folder,
-    Tuning {},
-    (edit words) => for entry in words.spelled(spelling) {
+  lexicon.change(folder, Tuning {}, (edit words) => {
+    if numbered is some(older) and words.apply(:remove(older)) {
+      removed = 1
+      return
+    }
+
+    for entry in words.spelled(spelling) {
       if (sounds is none or entry.sounds == sounds) and words.apply(:remove(entry)) { removed += 1 }
-    },
-  )
+    }
+  })
 
   if removed == 0 { fail Refusal { message: "there's no such entry" } }
   print_line("removed {removed.with_noun("entry", "entries")}")
@@ -265,7 +281,7 @@ fn run(folder: Path, command: Command) {
     :load(file) => add_entries(folder, read_listing(file.path()))
     :remove(word, sounds) => {
       only = if sounds.is_empty() { none } else { some(typed_sounds(sounds)) }
-      remove_entries(folder, symbols.read_spelling(typed(word)), only)
+      remove_entries(folder, typed(word), only)
     }
     :rewrite(pairs, options) => rewrite_entries(folder, pairs, options)
     :class(name, members) =>

@@ -486,7 +486,9 @@ test "older words with invisible characters can be found and removed" with scena
   })
 }
 
-test "load and add drop variant numbers" with scenarios {
+const needs_sounds = "a variant number doesn't say which pronunciation to remove: give the sounds"
+
+test "the ticket's variant numbers" with scenarios {
   scenarios.run(main, autostart: false, () => {
     _ = output("init")
     expect output("load -", input: """
@@ -512,6 +514,41 @@ test "load and add drop variant numbers" with scenarios {
       coating\tK OW1 T IH0 NG
 
       """
+
+    before = stored_files()
+    expect run_command("d remove 'read(2)'") == refusal(needs_sounds) and stored_files() == before
+    expect output("remove 'read(1)' R IY1 D") == "removed 1 entry\n"
+    expect output("search -w 'read(1)' --scan")
+      == "# scan every entry\n# checked 8 of 8 entries, found 0\n"
+    expect output("search") == """
+      # scan every entry
+      # checked 8 of 8 entries, found 8
+      (2)\tT UW1
+      b(2)b\tB IY1 T UW1 B IY1
+      coating\tK OW1 DX IH0 NG
+      coating\tK OW1 T IH0 N
+      coating\tK OW1 T IH0 NG
+      friend(s)\tF R EH1 N D Z
+      new york\tN UW1 Y AO1 R K
+      read\tR EH1 D
+
+      """
+  })
+}
+
+test "a removal needs sounds after a variant number, and after no other brackets" with scenarios {
+  with_words(() => {
+    before = stored_files()
+    for word in ["cat(1)", "read (12)", "read(2)(1)", "dog(2)", "(2)(1)"] {
+      expect run_command("d remove '{word}'") == refusal(needs_sounds)
+      expect run_command("d remove '{word}' S IH NG") == refusal("there's no such entry")
+    }
+
+    expect stored_files() == before
+    for word in ["friend(s)", "b(2)b", "a()", "(2)"] {
+      _ = output("add '{word} (3)' K")
+      expect output("remove '{word}'") == "removed 1 entry\n"
+    }
   })
 }
 
@@ -532,6 +569,62 @@ test "a variant number excuses nothing that's refused without one" with scenario
     }
 
     expect stored_files() == before
+  })
+}
+
+// A build that kept variant numbers wrote these. The snapshot has read and read(2), and the log has
+// the rest.
+const with_numbers = embed "with_numbers/"
+
+fn with_numbered_words(scene: fn()) {
+  scenarios.run(main, autostart: false, () => {
+    for (name, contents) in with_numbers { write_file("d/{name}", contents) }
+    if each(false, true) { _ = output("compact") }
+    scene()
+  })
+}
+
+test "nothing respells an older word that has a variant number" with scenarios {
+  with_numbered_words(() => {
+    expect output("check").starts_with("ok: 4 entries")
+    expect output("rewrite IY IH -w 'read(2)'") == "read(2)\tR IY D\tR IH D\nrewrote 1 entry\n"
+    expect output("add 'read(2)' R IH D") == "added 1 entry\n"
+    expect found("-s 'R IH D'") == ["read", "read(2)"]
+    expect output("remove read") == "removed 2 entries\n"
+    expect found("") == ["new york (12)", "read(2)", "read(2)(1)"]
+  })
+}
+
+test "each older entry with a variant number can be removed, and takes no other with it"
+    with scenarios {
+  with_numbered_words(() => {
+    listed = output("search -w '*)'")
+    expect output("load -", input: listed) == "added 2 entries (1 already there)\n"
+    expect run_command("d remove 'read(2)'") == refusal(needs_sounds)
+    for line in listed.lines() {
+      (word, some(sounds)) = line.cut('\t') else continue
+      expect output("remove '{word}' {sounds}") == "removed 1 entry\n"
+      expect found("-w '{word}'") == []
+    }
+
+    expect output("search")
+      .ends_with("found 3\nnew york\tN UW Y AO R K\nread\tR EH D\nread\tR IY D\n")
+  })
+}
+
+test "a removal drops the number unless that very entry is stored" with scenarios {
+  with_numbered_words(() => {
+    expect run_command("d remove 'read(3)' R IY D") == refusal("there's no such entry")
+    expect output("remove 'read(2)' R EH D") == "removed 1 entry\n"
+    expect found("-w 'read*'") == ["read(2)", "read(2)(1)"]
+  })
+}
+
+test "two removals of a numbered entry act as if one ran after the other" with scenarios {
+  with_numbered_words(() => {
+    _ = output("add read R IY D")
+    removal = "d remove 'read(2)' R IY D"
+    check_concurrent(removal, removal, reads: ["d search"])
   })
 }
 

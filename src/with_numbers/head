@@ -1,0 +1,1 @@
+Ες„6F2eήχώX‹ΛΜ0J„ΤS
