@@ -86,6 +86,10 @@ pub fn read_spelling(typed: [u8]) -> Packed {
 // Reads a spelling, and drops its variant numbers. They go before it's split into letters, since a
 // few signs would join the `(` after them.
 pub fn read_word(typed: [u8]) -> Packed {
+  claim if succeeds {
+    unpacked(result) == letters(variants.without_numbers(normalize(typed)))
+  }
+
   pack_typed(letters(variants.without_numbers(checked_spelling(typed))))
 }
 

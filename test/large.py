@@ -95,8 +95,13 @@ def check_rewrite(pairs, left=None, right=None, keep=False):
     check_search("*ing", "* k [vowel] t *")
 
 
+# Variant numbers make no difference to any of the answers below.
+def numbered(spelling):
+    return spelling + ["", "", "(2)", " (12)", "(2)(1)"][len(spelling) % 5]
+
+
 def load(some):
-    timed("load", "-", input="".join(f"{spelling}\t{sounds}\n" for spelling, sounds in some))
+    timed("load", "-", input="".join(f"{numbered(spelling)}\t{sounds}\n" for spelling, sounds in some))
 
 
 entries = set()
@@ -111,7 +116,8 @@ check_searches()
 # Several people edit at once, and the log comes close to its limit.
 removed = rng.sample(sorted(entries), 40)
 added = sorted({new_entry() for _ in range(900)} - entries)
-edits = [("remove", *entry) for entry in removed] + [("add", *entry) for entry in added[:40]]
+edits = [("remove", numbered(word), sounds) for word, sounds in removed]
+edits += [("add", numbered(word), sounds) for word, sounds in added[:40]]
 rng.shuffle(edits)
 with ThreadPoolExecutor(8) as pool:
     list(pool.map(lambda edit: run(*edit), edits))
@@ -135,4 +141,11 @@ run("load", "-", input="long\t" + "a " * 200_000 + "\n")
 start = time.monotonic()
 output = run("rewrite", "a", "e", "--left", "* a *", "--right", "* a *", "-w", "long", "-s", "a a *")
 assert output.endswith("\ta " + "e " * 199_998 + "a\nrewrote 1 entry\n")
+assert time.monotonic() - start < 30
+
+# So would copying or reading the whole spelling again for each of these numbers.
+start = time.monotonic()
+listing = "many" + " (1)" * 1_000_000 + "\tm\nmany" + " " * 1_000_000 + "(" + "9" * 1_000_000 + ")\tm\n"
+assert timed("load", "-", input=listing) == "added 1 entry (1 already there)\n"
+assert timed("remove", "many", "m") == "removed 1 entry\n"
 assert time.monotonic() - start < 30
