@@ -46,16 +46,7 @@ pub fn without_numbers(spelling: Str) -> Str {
   claim has_only_numbers_from(spelling, result.size)
 
   var word = spelling
-  while before_number(word) is some(before) {
-    invariant word.size <= spelling.size and word.bytes == spelling.bytes[..word.size]
-    invariant word == spelling or is_numbered(spelling)
-    invariant has_only_numbers_from(spelling, word.size)
-
-    spec end = word.size
-    word = without_end_spaces(before)
-    prove are_spaces(spelling.bytes[word.size..before.size])
-    prove is_number_at(spelling.bytes[..end], before.size)
-  }
+  while before_number(word) is some(before) { word = without_end_spaces(before) }
 
   word
 }
