@@ -51,6 +51,24 @@ It exits with 1 if it refuses what it was given, with 2 for a wrong command line
 gives an option twice, and with 3 if a file is damaged or can't be read or written. That includes
 standard output.
 
+## Variant numbers
+CMUdict numbers a word's further pronunciations, as in `coating(2)`. A variant number is `(`, one or
+more of the digits 0 to 9, and `)`, at the very end of a spelling, with something before it.
+
+- `load`, `add` and `remove` drop it, with any spaces just before it, and do so again while there's
+  another. So `read(2)`, `read (12)` and `read(2)(1)` all mean `read`. Other brackets are part of
+  the spelling, as in `friend(s)`, `b(2)b`, `a()` and `(2)` by itself.
+- The number isn't kept, and its value doesn't matter. Lines that are alike without their numbers
+  make one entry, and the rest count as `already there`.
+- `remove 'read(2)' R IY1 D` removes that pronunciation of `read`. With a number and no sounds,
+  `remove` is refused.
+- Patterns, sounds and classes keep their brackets, so `search -w 'read(2)'` doesn't find `read`.
+
+An older lexicon keeps the numbers that it has, and `search -w '*(*)'` finds them. **If it holds the
+very entry that you give `remove`, number and all, only that one is removed.** The same command then
+means the word without its number, so look with `search` before you run it again. To be rid of all
+the numbers, load the output of `search` into a new lexicon, and define its classes again.
+
 ## Patterns
 A pattern has to match the whole spelling, or all of the sounds. In a spelling, each letter with its
 accents is a symbol. Sounds are parted by spaces, so `tʃ` is one symbol and `t ʃ` is two.
@@ -70,7 +88,7 @@ accents is a symbol. Sounds are parted by spaces, so `tʃ` is one symbol and `t 
     ./lexicon words rewrite D T --right ''       # a final D becomes T
     ./lexicon words rewrite AA AO AO AA -w 'c*'  # two sounds swap, in the words that begin with c
 
-**Unlike other edits, a rewrite isn't always safe to repeat.** A second swap undoes the first. After
+**Unlike most edits, a rewrite isn't always safe to repeat.** A second swap undoes the first. After
 a kill, or exit code 3 or 141 (as with `| head`), the change may have been made, so look with
 `search` before you run it again.
 
@@ -170,6 +188,8 @@ Proved, for every input:
   limit, or than 100,000.
 - No edit that a command makes adds a spelling, a sound or a member with an invisible character.
   Telling which characters those are is only tested, on every code point.
+- Dropping variant numbers leaves none, and takes nothing from a spelling but whole numbers at its
+  end and spaces before them. A spelling that has none stays as it is.
 - A rule applies the first pair that fits at each place, judged on the old sounds alone.
 - A dry run writes no file.
 - The planner chooses only among the lookups that it's offered, starting from the lowest count.
@@ -181,6 +201,8 @@ Only tested:
   what each command asks of the lexicon, such as which pronunciation `remove` takes.
 - That joined listings load as they would one by one, that a class's name has no invisible
   character, and that older words which have one can be typed in a search or a removal.
+- That all the spaces before a variant number go with it, that a listing loads the same entries and
+  sounds with its numbers as without, and that older entries which have one can be removed.
 - That a wrong command line is refused.
 - Reading a rewrite's rule, which rewrites are refused, and the lines and numbers that one prints.
   Rewrites are compared with a plain model on generated dictionaries, and with one in Python on
