@@ -158,58 +158,66 @@ a second. With a million, they take about 40 ms, 0.4 s and 5 s, and the last nee
   then are lost, and `check` says ok.
 
 ## What's proved, and what's tested
-The proofs are about calls that return. They don't rule out a panic, or running out of memory.
+The proofs have three limits:
+- They don't cover how text is split into symbols. If a word isn't split as you expect, a search can
+  miss it.
+- They cover what one command finds and changes in memory. That a change is saved, and that the next
+  command sees it, is only tested, apart from the steps listed here.
+- They don't rule out a crash, or running out of memory.
 
-A lexicon is *sound* if its snapshot's file reads as it was encoded, its stored entries are sorted
-with none repeated, and each logged edit adds an entry that was missing or removes one that was
-there. Proved, for every sound lexicon and every pattern:
+A lexicon is *intact* (`is_sound` in the code) if its snapshot reads just as it was written, its
+entries are sorted with none repeated, and its log adds only entries that were missing and removes
+only ones that were there.
+
+Proved, for every intact lexicon and every pattern:
 - A search returns exactly the entries that match, sorted and each once, whichever lookups it makes.
   That covers reading pages, the stored indexes, combining lookups and the logged edits. It can fail
   only if a file can't be read.
-- Each count in the plan, and the number of entries, is what a full scan would count.
-- Adding or removing an entry does so, changes no other entry, and leaves the lexicon sound. An
+- Each lookup's `count` in the plan, and the number of entries, is what a full scan would count.
+- Adding or removing an entry does so, changes no other entry, and leaves the lexicon intact. An
   addition or a removal that would change nothing isn't recorded.
 - Looking up a word, as `remove` does, finds all of its pronunciations and no other word's.
 - After a rewrite that isn't refused, the lexicon holds exactly what rewriting each chosen entry by
   itself gives, and the other entries as they were. No word is lost, and no entry loses all its
   sounds.
-- A new snapshot is encoded from exactly the lexicon's entries, sorted and each once.
+- A new snapshot is made from exactly the lexicon's entries, sorted and each once.
 
 Proved, for every input:
-- Encoded entries open again as those entries, with a right index of every kind, as long as the file
-  reads as it was encoded. A log's bytes decode as the edits that were encoded, in order.
-- If a snapshot's file reads as it was encoded and `check` passes, the lexicon is sound.
+- An undamaged snapshot reads back as the entries that it was made from, with a right index of every
+  kind. An undamaged log's bytes read back as its edits, in order.
+- If the snapshot is undamaged and `check` passes, the lexicon is intact.
 - The final check accepts exactly the sequences that a pattern describes, comparing whole symbols. A
-  search returns only entries that pass it, even if the lexicon isn't sound.
-- Symbols unpack just as they were packed, and a packed prefix matches only whole symbols. So once
-  text has been split into sounds, none is split again or joined to another.
-- Replaying an edit keeps all the members of a class, and looking it up by name gives just those
-  members. A class that's expanded is there with every one, and no lookup has more keys than the
-  limit, or than 100,000.
+  search returns only entries that pass it, even if the lexicon isn't intact.
+- Once text has been split into sounds, none is split again or joined to another, and an index
+  compares only whole ones.
+- Looking up a class by its name gives all of its members, and nothing else.
+- A class is expanded whole or not at all. No lookup has more keys than `--expand` allows, and never
+  more than 100,000.
 - No edit that a command makes adds a spelling, a sound or a member with an invisible character.
   Telling which characters those are is only tested, on every code point.
 - Dropping variant numbers leaves none, and takes nothing from a spelling but whole numbers at its
   end and spaces before them. A spelling that has none stays as it is.
-- A rule applies the first pair that fits at each place, judged on the old sounds alone.
+- A rewrite applies the first pair that fits at each place, judged on the old sounds alone.
 - A dry run writes no file.
 - The planner chooses only among the lookups that it's offered, starting from the lowest count.
 - An addition to the log is written after the committed edits, and synced before the head commits
   it. The log is started again only after the new snapshot is saved.
 
 Only tested:
-- Where text is split into letters and sounds, reading patterns and listings, and printing. So is
-  what each command asks of the lexicon, such as which pronunciation `remove` takes.
+- Reading patterns and listings, splitting text, and printing.
+- What each command asks of the lexicon, such as which pronunciation `remove` takes.
 - That joined listings load as they would one by one, that a class's name has no invisible
   character, and that older words which have one can be typed in a search or a removal.
 - That all the spaces before a variant number go with it, that a listing loads the same entries and
   sounds with its numbers as without, and that older entries which have one can be removed.
-- That a wrong command line is refused.
+- That a class stays as you defined it, through the log and new snapshots, until it's replaced or
+  dropped.
+- Reading the command line, which includes noticing `--dry-run` and refusing a wrong one.
 - Reading a rewrite's rule, which rewrites are refused, and the lines and numbers that one prints.
   Rewrites are compared with a plain model on generated dictionaries, and with one in Python on
   135,000 entries.
 - That the planner offers every prefix, suffix and fragment that it could, and lists them all.
-- That one run's files hold what an earlier run encoded, which is what keeps a lexicon sound between
-  commands. So is reading the classes back from a snapshot. Whole searches are compared with a plain
+- That a lexicon stays intact from one command to the next. Whole searches are compared with a plain
   model on generated dictionaries, and with regular expressions on 135,000 entries.
 - That a change is made wholly or not at all, and lasts once it's confirmed, through kills, power
   cuts, failing disks and other commands that run at the same time. For a rewrite, that includes
