@@ -290,3 +290,17 @@ test "a snapshot from another copy is refused, unless it loses no edit and makes
   expect seen == latest or (their_states.has(latest) and their_states.has(seen))
   expect open("ours").check("ours") succeeds
 }
+
+test "a backup that's moved into place during an edit is left as it was" {
+  _ = history("backup", [Turn { steps: [:define(true, :a)], compacts: true }])
+  backup = state_of("backup")
+  create("d")
+  added = samples.listed(each(["a\ta"], ["a\ta", "b\tb", "c\tc", "d\td"]))
+  change("d", small(), (edit lexicon) => {
+    for entry in added { lexicon.apply(:add(entry)) }
+    io.rename("d", "broken")
+    io.rename("backup", "d")
+  })
+
+  expect state_of("d") == backup and state_of("broken").entries == added
+}
