@@ -1,8 +1,10 @@
 // These tests run the real main on a simulated machine.
 import server/scenarios {
   CommandResult, check_all_or_nothing, check_concurrent, read_file_bytes, remove_file, run_command,
-  start_command, write_file,
+  main_host, start_command, write_file,
 }
+import file_details
+import sim
 
 const listing = """
   # A few words
@@ -855,7 +857,7 @@ test "damaged entries are never compacted into a new snapshot" with scenarios {
 
 test "a colleague's snapshot isn't taken to follow our log" with scenarios {
   with_words(() => {
-    for name in ["snapshot", "head", "log"] { copy_file(name, from: "d", to: "theirs") }
+    copy_lexicon(from: "d", to: "theirs")
     expect run_command("theirs add dog D AO G").exit_code == 0
     expect run_command("theirs compact").exit_code == 0
     (compacts, is_same_word) = (each(false, true), each(false, true))
@@ -893,8 +895,14 @@ fn copy_file(name: Str, from: Str, to: Str) {
   write_file("{to}/{name}", read_file_bytes("{from}/{name}") else panic("the file is there"))
 }
 
-fn stored_files() -> List<List<u8>?> {
-  ["d/snapshot", "d/head", "d/log"].map(name => read_file_bytes(name))
+const file_names: List<Text> = ["snapshot", "head", "log"]
+
+fn stored_files(folder: Str = "d") -> List<List<u8>?> {
+  file_names.map(name => read_file_bytes("{folder}/{name}"))
+}
+
+fn copy_lexicon(from: Str, to: Str) {
+  for name in file_names { copy_file(name, from: from, to: to) }
 }
 
 table Change | arguments: Str {
@@ -969,5 +977,92 @@ test "a search sees all of a change or none of it" (change: Change, is_search_fi
     check_concurrent(search, change.arguments, reads: reads)
   } else {
     check_concurrent(change.arguments, search, reads: reads)
+  })
+}
+
+fn Change.in_folder(self, folder: Str) -> Text { "{folder}{@arguments[1..]}" }
+
+// All that a lexicon holds, and how much of it is in the log.
+fn contents(folder: Str) -> List<CommandResult> {
+  ["search", "classes", "check"].map(command => run_command("{folder} {command}"))
+}
+
+// What a lexicon would hold after a change that nothing disturbs.
+fn contents_after(change: Change, folder: Str) -> List<CommandResult> {
+  copy_lexicon(from: folder, to: "spare")
+  expect run_command(change.in_folder("spare")).exit_code == 0
+  contents("spare")
+}
+
+// Leaves two lexicons that differ, `old` and `new`, and makes `d` a link to the first.
+fn with_two_versions(scene: fn()) {
+  with_snapshot_and_log(() => {
+    copy_lexicon(from: "d", to: "new")
+    expect run_command("new add dog D AO G").exit_code == 0
+    main_host().run_function(() => {
+      io.rename("d", "old")
+      file_details.make_symlink("old", "d")
+    })
+
+    scene()
+  })
+}
+
+fn switch_link() {
+  file_details.make_symlink("new", "next")
+  io.rename("next", "d")
+}
+
+fn check_replacement(
+  change: Change,
+  replace_folder: fn() fails io.Error,
+  old_name: Str,
+  new_name: Str,
+) {
+  (old_files, new_files) = (stored_files("old"), stored_files("new"))
+  (old_after, new_after) = (contents_after(change, "old"), contents_after(change, "new"))
+  operation = each(1..=60)
+  (result, replaced) = sim.pause_at_file_operation(
+    operation,
+    1m,
+    () => run_command(change.arguments),
+    _ => main_host().run_function(() => replace_folder()),
+  )
+
+  if operation == 60 { expect replaced is none }  // So no operation was left out.
+  if replaced is none { return }
+  expect result.exit_code == 0
+  expect (contents(old_name) == old_after and stored_files(new_name) == new_files)
+    or (contents(new_name) == new_after and stored_files(old_name) == old_files)
+}
+
+test "whenever a link is switched, an edit is made in one lexicon and the other is untouched"
+    with scenarios {
+  with_two_versions(() => check_replacement(each(Change.all), switch_link, "old", "new"))
+}
+
+fn swap_folders() {
+  io.rename("old", "broken")
+  io.rename("new", "old")
+}
+
+test "so it is whenever another folder is moved into place" with scenarios {
+  with_two_versions(() => check_replacement(each(Change.all), swap_folders, "broken", "old"))
+}
+
+test "an edit that waits its turn stays with the lexicon that it waited for" with scenarios {
+  with_two_versions(() => {
+    change = each(Change.all)
+    (old_after, new_files) = (contents_after(change, "old"), stored_files("new"))
+    process = main_host().run_function(() => {
+      _turn = io.lock("old/")
+      waiting = start_command(change.arguments)
+      expect waiting.wait_for_exit(1s) is none
+      switch_link()
+      waiting
+    })
+
+    expect process.wait_for_exit(1m) == 0
+    expect contents("old") == old_after and stored_files("new") == new_files
   })
 }
