@@ -27,6 +27,7 @@
 12. A dry run changes no file.
 13. A listing with variant numbers loads the same entries as that listing without them.
 14. Dropping a variant number changes no other part of a spelling, and no sound.
+15. An edit never changes any lexicon but the one that it read.
 
 ## Other rules
 - Text is stored and searched in Unicode's composed form (NFC). Case matters, and so do stress
@@ -63,6 +64,10 @@
 - A FROM or TO that looks like an option has to follow `--` or `\`. Otherwise a mistyped option and
   its value would be taken for a pair, and more entries would be rewritten than were meant.
 - Writers take turns. A search waits for a writer that's at work, and then sees one fixed state.
+- A command stays with the folder that its path led to when it opened it, before any wait for its
+  turn. If that folder is removed meanwhile, an edit exits with 3.
+- The folder may be reached by a symbolic link. A `snapshot`, `head` or `log` that is one is refused
+  with exit code 3, wherever it leads.
 - A search notices damage only in the pages that it reads, and `check` notices it anywhere. Damaged
   entries or a damaged log can't be mended.
 - Each file keeps its permissions, so one `chmod` makes a lexicon private or shares it.

@@ -153,6 +153,8 @@ a second. With a million, they take about 40 ms, 0.4 s and 5 s, and the last nee
   a pattern has about one for each symbol, so at 100,000 a long run of large classes takes some 10
   MB for each.
 - **One machine edits a folder.** Several, over a network, aren't supported.
+- **A folder can be renamed, or a link to it switched, during an edit.** The edit is made in the
+  lexicon that it began with, so the one that took its place doesn't have it.
 - **Restore a backup as a whole folder,** and copy it while nobody edits. An older `head` put back
   by itself reads as the earlier state, unless it's too old to fit the snapshot. The edits since
   then are lost, and `check` says ok.
@@ -222,6 +224,7 @@ Only tested:
 - That a change is made wholly or not at all, and lasts once it's confirmed, through kills, power
   cuts, failing disks and other commands that run at the same time. For a rewrite, that includes
   reading its classes and entries.
+- That an edit changes no other lexicon, if one takes its folder's place.
 - That damage is reported, and never saved under new checksums, and that a snapshot from another
   copy is refused if it would lose an edit or doesn't fit the log.
 

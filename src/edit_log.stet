@@ -121,12 +121,8 @@ proof fn next_record(edits: [Edit], done: Int) {
   }
 }
 
-fn log_path(folder: Path) -> Path { "{folder}/log" }
-
-fn head_path(folder: Path) -> Path { "{folder}/head" }
-
-pub fn read_head(folder: Path) -> Head {
-  file = io.open(head_path(folder))
+pub fn read_head(folder: io.Folder) -> Head {
+  file = folder.open("head")
   pages.read_page<Head>(file, 0, file.size())
 }
 
@@ -134,7 +130,7 @@ pub fn read_head(folder: Path) -> Head {
 pub data Mixed {}
 
 // Returns the committed edits that follow the snapshot with this stamp.
-pub fn read(folder: Path, stamp: Stamp) -> (Head, List<Edit>) {
+pub fn read(folder: io.Folder, stamp: Stamp) -> (Head, List<Edit>) {
   head = read_head(folder)
 
   // A run stopped after it had saved a new snapshot, which has the log's edits in it.
@@ -142,49 +138,47 @@ pub fn read(folder: Path, stamp: Stamp) -> (Head, List<Edit>) {
   if not stamp.is_continued_by(head) { fail Mixed {} }
   if head.log_size == 0 { return (head, []) }
 
-  file = io.open(log_path(folder))
+  file = folder.open("log")
   log = file.read_exact(0, head.log_size) else fail damage(file, file.size())
   if crc.crc32c(0, log) != head.log_checksum { fail damage(file, 0) }
   (head, decode_records(log) else fail damage(file, 0))
 }
 
 // Commits all of the edits or none of them.
-pub fn append(folder: Path, head: Head, edits: [Edit]) {
+pub fn append(folder: io.Folder, head: Head, edits: [Edit]) {
   // The head never points at bytes that a power cut could take away.
-  claim before io.save(_, _, _) {
+  claim before io.Folder.save(_, _, _, _, _) {
     io.File.write_at returned _
       and after io.File.write_at(_, _, _) returned _ { io.File.sync returned _ }
   }
 
   // A change is confirmed only once the head has been saved.
-  claim if succeeds { io.save returned _ }
+  claim if succeeds { io.Folder.save returned _ }
 
   // The committed edits are never cut off or written over.
   claim before io.File.resize(_, size) { size == head.log_size }
   claim before io.File.write_at(_, at, data) { at == head.log_size and data == records_of(edits) }
 
   records = encode_records(edits)
-  file = io.open_to_write(log_path(folder))
+  file = folder.open_to_write("log")
   file.resize(head.log_size)
   file.write_at(head.log_size, records)
   file.sync()
-  io.save(
-    head_path(folder),
-    encode_head(Head {
-      ..head,
-      log_size: head.log_size + records.size,
-      log_checksum: crc.crc32c(head.log_checksum, records),
-    }),
-  )
+  folder.save("head", encode_head(Head {
+    ..head,
+    log_size: head.log_size + records.size,
+    log_checksum: crc.crc32c(head.log_checksum, records),
+  }))
 }
 
 // Starts an empty log to follow the snapshot with this stamp.
-pub fn restart(folder: Path, stamp: Stamp) {
-  io.save(head_path(folder), encode_head(stamp.first_head()))
-  io.save(log_path(folder), [])  // Removing it would lose its permissions.
+pub fn restart(folder: io.Folder, stamp: Stamp) {
+  folder.save("head", encode_head(stamp.first_head()))
+  folder.save("log", [])  // Removing it would lose its permissions.
 }
 
 // The log is whole, but isn't one that could follow the snapshot.
 pub fn mismatch(folder: Path) -> pages.Damaged {
-  pages.Damaged { file: log_path(folder).display(), offset: 0 }
+  log: Path = "{folder}/log"
+  pages.Damaged { file: log.display(), offset: 0 }
 }

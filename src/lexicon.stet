@@ -1,4 +1,7 @@
 // A lexicon is a folder with a snapshot, and a log of the edits since then.
+//
+// A command opens the folder once, and reaches the lock and every file through that. So it stays
+// with one lexicon, even if another is given the same path meanwhile.
 import file_trees
 import io
 import ./edit_log { Edit, Head, Origin, Stamp, all_take_effect, has_after }
@@ -64,41 +67,41 @@ spec fn is_replayed(recent: Recent, edits: [Edit]) -> Bool {
 const first_stamp = Stamp { generation: 0 }
 
 // Whether the folder has any head but the one that `create` saves.
-fn has_had_edits(folder: Path) -> Bool {
-  head = io.read("{folder}/head") catch io.Error { reason: :missing | :not_folder, .. } {
-    return false
-  }
-
+fn has_had_edits(folder: io.Folder) -> Bool {
+  head = folder.read("head") catch io.Error { reason: :missing, .. } { return false }
   head != edit_log.encode_head(first_stamp.first_head())
 }
 
-pub fn create(folder: Path) {
-  io.make_folders(folder)
-  _lock = io.lock("{folder}/")
+pub fn create(path: Path) {
+  folder = io.Folder.open_or_create(path)
+  _lock = folder.lock()
 
   // An earlier try may have stopped between its saves.
-  for name in io.list_names(folder) {
+  for name in folder.list_names() {
     is_left_over = file_trees.is_unfinished(name)
       or (name == "head" and not has_had_edits(folder))
-      or (name == "log" and io.read("{folder}/log").is_empty())
+      or (name == "log" and folder.read("log").is_empty())
     if not is_left_over { fail FolderProblem.not_empty }
   }
 
   edit_log.restart(folder, first_stamp)
-  io.save(snapshot_path(folder), snapshot.encode([], Map(), first_stamp, snapshot.usual_page_size))
+  folder.save(snapshot.file_name, snapshot.encode([], Map(), first_stamp, snapshot.usual_page_size))
 }
 
-fn lock(folder: Path, shared: Bool) -> io.Lock {
-  if not io.exists(snapshot_path(folder)) and not has_had_edits(folder) {
+// `open_folder` opens it to read or to edit.
+fn find_folder(open_folder: fn() -> io.Folder fails io.Error) -> io.Folder {
+  folder = open_folder() catch io.Error { reason: :missing | :not_folder, .. } {
     fail FolderProblem.no_lexicon
   }
 
-  io.lock("{folder}/", shared: shared)
+  if not folder.exists(snapshot.file_name) and not has_had_edits(folder) {
+    fail FolderProblem.no_lexicon
+  }
+
+  folder
 }
 
-fn snapshot_path(folder: Path) -> Path { "{folder}/snapshot" }
-
-fn load(folder: Path) -> Lexicon {
+fn load(folder: io.Folder) -> Lexicon {
   claim never uses files except [files.read]
   claim if succeeds {
     any edit_log.read(_, _) returned log { result.edits() == log.1 }
@@ -107,7 +110,7 @@ fn load(folder: Path) -> Lexicon {
   claim every image: List<u8> {
     every stored: List<Entry> {
       if succeeds
-          and io.holds(snapshot_path(folder).display(), image)
+          and io.holds(folder.name_of(snapshot.file_name), image)
           and snapshot.is_image_of(image, stored)
           and are_ascending(stored)
           and all_take_effect(stored, result.edits()) {
@@ -116,7 +119,7 @@ fn load(folder: Path) -> Lexicon {
     }
   }
 
-  stored = snapshot.open(snapshot_path(folder))
+  stored = snapshot.open(folder)
   (head, logged) = edit_log.read(folder, stored.stamp)
   var recent = Recent(), classes = copy stored.classes
   for done, each in logged {
@@ -130,24 +133,26 @@ fn load(folder: Path) -> Lexicon {
 
 // Returns the lexicon as it is now. It holds no lock afterwards: the log has been read, and the
 // open snapshot stays as it is even if a writer replaces it.
-pub fn open(folder: Path) -> Lexicon {
-  _lock = lock(folder, shared: true)
+pub fn open(path: Path) -> Lexicon {
+  folder = find_folder(() => io.Folder.open_to_read(path))
+  _lock = folder.lock(shared: true)
   load(folder)
 }
 
 // Writers take turns.
-fn lock_to_write(folder: Path) -> io.Lock {
-  turn = lock(folder, shared: false)
+fn lock_to_write(path: Path) -> (io.Folder, io.Lock) {
+  folder = find_folder(() => io.Folder.open_to_edit(path))
+  turn = folder.lock()
 
   // A run that was killed may have replaced a file without making that durable. This one is about
   // to build on it, or to report that there's nothing left to do.
-  io.sync(folder)
-  turn
+  folder.sync()
+  (folder, turn)
 }
 
 // Makes all of the edits that `make_edits` applies, or none of them.
-pub fn change<E>(folder: Path, tuning: Tuning, make_edits: fn(edit Lexicon) fails E) {
-  _lock = lock_to_write(folder)
+pub fn change<E>(path: Path, tuning: Tuning, make_edits: fn(edit Lexicon) fails E) {
+  (folder, _lock) = lock_to_write(path)
   var lexicon = load(folder)
   make_edits(edit lexicon)
   if lexicon.logged.size + lexicon.unsaved.size > tuning.max_logged_edits {
@@ -158,12 +163,12 @@ pub fn change<E>(folder: Path, tuning: Tuning, make_edits: fn(edit Lexicon) fail
 }
 
 // Folds the log into a new snapshot. That reads no index, so it also mends a damaged one.
-pub fn compact(folder: Path, tuning: Tuning) {
-  _lock = lock_to_write(folder)
+pub fn compact(path: Path, tuning: Tuning) {
+  (folder, _lock) = lock_to_write(path)
   load(folder).write_snapshot(folder, tuning.page_size)
 }
 
-fn Lexicon.write_snapshot(self, folder: Path, page_size: PageSize) {
+fn Lexicon.write_snapshot(self, folder: io.Folder, page_size: PageSize) {
   // A new snapshot has exactly the entries that the old one and its edits had.
   claim before snapshot.encode(all, _, _, _) {
     every image: List<u8> {
@@ -176,8 +181,8 @@ fn Lexicon.write_snapshot(self, folder: Path, page_size: PageSize) {
   // The log goes only once that snapshot is durably saved in the old one's place.
   claim before edit_log.restart(_, next) {
     any snapshot.encode(_, _, encoded, _) returned image {
-      encoded == next and any io.save(path, data, durable) returned _ {
-        path.bytes == snapshot_path(folder).bytes and data == image and durable
+      encoded == next and any io.Folder.save(place, name, data, _, durable) returned _ {
+        place.name == folder.name and name == snapshot.file_name and data == image and durable
       }
     }
   }
@@ -190,7 +195,7 @@ fn Lexicon.write_snapshot(self, folder: Path, page_size: PageSize) {
     origin: Origin { fingerprint: snapshot.fingerprint(all, @classes), replaced },
   }
 
-  io.save(snapshot_path(folder), snapshot.encode(all, @classes, stamp, page_size))
+  folder.save(snapshot.file_name, snapshot.encode(all, @classes, stamp, page_size))
   edit_log.restart(folder, stamp)
 }
 
@@ -297,12 +302,12 @@ fn Lexicon.all_entries(self) -> List<Entry> {
 
 // Fails if any part of the snapshot is damaged, or if the log can't be the one that follows it. The
 // log's own bytes were checked as it was read.
-pub fn Lexicon.check(self, folder: Path) {
+pub fn Lexicon.check(self, path: Path) {
   claim every image: List<u8> {
     every stored: List<Entry> {
       if succeeds and @snapshot.holds(image, stored) { @is_sound(image, stored) }
     }
   }
 
-  if not recent.can_follow(@snapshot.check(), @logged + @unsaved) { fail edit_log.mismatch(folder) }
+  if not recent.can_follow(@snapshot.check(), @logged + @unsaved) { fail edit_log.mismatch(path) }
 }

@@ -221,7 +221,7 @@ test "check notices a log with an edit that changes nothing" {
     [:remove(stored), :remove(stored)],
   ]
 
-  edit_log.append("d", open("d").head, logs[each(0..logs.size)])
+  edit_log.append(io.Folder.open_to_edit("d"), open("d").head, logs[each(0..logs.size)])
   expect open_and_check() fails pages.Damaged { file: "d/log", .. }
 }
 
@@ -229,7 +229,7 @@ test "check accepts a log whose edits undo each other" {
   create("d")
   add_all(["a\ta", "b\tb", "c\tc", "d\td"])
   [stored, missing] = samples.listed(["a\ta", "e\te"]) else panic("there are two")
-  edit_log.append("d", open("d").head, [
+  edit_log.append(io.Folder.open_to_edit("d"), open("d").head, [
     :remove(stored),
     :add(missing),
     :add(stored),

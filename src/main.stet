@@ -239,7 +239,7 @@ fn try_rewrite(folder: Path, pairs: Pairs, options: Rewrite) -> rewrite.Outcome 
 
 fn rewrite_entries(folder: Path, pairs: Pairs, options: Rewrite) {
   // **A dry run changes no file.** It only locks the folder, as a search does.
-  claim never uses files except [files.read, io.lock, commit_rewrite]
+  claim never uses files except [files.read, io.Folder.lock, commit_rewrite]
   claim if options.dry_run { commit_rewrite never called }
 
   outcome = if options.dry_run {

@@ -14,6 +14,7 @@ import ./symbols { Packed }
 
 part proofs/snapshot
 
+pub const file_name = "snapshot"
 const signature = "lexicon snapshot 1\n"
 const footer_size = 8
 pub const usual_page_size: PageSize = 128
@@ -212,17 +213,17 @@ fn open_index(take extents: IndexExtents) -> StoredIndex {
   StoredIndex { rows: pages.open<Row>(extents.rows), ids: pages.open<Id>(extents.ids) }
 }
 
-pub fn open(path: Path) -> Snapshot {
+pub fn open(folder: io.Folder) -> Snapshot {
   claim never uses files except [files.read]
   claim every image: List<u8> {
     every entries: List<Entry> {
-      if io.holds(path.display(), image) and is_image_of(image, entries) {
+      if io.holds(folder.name_of(file_name), image) and is_image_of(image, entries) {
         fails io.Error or (succeeds and result.holds(image, entries))
       }
     }
   }
 
-  file = io.open(path)
+  file = folder.open(file_name)
   contents = read_contents(file)
   var stored = Map<(Field, Kind), StoredIndex>()
   for field in Field.all {

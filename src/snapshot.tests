@@ -4,6 +4,8 @@ import ./symbols
 
 with Fs, Disk, FileInfo, FileControl = FakeDisk.new()
 
+fn here() -> io.Folder { io.Folder.open_to_read(".") }
+
 fn stamp() -> Stamp {
   Stamp {
     generation: 7,
@@ -22,7 +24,7 @@ fn sorted_entries(words: [Word]) -> List<Entry> {
 test "a snapshot holds its entries and classes" (words: List<Word>, other: Word) {
   entries = sorted_entries(words)
   save(entries, each(2, usual_page_size))
-  var snapshot = open("snapshot")
+  var snapshot = open(here())
   expect snapshot.all_entries() == entries and entries.all(entry => snapshot.has(entry))
   expect snapshot.has(other.entry()) == entries.has(other.entry())
   expect snapshot.stamp == stamp() and snapshot.classes["vowel"] == ["a", "i"]
@@ -31,7 +33,7 @@ test "a snapshot holds its entries and classes" (words: List<Word>, other: Word)
 test "a stored index finds and counts what one in memory does" (words: List<Word>, part: Sequence) {
   entries = sorted_entries(words)
   save(entries, 2)
-  var snapshot = open("snapshot")
+  var snapshot = open(here())
   for field in Field.all {
     for kind in Kind.all {
       for size in 1..=part.size {
@@ -50,7 +52,7 @@ test "a snapshot that's cut short doesn't open" {
   whole = io.read("snapshot")
   for size in 0..whole.size {
     Fs.files["snapshot"] = whole[..size]
-    expect open("snapshot") fails pages.Damaged { .. }
+    expect open(here()) fails pages.Damaged { .. }
   }
 }
 
@@ -58,14 +60,14 @@ test "check notices an index that's whole but belongs to other entries" {
   ours = encode(samples.listed(["cat\tk a t"]), Map(), stamp(), 2)
   theirs = encode(samples.listed(["cot\tk o t"]), Map(), stamp(), 2)
   io.save("snapshot", ours)
-  open("snapshot").check()
+  open(here()).check()
 
   first_index = read_contents(io.open("snapshot")).indexes[0].rows.bounds[0]
   io.save("snapshot", ours[..first_index] + theirs[first_index..])
-  expect open("snapshot").check() fails pages.Damaged { .. }
+  expect open(here()).check() fails pages.Damaged { .. }
 }
 
 test "check notices entries that are out of order or repeated" {
   save(samples.listed(["a\ta", "b\tb", each("b\tb", "b\ta", "a\tb")]), 2)
-  expect open("snapshot").check() fails pages.Damaged { .. }
+  expect open(here()).check() fails pages.Damaged { .. }
 }
