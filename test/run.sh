@@ -29,3 +29,12 @@ for mode in 600 664; do
     test -z "$(find "mode$mode" -type f ! -perm "$mode")"
   done
 done
+
+# A copy that's made of hard links goes its own way.
+"$PROGRAM" original init
+"$PROGRAM" original add cat K AE T
+cp -al original trial
+"$PROGRAM" original add dog D AO G
+"$PROGRAM" trial add emu IY M Y UW
+test "$("$PROGRAM" original search | grep -v '^#' | cut -f 1 | paste -s -)" = "cat${tab}dog"
+test "$("$PROGRAM" trial search | grep -v '^#' | cut -f 1 | paste -s -)" = "cat${tab}emu"
