@@ -28,6 +28,17 @@ spec fn adds_nothing_invisible(change: Edit) -> Bool {
   }
 }
 
+// **No file is changed in place,** since a copy that's made of hard links shares it. A file is only
+// ever replaced, in a folder that's held open.
+claim never uses files except [
+  files.read,
+  io.Folder.open_or_create,
+  io.Folder.open_to_edit,
+  io.Folder.lock,
+  io.Folder.sync,
+  io.Folder.save,
+]
+
 // Keeps a pronunciation dictionary in FOLDER, and answers wildcard searches over it.
 data Options { folder: cli.File, command: Command }
 

@@ -1066,3 +1066,24 @@ test "an edit that waits its turn stays with the lexicon that it waited for" wit
     expect contents("old") == old_after and stored_files("new") == new_files
   })
 }
+
+data Turn { change: Change, is_in_copy: Bool }
+type Turns = List<Turn> where it.size <= 4
+
+test "a copy that's made of hard links behaves as one that's made of bytes" (turns: Turns)
+    with scenarios {
+  with_snapshot_and_log(() => {
+    for folder in ["plain-d", "plain-copy"] { copy_lexicon(from: "d", to: folder) }
+    main_host().run_function(() => {
+      io.make_folders("copy")
+      for name in file_names { file_details.make_hard_link("d/{name}", "copy/{name}") }
+    })
+
+    for turn in turns {
+      edited = if turn.is_in_copy { "copy" } else { "d" }
+      expect run_command(turn.change.in_folder(edited))
+        == run_command(turn.change.in_folder("plain-{edited}"))
+      for folder in ["d", "copy"] { expect contents(folder) == contents("plain-{folder}") }
+    }
+  })
+}
