@@ -137,6 +137,9 @@ U+200C and U+200D, which Persian and Hindi need, are allowed.
   A change that would take it past 1,000 edits writes a new snapshot instead.
 - `head` says how much of the log is committed, and which snapshot it follows.
 
+An edit replaces files and never changes one in place, so a copy made by `cp -al` is a lexicon of
+its own.
+
 With 135,000 entries, the search above takes about 10 ms, a full scan 50 ms and a new snapshot under
 a second. With a million, they take about 40 ms, 0.4 s and 5 s, and the last needs 0.5 GB of memory.
 
@@ -202,8 +205,9 @@ Proved, for every input:
 - A rewrite applies the first pair that fits at each place, judged on the old sounds alone.
 - A dry run writes no file.
 - The planner chooses only among the lookups that it's offered, starting from the lowest count.
-- An addition to the log is written after the committed edits, and synced before the head commits
-  it. The log is started again only after the new snapshot is saved.
+- No file is changed in place. Each is only ever replaced as a whole.
+- A longer log has the committed edits and then the new ones, and is durably saved before the head
+  commits it. The log is started again only after the new snapshot is saved.
 
 Only tested:
 - Reading patterns and listings, splitting text, and printing.
@@ -224,7 +228,8 @@ Only tested:
 - That a change is made wholly or not at all, and lasts once it's confirmed, through kills, power
   cuts, failing disks and other commands that run at the same time. For a rewrite, that includes
   reading its classes and entries.
-- That an edit changes no other lexicon, if one takes its folder's place.
+- That an edit changes no other lexicon, if one takes its folder's place or shares its files by
+  hard links.
 - That damage is reported, and never saved under new checksums, and that a snapshot from another
   copy is refused if it would lose an edit or doesn't fit the log.
 

@@ -136,38 +136,53 @@ pub fn read(folder: io.Folder, stamp: Stamp) -> (Head, List<Edit>) {
   // A run stopped after it had saved a new snapshot, which has the log's edits in it.
   if stamp.has_replaced(head) { return (stamp.first_head(), []) }
   if not stamp.is_continued_by(head) { fail Mixed {} }
-  if head.log_size == 0 { return (head, []) }
+
+  edits = decode_records(read_committed(folder, head))
+    else fail pages.Damaged { file: folder.name_of("log"), offset: 0 }
+
+  (head, edits)
+}
+
+// Returns the bytes of the log that this head commits.
+fn read_committed(folder: io.Folder, head: Head) -> List<u8> {
+  claim never uses files except [files.read]
+  claim if succeeds { result.size == head.log_size }
+  claim every log: List<u8> {
+    if succeeds and io.holds(folder.name_of("log"), log) { result.is_prefix_of(log) }
+  }
+
+  if head.log_size == 0 { return [] }
 
   file = folder.open("log")
   log = file.read_exact(0, head.log_size) else fail damage(file, file.size())
   if crc.crc32c(0, log) != head.log_checksum { fail damage(file, 0) }
-  (head, decode_records(log) else fail damage(file, 0))
+  log
 }
 
-// Commits all of the edits or none of them.
+// Commits all of the edits or none of them. The log is replaced by a longer one, and isn't added to
+// in place, since a copy of the lexicon may share it by a hard link.
 pub fn append(folder: io.Folder, head: Head, edits: [Edit]) {
   // The head never points at bytes that a power cut could take away.
-  claim before io.Folder.save(_, _, _, _, _) {
-    io.File.write_at returned _
-      and after io.File.write_at(_, _, _) returned _ { io.File.sync returned _ }
+  claim before io.Folder.save(_, name, _, _, _) {
+    name == "log" or io.Folder.save(path: "log", durable: true) returned _
   }
 
   // A change is confirmed only once the head has been saved.
-  claim if succeeds { io.Folder.save returned _ }
+  claim if succeeds { io.Folder.save(path: "head", durable: true) returned _ }
 
   // The committed edits are never cut off or written over.
-  claim before io.File.resize(_, size) { size == head.log_size }
-  claim before io.File.write_at(_, at, data) { at == head.log_size and data == records_of(edits) }
+  claim before io.Folder.save(_, name, data, _, _) {
+    name == "head" or any read_committed(_, read_by) returned committed {
+      read_by == head and data == committed + records_of(edits)
+    }
+  }
 
-  records = encode_records(edits)
-  file = folder.open_to_write("log")
-  file.resize(head.log_size)
-  file.write_at(head.log_size, records)
-  file.sync()
+  log = read_committed(folder, head) + encode_records(edits)
+  folder.save("log", log)
   folder.save("head", encode_head(Head {
     ..head,
-    log_size: head.log_size + records.size,
-    log_checksum: crc.crc32c(head.log_checksum, records),
+    log_size: log.size,
+    log_checksum: crc.crc32c(0, log),
   }))
 }
 
