@@ -855,6 +855,29 @@ test "damaged entries are never compacted into a new snapshot" with scenarios {
   })
 }
 
+test "a snapshot that begins with its backup's first block is refused" with scenarios {
+  scenarios.run(main, autostart: false, () => {
+    _ = output("init")
+    fillers = List.filled_by(2000, n => "m{1000 + n}\tM\n").join("")
+    _ = output("load -", input: "act\tAE K T\nzinc\tZ IH NG K\n{fillers}")
+    backup = read_file_bytes("d/snapshot") else panic("there's a snapshot")
+    _ = output("rewrite K G")
+    _ = output("compact")
+    latest = read_file_bytes("d/snapshot") else panic("there's a snapshot")
+    write_file("d/snapshot", backup[..4096] + latest[4096..])
+
+    before = stored_files()
+    for command in ["search -s 'AE G T'", "search -s 'AE K T' --scan", "compact", "check"] {
+      result = run_command("d {command}")
+      expect result.exit_code == 3 and result.stdout == "" and stored_files() == before
+      expect result.stderr.starts_with("lexicon: d/snapshot is damaged")
+    }
+
+    // This reads nothing of the backup's, and the newer snapshot has no such entry.
+    expect found("-s 'AE K T'") == []
+  })
+}
+
 test "a colleague's snapshot isn't taken to follow our log" with scenarios {
   with_words(() => {
     copy_lexicon(from: "d", to: "theirs")
