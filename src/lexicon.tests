@@ -304,3 +304,71 @@ test "a backup that's moved into place during an edit is left as it was" {
 
   expect state_of("d") == backup and state_of("broken").entries == added
 }
+
+// This changes no entry's length, so the pages of the two snapshots tend to line up.
+fn swapped(word: Word) -> Word {
+  Word {
+    ..word,
+    sounds: word.sounds.map(symbol => match symbol {
+      :a => Symbol.t
+      :t => Symbol.a
+      else => symbol
+    }),
+  }
+}
+
+// Returns none if the lexicon is refused.
+fn answer_in(folder: Path, query: Query, method: Method) -> Answer? {
+  {
+    var lexicon = open(folder)
+    some(lexicon.search(query, method))
+  } catch pages.Damaged(_) | edit_log.Mixed(_) {
+    none
+  }
+}
+
+fn answers_in(folder: Path, query: Query) -> List<Answer?> {
+  [Method.full_scan, :indexes(64)].map(method => answer_in(folder, query, method))
+}
+
+fn compacted_entries(folder: Path) -> List<Entry>? {
+  before = copy Fs.files
+  compact(folder, small()) catch pages.Damaged(_) | edit_log.Mixed(_) {
+    expect Fs.files == before
+    return none
+  }
+
+  state_of(folder).entries
+}
+
+type FewWords = List<Word> where 3 <= it.size <= 6
+
+test "whichever part of a snapshot is from another, what's answered or saved is from just one" (
+  words: FewWords,
+  first: Symbol,
+  stale_size: u8?,
+) {
+  _ = fill("ours", words, [])
+  _ = fill("theirs", words.map(word => swapped(word)), [])
+  folders = ["ours", "theirs"]
+  for folder in folders { compact("./{folder}", small()) }
+  (ours, theirs) = (io.read("ours/snapshot"), io.read("theirs/snapshot"))
+  states = folders.map(folder => state_of("./{folder}").entries)
+  query = query_of([:gap], [:symbol(first), :gap])
+  answers = folders.map(folder => answers_in("./{folder}", query))
+  expect answers.all(whole => not whole.has(none))
+
+  // Either a copy in place was cut short, or some bytes are stale. Any other cut gives the same
+  // bytes as one just before a run of differences does, or falls within that run.
+  for cut in 1..min(ours.size, theirs.size) {
+    if ours[cut] == theirs[cut] or ours[cut - 1] != theirs[cut - 1] { continue }
+    from = if stale_size is some(size) { max(cut - Int(size), 0) } else { 0 }
+    Fs.files["mixed/head"] = io.read("ours/head")
+    Fs.files["mixed/snapshot"] = ours[..from] + theirs[from..cut] + ours[cut..]
+    for method, answer in answers_in("mixed", query) {
+      expect answer is none or answers.any(whole => whole[method] == answer)
+    }
+
+    if compacted_entries("mixed") is some(saved) { expect states.has(saved) }
+  }
+}
