@@ -28,6 +28,7 @@
 13. A listing with variant numbers loads the same entries as that listing without them.
 14. Dropping a variant number changes no other part of a spelling, and no sound.
 15. An edit never changes any lexicon but the one that it read.
+16. Parts of different snapshots are never mixed in an answer, or saved as one.
 
 ## Other rules
 - Text is stored and searched in Unicode's composed form (NFC). Case matters, and so do stress

@@ -132,7 +132,7 @@ U+200C and U+200D, which Persian and Hindi need, are allowed.
 
 ## The files
 - `snapshot` has the sorted entries, six indexes and their counts, in pages with checksums. A search
-  reads only the pages that it needs.
+  reads only the pages that it needs. A page from another snapshot fails its checksum.
 - `log` has the edits since then, which each search indexes in memory and adds to the stored counts.
   A change that would take it past 1,000 edits writes a new snapshot instead.
 - `head` says how much of the log is committed, and which snapshot it follows.
@@ -161,6 +161,9 @@ a second. With a million, they take about 40 ms, 0.4 s and 5 s, and the last nee
 - **Restore a backup as a whole folder,** and copy it while nobody edits. An older `head` put back
   by itself reads as the earlier state, unless it's too old to fit the snapshot. The edits since
   then are lost, and `check` says ok.
+- **An older lexicon doesn't notice a page from another snapshot until its next `compact`.** That's
+  what a restore in place leaves if it's cut short. Run `check` first. Earlier builds report damage
+  in the snapshots that this one writes.
 
 ## What's proved, and what's tested
 The proofs have three limits:
@@ -232,6 +235,7 @@ Only tested:
   hard links.
 - That damage is reported, and never saved under new checksums, and that a snapshot from another
   copy is refused if it would lose an edit or doesn't fit the log.
+- That parts of two snapshots are never mixed in an answer, or saved as one.
 
 Checked at run time: the checksums of the head, the log and each page that's read, and that no typed
 symbol holds a tab as it's packed.

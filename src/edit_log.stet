@@ -5,7 +5,7 @@ import bytes { Bytes }
 import crc
 import io
 import ./entries { Entry }
-import ./pages { damage }
+import ./pages { damage, no_seal }
 
 pub type Edit =
   | add(Entry)
@@ -68,7 +68,7 @@ Head is Bytes
 
 pub fn encode_head(head: Head) -> List<u8> {
   var image = List<u8>()
-  pages.add_page(edit image, bytes.encode(head))
+  pages.add_page(edit image, no_seal, bytes.encode(head))
   image
 }
 
@@ -123,7 +123,7 @@ proof fn next_record(edits: [Edit], done: Int) {
 
 pub fn read_head(folder: io.Folder) -> Head {
   file = folder.open("head")
-  pages.read_page<Head>(file, 0, file.size())
+  pages.read_page<Head>(file, 0, file.size(), no_seal)
 }
 
 // The head and the snapshot are each whole, but one is from another lexicon or another time.

@@ -12,37 +12,45 @@ pub trait Stored = Bytes<bytes.Anywhere>
 
 const checksum_size = 4
 
-// The offset is part of the checksum, so a page that lands in another's place is noticed.
-fn checksum(offset: Size, contents: [u8]) -> u32 { crc.crc32c(u32.wrap(offset), contents) }
+// A seal is a number that tells one file's pages from another's. A page that's read by itself needs
+// none.
+pub const no_seal: u32 = 0
+
+// The offset and the seal are part of the checksum, so a page is noticed if it lands in another's
+// place, or comes from the same place in another file.
+fn checksum(offset: Size, seal: u32, contents: [u8]) -> u32 {
+  crc.crc32c(u32.wrap(offset) ^ seal, contents)
+}
 
 // Whether the bytes `from..to` of a file are a page with these contents.
-pub spec fn has_page(image: [u8], from: Int, to: Int, contents: [u8]) -> Bool {
+pub spec fn has_page(image: [u8], from: Int, to: Int, seal: u32, contents: [u8]) -> Bool {
   opaque
   0 <= from
     and to == from + checksum_size + contents.size
     and to <= image.size
     and image[from + checksum_size..to] == contents
     and little_endian(image[from..from + checksum_size])
-      == crc.crc32c_of(u32(from % (1 << 32)), contents)
+      == crc.crc32c_of(u32(from % (1 << 32)) ^ seal, contents)
 }
 
-pub spec fn has_value<T: Stored>(image: [u8], from: Int, to: Int, value: T) -> Bool {
-  has_page(image, from, to, bytes.written(value)) and bytes.fits(value)
+pub spec fn has_value<T: Stored>(image: [u8], from: Int, to: Int, seal: u32, value: T) -> Bool {
+  has_page(image, from, to, seal, bytes.written(value)) and bytes.fits(value)
 }
 
 // Adds a page to a file that's being built in memory.
-pub fn add_page(edit image: List<u8>, contents: [u8]) {
-  claim (old image).is_prefix_of(image) and has_page(image, old image.size, image.size, contents)
+pub fn add_page(edit image: List<u8>, seal: u32, contents: [u8]) {
+  claim (old image).is_prefix_of(image)
+    and has_page(image, old image.size, image.size, seal, contents)
 
-  image.put_le32(checksum(image.size, contents))
+  image.put_le32(checksum(image.size, seal, contents))
   image.extend(contents)
 }
 
-pub fn read_page<T: Stored + Owned>(file: io.File, from: Size, to: Size) -> T {
+pub fn read_page<T: Stored + Owned>(file: io.File, from: Size, to: Size, seal: u32) -> T {
   claim every image: List<u8> {
     every value: T {
       if io.holds(file.name, image)
-          and has_value(image, from, to, value)
+          and has_value(image, from, to, seal, value)
           and bytes.is_lossless<T>() {
         fails io.Error or (succeeds and bytes.is_copy(some(result), value))
       }
@@ -52,15 +60,16 @@ pub fn read_page<T: Stored + Owned>(file: io.File, from: Size, to: Size) -> T {
   if to - from < checksum_size { fail damage(file, from) }
   page = file.read_exact(from, to - from) else fail damage(file, from)
   contents = page[checksum_size..]
-  if page.le32(0) != checksum(from, contents) { fail damage(file, from) }
+  if page.le32(0) != checksum(from, seal, contents) { fail damage(file, from) }
   bytes.try_decode<T>(contents) else fail damage(file, from)
 }
 
 // How many items a page holds.
 pub type PageSize = Int where 1 <= it <= 1 << 16
 
-// Where a list is in the file. Page n runs from `bounds[n]` to `bounds[n + 1]`.
-pub data Extent { size: Size, page_size: PageSize, bounds: List<Size> }
+// Where a list is in the file. Page n runs from `bounds[n]` to `bounds[n + 1]`. Earlier builds
+// wrote lists with no seal.
+pub data Extent { size: Size, page_size: PageSize, bounds: List<Size>, seal: u32 = 0 }
   where bounds.size == size.ceil_div(page_size) + 1
 
 spec fn page_of<T: Exact>(items: [T], page_size: Int, page: Int) -> [T] {
@@ -76,6 +85,7 @@ pub spec fn has_list<T: Stored + Owned>(image: [u8], extent: Extent, items: [T])
       image,
       extent.bounds[page],
       extent.bounds[page + 1],
+      extent.seal,
       page_of(items, extent.page_size, page),
     )
   }
@@ -91,6 +101,7 @@ pub fn add_list<T: Stored + Owned>(
   edit image: List<u8>,
   items: [T],
   page_size: PageSize,
+  seal: u32,
 ) -> Extent {
   claim (old image).is_prefix_of(image) and has_list(image, result, items)
 
@@ -100,15 +111,21 @@ pub fn add_list<T: Stored + Owned>(
       and bounds.size == page + 1
       and bounds[page] == image.size
     invariant every done in 0..page {
-      has_value<List<T>>(image, bounds[done], bounds[done + 1], page_of(items, page_size, done))
+      has_value<List<T>>(
+        image,
+        bounds[done],
+        bounds[done + 1],
+        seal,
+        page_of(items, page_size, done),
+      )
     }
 
     some_items = items[page * page_size..].first_items(page_size)
-    add_page(edit image, bytes.encode(some_items))
+    add_page(edit image, seal, bytes.encode(some_items))
     bounds.push(image.size)
   }
 
-  Extent { size: items.size, page_size, bounds }
+  Extent { size: items.size, page_size, bounds, seal }
 }
 
 // A list that `add_list` wrote. Binary searches keep coming back to the same pages, so those are
@@ -146,7 +163,7 @@ fn read_items<T: Stored + Owned>(file: io.File, extent: Extent, page: Int) -> Li
     }
   }
 
-  items = read_page<List<T>>(file, extent.bounds[page], extent.bounds[page + 1])
+  items = read_page<List<T>>(file, extent.bounds[page], extent.bounds[page + 1], extent.seal)
   if items.size != min(extent.page_size, extent.size - page * extent.page_size) {
     fail damage(file, extent.bounds[page])
   }

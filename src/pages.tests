@@ -4,7 +4,7 @@ with Fs, Disk, FileInfo, FileControl = FakeDisk.new()
 
 fn saved(items: [u16], page_size: PageSize) -> PagedList<u16> {
   var image: List<u8> = [9, 9]
-  extent = add_list(edit image, items, page_size)
+  extent = add_list(edit image, items, page_size, 7)
   Fs.files["list"] = image
   open<u16>(extent)
 }
@@ -42,6 +42,11 @@ test "pages that have changed places are damage" {
   expect range_of(list, 0, 2) fails Damaged { .. }
 }
 
+test "a page with another seal, or with none, is damage" {
+  list = open<u16>(Extent { ..saved([1, 2], 2).extent, seal: each(no_seal, 6, 1 << 31) })
+  expect range_of(list, 0, 2) fails Damaged { .. }
+}
+
 test "a position past the end is damage" {
   var list = saved([1, 2], 2)
   expect list.look_at(io.open("list"), 2, item => item) fails Damaged { .. }
@@ -51,7 +56,7 @@ test "a position past the end is damage" {
 
 test "a page that passes its checksum but has the wrong number of items is damage" {
   bounds = saved([1, 2, 3], 2).extent.bounds
-  list = open<u16>(Extent { size: 4, page_size: 2, bounds })
+  list = open<u16>(Extent { size: 4, page_size: 2, bounds, seal: 7 })
   expect list.page_with(io.open("list"), 2) fails Damaged { .. }
 }
 

@@ -2,6 +2,8 @@
 // of each kind for each field, and the classes. In order, it has:
 //
 //   the signature, the pages of each list, a page of Contents, and that page's offset in 8 bytes
+//
+// Contents has the seal of every other page, so nothing is read from a part of another snapshot.
 import bytes { Bytes }
 import io
 import xxh
@@ -9,7 +11,7 @@ import ./edit_log { Origin, Stamp }
 import ./entries { Entry, Field, are_ascending }
 import ./indexes { Id, Index, Kind, ids_in, is_answer }
 import ./notation { Classes }
-import ./pages { Extent, Page, PageSize, PagedList, damage, has_list }
+import ./pages { Extent, Page, PageSize, PagedList, damage, has_list, no_seal }
 import ./symbols { Packed }
 
 part proofs/snapshot
@@ -89,7 +91,7 @@ pub spec fn is_image_of(image: [u8], entries: [Entry]) -> Bool {
   opaque
   end = image.size - footer_size
   end >= 0 and signature.bytes.is_prefix_of(image) and any contents: Contents {
-    pages.has_value(image, little_endian(image[end..]), end, contents)
+    pages.has_value(image, little_endian(image[end..]), end, no_seal, contents)
       and has_contents(image, contents, entries)
   }
 }
@@ -100,13 +102,14 @@ fn add_index(
   field: Field,
   kind: Kind,
   page_size: PageSize,
+  seal: u32,
 ) -> IndexExtents {
   claim (old image).is_prefix_of(image)
   claim result.field == field and result.kind == kind and has_index(image, result, entries)
 
   (rows, ids) = rows_and_ids(Index(entries, field, kind))
-  row_extent = pages.add_list(edit image, rows, page_size)
-  id_extent = pages.add_list(edit image, ids, page_size)
+  row_extent = pages.add_list(edit image, rows, page_size, seal)
+  id_extent = pages.add_list(edit image, ids, page_size, seal)
   IndexExtents { field, kind, rows: row_extent, ids: id_extent }
 }
 
@@ -122,11 +125,13 @@ pub fn fingerprint(entries: [Entry], classes: Classes) -> u64 {
 pub fn encode(entries: [Entry], classes: Classes, stamp: Stamp, page_size: PageSize) -> List<u8> {
   claim is_image_of(result, entries)
 
+  // Snapshots with the same fingerprint have the same lists, and one with no origin is empty.
+  seal = if stamp.origin is some(origin) { u32.wrap(origin.fingerprint) } else { no_seal }
   var image = copy signature.bytes
   var contents = Contents {
     generation: stamp.generation,
     classes,
-    entries: pages.add_list(edit image, entries, page_size),
+    entries: pages.add_list(edit image, entries, page_size, seal),
     indexes: [],
     origin: stamp.origin,
   }
@@ -135,17 +140,17 @@ pub fn encode(entries: [Entry], classes: Classes, stamp: Stamp, page_size: PageS
     for kind in Kind.all {
       invariant signature.bytes.is_prefix_of(image) and has_lists(image, contents, entries)
 
-      extents = add_index(edit image, entries, field, kind, page_size)
+      extents = add_index(edit image, entries, field, kind, page_size, seal)
       contents.indexes.push(extents)
     }
   }
 
   spec lists = image
   offset = image.size
-  pages.add_page(edit image, bytes.encode(contents))
+  pages.add_page(edit image, no_seal, bytes.encode(contents))
   image.put_le64(u64(offset))
   proof lists_stay(lists, image, contents, entries)
-  prove pages.has_value(image, offset, image.size - footer_size, contents)
+  prove pages.has_value(image, offset, image.size - footer_size, no_seal, contents)
   image
 }
 
@@ -198,7 +203,7 @@ fn read_contents(file: io.File) -> Contents {
   if file.read_exact(0, signature.size) != signature.bytes { fail damage(file, 0) }
   end = Size.of(file.size() - footer_size) else fail damage(file, 0)
   offset = file.read_exact(end, footer_size)?.le64(0) else fail damage(file, end)
-  pages.read_page<Contents>(file, Size.of(offset) else fail damage(file, end), end)
+  pages.read_page<Contents>(file, Size.of(offset) else fail damage(file, end), end, no_seal)
 }
 
 fn open_index(take extents: IndexExtents) -> StoredIndex {
