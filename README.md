@@ -161,9 +161,9 @@ a second. With a million, they take about 40 ms, 0.4 s and 5 s, and the last nee
 - **Restore a backup as a whole folder,** and copy it while nobody edits. An older `head` put back
   by itself reads as the earlier state, unless it's too old to fit the snapshot. The edits since
   then are lost, and `check` says ok.
-- **An older lexicon doesn't notice a page from another snapshot until its next `compact`.** That's
-  what a restore in place leaves if it's cut short. Run `check` first. Earlier builds report damage
-  in the snapshots that this one writes.
+- **Until its next `compact`, an older lexicon may answer from parts of two snapshots,** as after a
+  restore in place that's cut short. `check` notices, and `compact` refuses to save mixed entries,
+  unless the very first build wrote them. Earlier builds report damage in this one's snapshots.
 
 ## What's proved, and what's tested
 The proofs have three limits:

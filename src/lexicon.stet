@@ -187,6 +187,8 @@ fn Lexicon.write_snapshot(self, folder: io.Folder, page_size: PageSize) {
     }
   }
 
+  @snapshot.refuse_if_mixed()
+
   // The head on disk isn't `@head` if the run before this one stopped at the same point.
   replaced = edit_log.read_head(folder)
   all = @all_entries()

@@ -878,6 +878,20 @@ test "a snapshot that begins with its backup's first block is refused" with scen
   })
 }
 
+// A build that didn't seal its pages wrote these, after `rewrite K G`. The snapshot's first 512
+// bytes are from the one before that.
+const half_restored = embed "half_restored/"
+
+test "an older snapshot that's partly from another isn't saved as one" with scenarios {
+  scenarios.run(main, autostart: false, () => {
+    for (name, contents) in half_restored { write_file("d/{name}", contents) }
+    write_file("many", List.filled_by(1001, n => "w{n}\tK\n").join(""))
+    before = stored_files()
+    result = run_command("d {each("compact", "load many", "check")}")
+    expect result.exit_code == 3 and result.stdout == "" and stored_files() == before
+  })
+}
+
 test "a colleague's snapshot isn't taken to follow our log" with scenarios {
   with_words(() => {
     copy_lexicon(from: "d", to: "theirs")

@@ -154,6 +154,8 @@ pub fn open<T: Stored + Owned>(take extent: Extent) -> PagedList<T> {
 
 pub fn PagedList.size(self) -> Size { @extent.size }
 
+pub fn PagedList.is_sealed(self) -> Bool { @extent.seal != no_seal }
+
 fn read_items<T: Stored + Owned>(file: io.File, extent: Extent, page: Int) -> List<T> {
   claim every image: List<u8> {
     every all: List<T> {

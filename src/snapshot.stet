@@ -259,6 +259,15 @@ pub fn Snapshot.all_entries(self) -> List<Entry> {
   @entries.read_range(@file, 0, @entries.size())
 }
 
+// Without a seal, only the fingerprint shows that none of the entries are from another snapshot.
+pub fn Snapshot.refuse_if_mixed(self) {
+  if not @entries.is_sealed()
+      and @stamp.origin is some(origin)
+      and fingerprint(@all_entries(), @classes) != origin.fingerprint {
+    fail damage(@file, 0)
+  }
+}
+
 pub fn Snapshot.page_with(self, id: Id) -> Page<Entry> {
   claim every image: List<u8> {
     every entries: List<Entry> {
@@ -403,6 +412,7 @@ pub fn Snapshot.check(self) -> ignorable List<Entry> {
     }
   }
 
+  @refuse_if_mixed()
   entries = @all_entries()
   is_in_order = every at in 1..entries.size { entries[at - 1] < entries[at] }
   if not is_in_order { fail damage(@file, 0) }
