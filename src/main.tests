@@ -323,6 +323,62 @@ test "the joiners that Persian and Hindi need can be stored and found" with scen
   })
 }
 
+test "the ticket's words with a non-joiner" with scenarios {
+  scenarios.run(main, autostart: false, () => {
+    _ = output("init")
+    expect output("load -", input: """
+      کتاب\u{200c}ها\tk e t A b h A
+      کتاب\tk e t A b
+      می\u{200c}روم\tm i r a v a m
+      Auf\u{200c}lage\ta U f l a g @
+      cat\tK AE T
+      kit\tK IH T
+      """)
+      == "added 6 entries\n"
+
+    expect output("search -w 'کتاب*'") == """
+      # use  forward index of spelling: کتاب (1 key, count 2)
+      # skip fragment index of spelling: کتا (1 key, count 2)
+      # skip fragment index of spelling: تاب (1 key, count 2)
+      # checked 2 of 6 entries, found 2
+      کتاب\tk e t A b
+      کتاب\u{200c}ها\tk e t A b h A
+
+      """
+
+    expect found("-w 'Auf?lage' --scan") == ["Auf\u{200c}lage"]
+    expect found("-w '*\u{200c}*' --scan") == ["Auf\u{200c}lage", "می\u{200c}روم", "کتاب\u{200c}ها"]
+    expect output("rewrite k q -w 'کتاب*'").ends_with("rewrote 2 entries\n")
+  })
+}
+
+// A build that joined U+200C to the letter before it wrote these. They have some real words, and
+// every spelling of up to three of q, U+0303 and U+200C. Half are in the snapshot and half in the
+// log, which also removes Auflage and rewrites some of each half.
+const with_non_joiners = embed "with_non_joiners/"
+
+fn with_joined_words(scene: fn()) {
+  scenarios.run(main, autostart: false, () => {
+    for (name, contents) in with_non_joiners { write_file("d/{name}", contents) }
+    scene()
+  })
+}
+
+test "an older word with a non-joiner is found, added and removed like a new one" with scenarios {
+  with_joined_words(() => {
+    expect output("check") == "ok: 42 entries, 63 logged edits\n"
+    if each(false, true) { _ = output("compact") }
+    expect found("-w 'کتاب*'") == ["کتاب", "کتاب\u{200c}ها"] and found("-w 'Auf*'") == []
+    expect found("-w 'می[break]*'") == ["می\u{200c}روم"]
+    for entry in ["کتاب\u{200c}ها k e t A b h A", "می\u{200c}روم m i r a v a m"] {
+      expect output("add {entry}") == "added 0 entries (1 already there)\n"
+      expect output("remove {entry}") == "removed 1 entry\n"
+    }
+
+    expect found("-s '* ? ?'") == ["کتاب"] and output("check").starts_with("ok: 40 entries")
+  })
+}
+
 test "each kind of failure has its exit code" with scenarios {
   with_words(() => {
     expect run_command("d init") == refusal("d: the folder isn't empty")

@@ -1,0 +1,1 @@
+{¦$ϋ„6F2eήχώΔε―a»±«®€@.T
