@@ -379,6 +379,54 @@ test "an older word with a non-joiner is found, added and removed like a new one
   })
 }
 
+table Letter | text: Str {
+  q          | "q"
+  accent     | "\u{303}"
+  non_joiner | "\u{200c}"
+}
+
+table Verb | before: Str       | after: Str {
+  add      | "add "            | " K"
+  remove   | "remove "         | ""
+  rewrite  | "rewrite ? T -w " | "*"
+  search   | "search -w *"     | "*"
+}
+
+type Letters = List<Letter> where 1 <= it.size <= 3
+data Request { verb: Verb, letters: Letters, then_compacts: Bool }
+type Requests = List<Request> where it.size <= 4
+
+test "a word is found by either side of its non-joiner, whenever it was stored" with scenarios {
+  with_joined_words(() => {
+    _ = output("add q\u{303}\u{200c}qq K")
+    if each(false, true) { _ = output("compact") }
+    for word in found("") {
+      (left, some(right)) = word.cut_text("\u{200c}") else continue
+      expect found("-w '{left}*'").has(word) and found("-w '*\u{200c}{right}'").has(word)
+
+      // An accent can't be typed after a wildcard, since it would sit on that.
+      if not right.starts_with("\u{303}") { expect found("-w '{left}?{right}'").has(word) }
+    }
+  })
+}
+
+test "a lexicon with older non-joiners answers just as a new one does" (requests: Requests)
+    with scenarios {
+  with_joined_words(() => {
+    expect run_command("new init").exit_code == 0
+    expect run_command("new load -", input: output("search")).stdout == "added 42 entries\n"
+    for request in requests {
+      word = request.letters.map(letter => letter.text).join("")
+      command = "{request.verb.before}{word}{request.verb.after}"
+      expect run_command("d {command}") == run_command("new {command}")
+      if request.then_compacts { _ = output("compact") }
+    }
+
+    expect output("search") == run_command("new search").stdout
+    _ = output("check")
+  })
+}
+
 test "each kind of failure has its exit code" with scenarios {
   with_words(() => {
     expect run_command("d init") == refusal("d: the folder isn't empty")

@@ -14,6 +14,14 @@ test "a sound pattern has a token for each word" {
     == [:gap, :literal("tʃ"), vowel(), :unknown, :literal("?"), :literal("r\\")]
 }
 
+test "a non-joiner is a token of its own, whatever comes before it, and needs no backslash" {
+  before = each("a", "*", "?", "[vowel]", "\\*", "\\\\", "\u{d4e}", "\u{200c}")
+  expect read_pattern(:spelling, "{before}{each("", "\\")}\u{200c}\u{301}*", classes())
+    == read_pattern(:spelling, before, classes())
+      + [:literal("\u{200c}"), :literal("\u{301}"), :gap]
+  expect show(:spelling, [:gap, :literal("\u{200c}")]) == "*\u{200c}"
+}
+
 test "mistakes are refused" {
   expect read_pattern(each(Field.all), "", classes()) fails Mistake.empty
   expect read_pattern(each(Field.all), "a \\", classes()) fails Mistake.lone_backslash
@@ -145,6 +153,7 @@ table Piece   | text: Str {
   letter      | "a"
   accent      | "\u{301}"
   joiner      | "\u{200d}"
+  non_joiner  | "\u{200c}"
   joins_next  | "\u{d4e}"
   space       | " "
   backslash   | "\\"

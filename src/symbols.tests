@@ -38,3 +38,34 @@ test "only spaces part sounds" (first: Sound, others: List<Sound>) {
   typed = [first.text] + others.map(sound => sound.text)
   expect unpack(read_sounds(typed.join(each(" ", "  ", "\u{a0}")))) == typed
 }
+
+// Each of these joins what's before it, what's after it, or both.
+table Joining | text: Str {
+  letter      | "q"
+  accent      | "\u{303}"
+  joiner      | "\u{200d}"
+  non_joiner  | "\u{200c}"
+  joins_next  | "\u{d4e}"
+  half_letter | "क्"
+  consonant   | "ष"
+  selector    | "\u{fe0f}"
+  picture     | "\u{1f469}"
+  half_flag   | "\u{1f1ee}"
+}
+
+fn joined(pieces: [Joining]) -> Text { pieces.map(piece => piece.text).join("") }
+
+test "a non-joiner is a letter, and each side is split as if it stood alone" (
+  before: List<Joining>,
+  after: List<Joining>,
+) {
+  (left, right) = (joined(before), joined(after))
+  word = "{left}\u{200c}{right}"
+  expect unpack(read_word(word)) == letters(left) + letters("\u{200c}") + letters(right)
+  expect letters("\u{200c}") == ["\u{200c}"] and unpack(read_sounds(word)) == [word]
+}
+
+test "other joiners, vowel points and joined consonants stay with their letter" {
+  letter = each("ب\u{200d}", "葛\u{e0100}", "ك\u{64e}", "ש\u{5b8}\u{5c1}", "द्या", "क्\u{200d}ष")
+  expect letters("{letter}\u{200c}{letter}").first() == letter
+}
