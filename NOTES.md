@@ -29,6 +29,7 @@
 14. Dropping a variant number changes no other part of a spelling, and no sound.
 15. An edit never changes any lexicon but the one that it read.
 16. Parts of different snapshots are never mixed in an answer, or saved as one.
+17. A word with U+200C is found by the letters on either side of it, whenever it was stored.
 
 ## Other rules
 - Text is stored and searched in Unicode's composed form (NFC). Case matters, and so do stress
@@ -43,7 +44,8 @@
 - Any sound may be used without being declared. One that no word has finds nothing.
 - A symbol in a pattern that holds `*`, `?`, `[` or `]`, such as `K*`, is refused unless it's
   written after a `\`. So is a class that isn't defined.
-- A class can be used in a spelling pattern only if each of its members is one letter.
+- A class can be used in a spelling pattern only if each of its members is one letter. U+200C is
+  one, so a letter with U+200C after it is two, even in an older class.
 - A class's name has only letters with their accents, digits, `-` and `_`. A class has at least one
   member, and its members are symbols, never other classes.
 - Matches are sorted by spelling and then by sounds, a symbol at a time, and symbols by their code
@@ -70,7 +72,8 @@
 - The folder may be reached by a symbolic link. A `snapshot`, `head` or `log` that is one is refused
   with exit code 3, wherever it leads.
 - A search notices damage only in the pages that it reads, and `check` notices it anywhere. Damaged
-  entries or a damaged log can't be mended.
+  entries or a damaged log can't be mended. Every command reads all the entries of an older
+  snapshot, to look for U+200C.
 - Each file keeps its permissions, so one `chmod` makes a lexicon private or shares it.
 - Every command refuses a head and a snapshot that don't belong together, with exit code 3. Files
   that the first build wrote aren't tied like that until their next snapshot, so `check` and then

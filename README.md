@@ -73,6 +73,10 @@ the numbers, load the output of `search` into a new lexicon, and define its clas
 A pattern has to match the whole spelling, or all of the sounds. In a spelling, each letter with its
 accents is a symbol. Sounds are parted by spaces, so `tʃ` is one symbol and `t ʃ` is two.
 
+In a spelling, the non-joiner U+200C, which Persian writes after a stem or a prefix, is a symbol by
+itself. The text on each side of it is split as if it stood alone, so `کتاب*` finds the plural too.
+`?` matches it, and it needs no `\`. In sounds, it's part of the sound that it's written in.
+
 | Write | For |
 |-|-|
 | `*` | A gap of any number of symbols, or none |
@@ -145,8 +149,11 @@ a second. With a million, they take about 40 ms, 0.4 s and 5 s, and the last nee
 
 ## Limits
 - **In a spelling, `sh` is two symbols.** Only a sound can be written with several letters.
-- **A Hindi or Thai letter with its vowel signs is one symbol,** so `क*` doesn't find `कि`. A class
-  of syllables does:
+- **A letter with its vowel signs or points is one symbol,** in Hindi, Thai, Arabic, Hebrew and
+  other scripts. So `क*` doesn't find `कि`, `ك*` doesn't find `كَتَبَ`, and `ש*` doesn't find `שָׁלוֹם`.
+  A letter with U+200D or a variation selector after it is one symbol too, though neither can be
+  seen. So are joined consonants, and `*या` doesn't find `विद्या`. A class finds the symbols that it
+  lists, and no others:
 
       ./lexicon words class k-syllable क का कि की कु कू के कै को कौ
       ./lexicon words search -w '[k-syllable]*'
@@ -164,6 +171,10 @@ a second. With a million, they take about 40 ms, 0.4 s and 5 s, and the last nee
 - **Until its next `compact`, an older lexicon may answer from parts of two snapshots,** as after a
   restore in place that's cut short. `check` notices, and `compact` refuses to save mixed entries,
   unless the very first build wrote them. Earlier builds report damage in this one's snapshots.
+- **An older lexicon is slower until its next `compact`,** since each command looks through it for
+  words with U+200C, and splits those again in memory. If there are none, that adds 2 ms for 135,000
+  entries, and 12 ms for a million. With 27,000 such words a search takes 0.2 s, and with a million
+  it takes 9 s and 1.5 GB.
 
 ## What's proved, and what's tested
 The proofs have three limits:
@@ -175,7 +186,7 @@ The proofs have three limits:
 
 A lexicon is *intact* (`is_sound` in the code) if its snapshot reads just as it was written, its
 entries are sorted with none repeated, and its log adds only entries that were missing and removes
-only ones that were there.
+only ones that were there. The edits that split an older lexicon's words again count as part of its log.
 
 Proved, for every intact lexicon and every pattern:
 - A search returns exactly the entries that match, sorted and each once, whichever lookups it makes.
@@ -219,6 +230,7 @@ Only tested:
   character, and that older words which have one can be typed in a search or a removal.
 - That all the spaces before a variant number go with it, that a listing loads the same entries and
   sounds with its numbers as without, and that older entries which have one can be removed.
+- That an older lexicon's words with U+200C are split again, and then act as a new one's do.
 - That a class stays as you defined it, through the log and new snapshots, until it's replaced or
   dropped.
 - Reading the command line, which includes noticing `--dry-run` and refusing a wrong one.

@@ -6,12 +6,27 @@ import crc
 import io
 import ./entries { Entry }
 import ./pages { damage, no_seal }
+import ./symbols
 
 pub type Edit =
   | add(Entry)
   | remove(Entry)
   | define_class(name: Text, members: List<Text>)
   | drop_class(name: Text)
+
+pub fn Edit.resplit(self) -> Edit {
+  // Only a spelling with a non-joiner can come out different.
+  claim result == self or match self {
+    :add(entry) | :remove(entry) => entry.spelling.contains(symbols.non_joiner)
+    :define_class(_, _) | :drop_class(_) => false
+  }
+
+  match self {
+    :add(entry) => :add(entry.resplit())
+    :remove(entry) => :remove(entry.resplit())
+    :define_class(_, _) | :drop_class(_) => self
+  }
+}
 
 // What a log means: whether an entry is there once these edits have been made to the stored ones.
 pub spec fn has_after(stored: [Entry], edits: [Edit], entry: Entry) -> Bool {

@@ -22,16 +22,19 @@ pub table FolderProblem | message: LogLine {
   not_empty             | "the folder isn't empty"
 }
 
+// `replayed` has the logged edits. Before them come any that split an older snapshot's spellings
+// again, which are made each time it's opened, and are saved only by the next snapshot.
 pub type Lexicon {
   pub readonly classes: Classes,
   snapshot: Snapshot,
   recent: Recent,
   head: Head,
-  pub readonly logged: List<Edit>,
+  pub readonly logged_count: Size,
+  replayed: List<Edit>,
   unsaved: List<Edit> = [],
 }
   // `recent` is just how the edits leave the snapshot, and only `apply` adds to them.
-  claim is_replayed(@recent, @logged + @unsaved)
+  claim is_replayed(@recent, @replayed + @unsaved)
   claim every pub method except [apply] { @edits() == (old self).edits() }
 
   // No method spoils a sound lexicon. In particular, none logs an edit that changes nothing.
@@ -51,7 +54,7 @@ pub spec fn Lexicon.is_sound(self, image: [u8], stored: [Entry]) -> Bool {
   @snapshot.holds(image, stored) and are_ascending(stored) and all_take_effect(stored, @edits())
 }
 
-pub spec fn Lexicon.edits(self) -> [Edit] { @logged + @unsaved }
+pub spec fn Lexicon.edits(self) -> [Edit] { @replayed + @unsaved }
 
 // Whether `all` is the whole dictionary, sorted, as a full scan would read it.
 pub spec fn is_dictionary(all: [Entry], stored: [Entry], edits: [Edit]) -> Bool {
@@ -104,7 +107,11 @@ fn find_folder(open_folder: fn() -> io.Folder fails io.Error) -> io.Folder {
 fn load(folder: io.Folder) -> Lexicon {
   claim never uses files except [files.read]
   claim if succeeds {
-    any edit_log.read(_, _) returned log { result.edits() == log.1 }
+    any edit_log.read(_, _) returned log {
+      any snapshot.Snapshot.resplitting_edits(_) returned first {
+        result.edits() == first + log.1.map(each => each.resplit())
+      }
+    }
   }
 
   claim every image: List<u8> {
@@ -121,14 +128,15 @@ fn load(folder: io.Folder) -> Lexicon {
 
   stored = snapshot.open(folder)
   (head, logged) = edit_log.read(folder, stored.stamp)
+  replayed = stored.resplitting_edits() + logged.map(each => each.resplit())
   var recent = Recent(), classes = copy stored.classes
-  for done, each in logged {
-    invariant is_replayed(recent, logged[..done])
+  for done, each in replayed {
+    invariant is_replayed(recent, replayed[..done])
 
-    replay(edit recent, edit classes, each, proof_only(logged[..done]))
+    replay(edit recent, edit classes, each, proof_only(replayed[..done]))
   }
 
-  Lexicon { classes, snapshot: stored, recent, head, logged }
+  Lexicon { classes, snapshot: stored, recent, head, logged_count: logged.size, replayed }
 }
 
 // Returns the lexicon as it is now. It holds no lock afterwards: the log has been read, and the
@@ -155,7 +163,7 @@ pub fn change<E>(path: Path, tuning: Tuning, make_edits: fn(edit Lexicon) fails 
   (folder, _lock) = lock_to_write(path)
   var lexicon = load(folder)
   make_edits(edit lexicon)
-  if lexicon.logged.size + lexicon.unsaved.size > tuning.max_logged_edits {
+  if lexicon.logged_count + lexicon.unsaved.size > tuning.max_logged_edits {
     lexicon.write_snapshot(folder, tuning.page_size)
   } else if not lexicon.unsaved.is_empty() {
     edit_log.append(folder, lexicon.head, lexicon.unsaved)
@@ -229,7 +237,7 @@ pub fn Lexicon.apply(edit self, take change: Edit) -> ignorable Bool {
   }
 
   if has_effect {
-    replay(edit @recent, edit @classes, change, proof_only(@logged + @unsaved))
+    replay(edit @recent, edit @classes, change, proof_only(@replayed + @unsaved))
     @unsaved.push(change)
   }
 
@@ -311,5 +319,5 @@ pub fn Lexicon.check(self, path: Path) {
     }
   }
 
-  if not recent.can_follow(@snapshot.check(), @logged + @unsaved) { fail edit_log.mismatch(path) }
+  if not recent.can_follow(@snapshot.check(), @replayed + @unsaved) { fail edit_log.mismatch(path) }
 }

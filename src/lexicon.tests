@@ -42,7 +42,7 @@ test "a lexicon agrees with a plain set, through its log and its snapshots" (
 
     lexicon = open("d")
     expect lexicon.all_entries() == words.keys().sorted() and lexicon.entry_count() == words.size
-    expect lexicon.classes == classes and lexicon.logged.size <= 3
+    expect lexicon.classes == classes and lexicon.logged_count <= 3
   }
 }
 

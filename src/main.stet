@@ -280,7 +280,7 @@ fn check(folder: Path) {
   words = lexicon.open(folder)
   words.check(folder)
   entry_count = words.entry_count().with_noun("entry", "entries")
-  print_line("ok: {entry_count}, {words.logged.size.with_noun("logged edit", "logged edits")}")
+  print_line("ok: {entry_count}, {words.logged_count.with_noun("logged edit", "logged edits")}")
 }
 
 fn run(folder: Path, command: Command) {

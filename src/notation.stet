@@ -92,14 +92,14 @@ fn read_sound_pattern(text: Str, classes: Classes) -> List<Token> {
 }
 
 fn read_spelling_pattern(text: Str, classes: Classes) -> List<Token> {
-  var pattern = List<Token>(), letters = unicode.graphemes(text)
-  while next_letter(edit letters) is some(letter) {
+  var pattern = List<Token>(), rest = text
+  while next_letter(edit rest) is some(letter) {
     if letter == "\\" {
-      pattern.push(:literal(next_letter(edit letters) else fail Mistake.lone_backslash))
+      pattern.push(:literal(next_letter(edit rest) else fail Mistake.lone_backslash))
     } else if letter == "[" {
-      (name, rest) = letters.rest.cut(']')
+      (name, after) = rest.cut(']')
       invisible.refuse(name)
-      letters = unicode.graphemes(rest else fail Mistake.unclosed_class)
+      rest = after else fail Mistake.unclosed_class
       pattern.push(:class(find_letter_class(name, classes)))
     } else {
       invisible.refuse(letter)
@@ -112,16 +112,16 @@ fn read_spelling_pattern(text: Str, classes: Classes) -> List<Token> {
 
 // A few signs, such as Malayalam's dot reph, join whatever follows them. They're kept from joining
 // the `\` before an invisible character, or a word that has the two in a row couldn't be asked for.
-fn next_letter(edit letters: unicode.Graphemes) -> Str? {
-  text = letters.rest
-  letter = try letters.next()
+fn next_letter(edit rest: Str) -> Str? {
+  (letter, after) = try symbols.first_letter(rest)
   if letter.strip_suffix("\\") is some(sign)
       and not sign.is_empty()
-      and invisible.is_in(unicode.first_graphemes(letters.rest, 1)) {
-    letters = unicode.graphemes(text[sign.size..])
+      and invisible.is_in(unicode.first_graphemes(after, 1)) {
+    rest = rest[sign.size..]
     return sign
   }
 
+  rest = after
   letter
 }
 

@@ -15,11 +15,16 @@ test "a sound pattern has a token for each word" {
 }
 
 test "a non-joiner is a token of its own, whatever comes before it, and needs no backslash" {
-  before = each("a", "*", "?", "[vowel]", "\\*", "\\\\", "\u{d4e}", "\u{200c}")
+  before = each("a", "*", "?", "[vowel]", "\\*", "\\\\", "\u{200c}")
   expect read_pattern(:spelling, "{before}{each("", "\\")}\u{200c}\u{301}*", classes())
     == read_pattern(:spelling, before, classes())
       + [:literal("\u{200c}"), :literal("\u{301}"), :gap]
   expect show(:spelling, [:gap, :literal("\u{200c}")]) == "*\u{200c}"
+
+  // This sign joins whatever else follows it, even a backslash.
+  sign = each("\u{d4e}", "\u{d4e}\\")
+  expect read_pattern(:spelling, "{sign}\u{200c}", classes())
+    == [:literal(sign), :literal("\u{200c}")]
 }
 
 test "mistakes are refused" {

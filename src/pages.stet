@@ -57,11 +57,16 @@ pub fn read_page<T: Stored + Owned>(file: io.File, from: Size, to: Size, seal: u
     }
   }
 
+  page = read_checked(file, from, to, seal)
+  bytes.try_decode<T>(page[checksum_size..]) else fail damage(file, from)
+}
+
+// Returns a page's bytes, with its checksum.
+fn read_checked(file: io.File, from: Size, to: Size, seal: u32) -> List<u8> {
   if to - from < checksum_size { fail damage(file, from) }
   page = file.read_exact(from, to - from) else fail damage(file, from)
-  contents = page[checksum_size..]
-  if page.le32(0) != checksum(from, seal, contents) { fail damage(file, from) }
-  bytes.try_decode<T>(contents) else fail damage(file, from)
+  if page.le32(0) != checksum(from, seal, page[checksum_size..]) { fail damage(file, from) }
+  page
 }
 
 // How many items a page holds.
@@ -282,6 +287,20 @@ pub fn PagedList.read_range<T: Stored + Owned + Copy>(
     at = from + items.size
     page = @page_with(file, at)
     items.extend(page.items[at - page.first..].first_items(to - at))
+  }
+
+  items
+}
+
+// Returns the items of each page that has this text in it. It decodes no other page, so it's much
+// quicker than reading them all.
+pub fn PagedList.items_near<T: Stored + Owned>(self, file: io.File, text: Str) -> List<T> {
+  var items = List<T>()
+  for page in 0..@extent.bounds.size - 1 {
+    (from, to) = (@extent.bounds[page], @extent.bounds[page + 1])
+    if read_checked(file, from, to, @extent.seal).contains(text) {
+      items.append(read_items<T>(file, @extent, page))
+    }
   }
 
   items

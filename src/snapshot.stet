@@ -7,7 +7,7 @@
 import bytes { Bytes }
 import io
 import xxh
-import ./edit_log { Origin, Stamp }
+import ./edit_log { Edit, Origin, Stamp }
 import ./entries { Entry, Field, are_ascending }
 import ./indexes { Id, Index, Kind, ids_in, is_answer }
 import ./notation { Classes }
@@ -27,6 +27,7 @@ data Contents {
   entries: Extent,
   indexes: List<IndexExtents>,
   origin: Origin? = none,
+  splits_non_joiners: Bool = false,
 }
 
 data IndexExtents { field: Field, kind: Kind, rows: Extent, ids: Extent }
@@ -134,6 +135,7 @@ pub fn encode(entries: [Entry], classes: Classes, stamp: Stamp, page_size: PageS
     entries: pages.add_list(edit image, entries, page_size, seal),
     indexes: [],
     origin: stamp.origin,
+    splits_non_joiners: true,
   }
 
   for field in Field.all {
@@ -159,6 +161,7 @@ type StoredIndex { rows: PagedList<Row>, ids: PagedList<Id> }
 pub type Snapshot {
   pub readonly stamp: Stamp,
   pub readonly classes: Classes,
+  splits_non_joiners: Bool,
   file: io.File,
   entries: PagedList<Entry>,
   indexes: Map<(Field, Kind), StoredIndex>,
@@ -241,6 +244,7 @@ pub fn open(folder: io.Folder) -> Snapshot {
   Snapshot {
     stamp: Stamp { generation: contents.generation, origin: contents.origin },
     classes: contents.classes,
+    splits_non_joiners: contents.splits_non_joiners,
     file,
     entries: pages.open<Entry>(contents.entries),
     indexes: stored,
@@ -257,6 +261,21 @@ pub fn Snapshot.all_entries(self) -> List<Entry> {
   }
 
   @entries.read_range(@file, 0, @entries.size())
+}
+
+// Returns the edits that replace each entry which an earlier build split differently.
+pub fn Snapshot.resplitting_edits(self) -> List<Edit> {
+  claim never uses files except [files.read]
+  claim if succeeds and @splits_non_joiners { result.is_empty() }
+
+  var edits = List<Edit>()
+  if @splits_non_joiners { return edits }
+  for entry in @entries.items_near(@file, symbols.non_joiner) {
+    resplit = entry.resplit()
+    if resplit != entry { edits.append([:remove(entry), :add(resplit)]) }
+  }
+
+  edits
 }
 
 // Without a seal, only the fingerprint shows that none of the entries are from another snapshot.

@@ -64,8 +64,41 @@ pub fn normalize(typed: [u8]) -> Text {
   unicode.nfc(text)
 }
 
-// A letter and the accents on it are one symbol.
-pub fn letters(text: Str) -> List<Str> { unicode.graphemes(text).list() }
+// Persian writes this after a stem or a prefix, and Unicode would join it to the letter before.
+pub const non_joiner = "\u{200c}"
+
+// A letter and the accents on it are one symbol. So is a non-joiner, and the text on each side of
+// one is split as if it stood alone.
+pub fn letters(text: Str) -> List<Str> {
+  var found = List<Str>()
+  for at, side in text.split_text(non_joiner) {
+    if at > 0 { found.push(non_joiner) }
+    for letter in unicode.graphemes(side) { found.push(letter) }
+  }
+
+  found
+}
+
+// Returns the first of the text's `letters`, and the text after it.
+pub fn first_letter(text: Str) -> (Str, Str)? {
+  side = text.cut_text(non_joiner).0
+  letter = if text.starts_with(non_joiner) {
+    non_joiner
+  } else {
+    try unicode.graphemes(side).next()
+  }
+
+  (letter, text[letter.size..])
+}
+
+// Earlier builds stored a non-joiner as part of a letter. This splits a stored spelling as it would
+// be split now.
+pub fn resplit(spelling: Str) -> Packed {
+  claim if not spelling.contains(non_joiner) { result == spelling }
+
+  if not spelling.contains(non_joiner) { return spelling }
+  pack_typed(letters(unpack(spelling).join("")))
+}
 
 // Whatever stands between spaces is one symbol, however many letters it has.
 pub fn sounds(text: Str) -> List<Str> { unicode.words(text) }
