@@ -888,6 +888,24 @@ test "a rewrite needs whole pairs, and never takes a mistyped option for one" wi
   })
 }
 
+test "an option isn't taken for a pair, a word or a sound" with scenarios {
+  with_words(() => {
+    before = stored_files()
+    (command, option) = each(
+      ("rewrite -- K G --keep --dry-run", "--keep"),
+      ("rewrite -- K G -w cat", "-w"),
+      ("rewrite -- K G --dry-run", "--dry-run"),
+      ("add cow K AW --dry-run", "--dry-run"),
+      ("add --dry-run pig P IH G", "--dry-run"),
+      ("class vowel AE --dry-run", "--dry-run"),
+    )
+
+    result = run_command("d {command}")
+    expect result.exit_code == 2 and result.stdout == "" and stored_files() == before
+    expect result.stderr.starts_with("lexicon: {option} looks like an option")
+  })
+}
+
 test "a dry run prints what the rewrite would, and changes no file" with scenarios {
   with_words(() => {
     // Rewriting this many would write a new snapshot.
