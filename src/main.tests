@@ -906,6 +906,59 @@ test "an option isn't taken for a pair, a word or a sound" with scenarios {
   })
 }
 
+// `hyphens` is how many come before a letter from A to Z, if they're one or two.
+table Argument | text: Str   | hyphens: Int {
+  sound        | "K"         | 0
+  long         | "--dry-run" | 2
+  with_value   | "--left=K"  | 2
+  capital      | "--Z"       | 2
+  short        | "-w"        | 1
+  suffix       | "-Ing"      | 1
+  hyphen       | "-"         | 0
+  three        | "---a"      | 0
+  number       | "--1"       | 0
+  accented     | "--é"       | 0
+  inside       | "a--b"      | 0
+  escaped      | "\\--keep"  | 0
+}
+
+type Arguments = List<Argument> where it.size <= 3
+
+fn written(arguments: [Argument]) -> Text { arguments.map(each => "'{each.text}'").join(" ") }
+
+// The command has to name the first mistaken argument and change nothing, or else succeed.
+fn expect_refusal_of(mistaken: [Argument], command: Str) {
+  before = stored_files()
+  result = run_command("d {command}")
+  if mistaken.first() is some(first) {
+    expect result.exit_code == 2 and result.stdout == "" and stored_files() == before
+    expect result.stderr.starts_with("lexicon: {first.text} looks like an option")
+  } else {
+    expect result.exit_code == 0 and stored_files() != before
+  }
+}
+
+test "add and class take what's written like a long option only after --" (
+  early: Arguments,
+  late: Arguments,
+) with scenarios {
+  with_words(() => {
+    command = "{each("add", "class")} x K {written(early)}"
+    expect output("{command} {each("-h", "--help")}").starts_with("usage: ")
+    expect_refusal_of(early.filter(each => each.hyphens == 2), "{command} -- {written(late)}")
+  })
+}
+
+test "no FROM or TO is written like an option" (from: Arguments, to: Argument) with scenarios {
+  with_words(() => {
+    operands = from.flat_map(each => [each, to])
+    expect_refusal_of(
+      operands.filter(each => each.hyphens > 0),
+      "rewrite {each("", "-w cat", "--left '' --keep")} -- K G {written(operands)}",
+    )
+  })
+}
+
 test "a dry run prints what the rewrite would, and changes no file" with scenarios {
   with_words(() => {
     // Rewriting this many would write a new snapshot.
