@@ -1,10 +1,7 @@
 # Notes
 
 ## Open questions about the spec
-- **What should `remove 'read(2)' R IY1 D` take from an older lexicon that holds that very entry?**
-  The ticket on variant numbers says that it means `read`, and that nothing stored is respelled.
-  Then `read(2)` could never be removed, which breaks rule 9. So for now it takes the older entry,
-  and leaves `read` alone. Once that entry is gone, the same command means `read`.
+None.
 
 ## Rules that must always hold
 1. A search finds exactly the words that reading the whole dictionary would: an index never drops
@@ -64,8 +61,8 @@
 - A rewrite is refused if a changed entry would hold an invisible character in its spelling or its
   sounds, even with `--keep`. The message names the first. An entry that comes out the same is never
   refused.
-- A FROM or TO that looks like an option has to follow `--` or `\`. Otherwise a mistyped option and
-  its value would be taken for a pair, and more entries would be rewritten than were meant.
+- Whether an argument looks like an option is judged as it was typed, and by its start alone, so
+  `add cow 'K AW --dry-run'` stores three sounds. `remove` and `drop-class` take any argument.
 - Writers take turns. A search waits for a writer that's at work, and then sees one fixed state.
 - A command stays with the folder that its path led to when it opened it, before any wait for its
   turn. If that folder is removed meanwhile, an edit exits with 3.

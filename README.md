@@ -45,7 +45,8 @@ Each is written `lexicon FOLDER COMMAND`.
 | `compact` | Folds the log into the snapshot and rebuilds the indexes, which also mends a damaged one |
 
 `-h` and `--help` print help wherever they stand, so a script should put `--` before its words and
-sounds, as in `add -- -h HH`.
+sounds, as in `add -- -h HH`. `add` and `class` have no other options, and refuse an argument that
+begins with two hyphens and a letter from A to Z in either case, unless it follows `--`.
 
 It exits with 1 if it refuses what it was given, with 2 for a wrong command line, such as one that
 gives an option twice, and with 3 if a file is damaged or can't be read or written. That includes
@@ -97,7 +98,8 @@ a kill, or exit code 3 or 141 (as with `| head`), the change may have been made,
 `search` before you run it again.
 
 - FROM is a pattern of sounds with no gap. TO has only sounds, written as in a pattern, and an empty
-  one deletes. If either looks like an option, put `\` before it, or `--` before the pairs.
+  one deletes. If either begins with one or two hyphens and a letter from A to Z in either case, put
+  `\` before it. It's refused otherwise, even after `--`, so options go before any `--`.
 - `--left` has to match all of the sounds before FROM, and `--right` all of those after it. Both are
   `*` if not given, and an empty one means the word's edge.
 - `-w` and `-s` choose entries, as in `search`. With neither, all are chosen.

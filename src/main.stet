@@ -314,29 +314,70 @@ fn with_range(take e: cli.Error) -> cli.Error {
   e
 }
 
-// `reject_repeats` lets a flag through, and the help would say that a List of them can be repeated.
-fn repeated_flag() -> Text? {
-  var flags = Set<Text>(), is_pattern = false
-  for argument in Env.args() {
+fn arguments() -> List<Text> { Env.args().map(argument => "{argument}") }
+
+// What follows the command on each side of `--`, without the patterns that are options' values.
+data Sides { before: List<Text>, after: List<Text> = [] }
+
+fn split_arguments(pattern_options: [Text]) -> Sides {
+  all = arguments()
+  var before = List<Text>(), is_pattern = false
+  for at in 2..all.size {
+    argument = all[at]
     if is_pattern {
       is_pattern = false
       continue
     }
 
-    if argument == "--" { break }
-    if argument.starts_with("--") and not flags.add("{argument}") { return "{argument}" }
-    is_pattern =
-      ["-w", "--spelling", "-s", "--sounds", "--left", "--right"].any(name => argument == name)
+    if argument == "--" { return Sides { before, after: all[at + 1..] } }
+    before.push(argument)
+    is_pattern = pattern_options.has(argument)
+  }
+
+  Sides { before }
+}
+
+const takes_pattern: List<Text> = ["-w", "--spelling", "-s", "--sounds", "--left", "--right"]
+
+// `reject_repeats` lets a flag through, and the help would say that a List of them can be repeated.
+fn repeated_flag() -> Text? {
+  var flags = Set<Text>()
+  for argument in split_arguments(takes_pattern).before {
+    if argument.starts_with("--") and not flags.add(argument) { return argument }
   }
 
   none
 }
 
-fn main() -> u8 {
-  options = cli.read<Options>("lexicon", reject_repeats: true) catch e {
-    return cli.report(with_range(e))
+fn has_letter_after(hyphens: Str, argument: Str) -> Bool {
+  argument.strip_prefix(hyphens)?.get(0) is some('a'..='z' | 'A'..='Z')
+}
+
+// Notices an option that cli would take for data. It reads the arguments as they were typed, since
+// such an option may be the very reason that cli refuses them.
+fn misplaced_option() -> cli.Error? {
+  (option, advice) = match arguments() {
+    [_, "add" | "class", ..] => (
+      try split_arguments([]).before.first_where(each => has_letter_after("--", each)),
+      "to store it, put -- before it",
+    )
+    [_, "rewrite", ..] => (
+      try split_arguments(takes_pattern).after
+        .first_where(each => has_letter_after("-", each) or has_letter_after("--", each)),
+      "put options before --, and a \\ before such a FROM or TO",
+    )
+    else => return none
   }
 
+  cli.invalid("lexicon", system.unquoted_line("{option} looks like an option: {advice}"))
+}
+
+fn main() -> u8 {
+  options = cli.read<Options>("lexicon", reject_repeats: true) catch e {
+    return cli.report(misplaced_option() else with_range(e))
+  }
+
+  if misplaced_option() is some(error) { return cli.report(error) }
   if options.command is :search(_) | :rewrite(_, _) and repeated_flag() is some(flag) {
     return cli.report(cli.invalid("lexicon", "{system.unquoted_line(flag)} was given twice"))
   }

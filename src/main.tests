@@ -494,7 +494,7 @@ test "no option can be given twice, in any of its forms" with scenarios {
 
 test "a word, a sound or a pattern that's written like an option doesn't repeat it" with scenarios {
   with_words(() => {
-    expect output("add --scan --scan") == "added 1 entry\n"
+    expect output("add -- --scan --scan") == "added 1 entry\n"
     expect found("{each("-w", "--spelling")} --scan --scan {each("-s", "--sounds")} --scan")
       == ["--scan"]
     expect run_command("d search {each("-w -s", "--spelling=--scan")} --scan --scan")
@@ -503,7 +503,8 @@ test "a word, a sound or a pattern that's written like an option doesn't repeat 
 
     pattern = each("--left", "--right")
     expect output("rewrite K G {pattern} --keep --keep") == "added 0 entries\n"
-    expect output("rewrite --keep -- --keep --keep") == "added 0 entries\n"
+    expect output("rewrite --keep -- '\\--keep' '\\--keep'") == "added 0 entries\n"
+    expect output("rewrite K G {pattern} -- --keep") == "added 0 entries\n"
     expect run_command("d rewrite --keep K G {pattern} -- --keep")
       == wrong_line("--keep was given twice")
   })
@@ -883,7 +884,7 @@ test "a rewrite needs whole pairs, and never takes a mistyped option for one" wi
       expect result.exit_code == 2 and result.stdout == "" and stored_files() == before
     }
 
-    expect output("rewrite -w cat -- T -h") == "cat\tK AE T\tK AE -h\nrewrote 1 entry\n"
+    expect output("rewrite -w cat -- T '\\-h'") == "cat\tK AE T\tK AE -h\nrewrote 1 entry\n"
     expect output("rewrite '\\-h' T") == "cat\tK AE -h\tK AE T\nrewrote 1 entry\n"
   })
 }
