@@ -172,7 +172,9 @@ a second. With a million, they take about 40 ms, 0.4 s and 5 s, and the last nee
   then are lost, and `check` says ok.
 - **Until its next `compact`, an older lexicon may answer from parts of two snapshots,** as after a
   restore in place that's cut short. `check` notices, and `compact` refuses to save mixed entries,
-  unless the very first build wrote them. Earlier builds report damage in this one's snapshots.
+  unless the very first build wrote them.
+- **An earlier build can't read a snapshot that this one wrote,** and calls it damaged. Upgrade
+  everyone who shares a lexicon together.
 - **An older lexicon is slower until its next `compact`,** since each command looks through it for
   words with U+200C, and splits those again in memory. If there are none, that adds 2 ms for 135,000
   entries, and 12 ms for a million. With 27,000 such words a search takes 0.2 s, and with a million
@@ -188,7 +190,8 @@ The proofs have three limits:
 
 A lexicon is *intact* (`is_sound` in the code) if its snapshot reads just as it was written, its
 entries are sorted with none repeated, and its log adds only entries that were missing and removes
-only ones that were there. The edits that split an older lexicon's words again count as part of its log.
+only ones that were there. The edits that split an older lexicon's words again count as part of its
+log.
 
 Proved, for every intact lexicon and every pattern:
 - A search returns exactly the entries that match, sorted and each once, whichever lookups it makes.
