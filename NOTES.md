@@ -5,28 +5,25 @@ None.
 
 ## Rules that must always hold
 1. A search finds exactly the words that reading the whole dictionary would: an index never drops
-   one, and never adds one.
+   one, and never adds one. Once an edit is confirmed, every index and every count shows it.
 2. A sound written with several letters is one symbol. `t` never matches half of `tʃ`, and `t ʃ`
    never matches all of it.
 3. A class is expanded whole or left for the final check. It's never shortened to fit.
-4. Once an edit is confirmed, every index and every count shows it.
-5. A confirmed edit is never lost, and no edit is half made, whether the program is killed, the
-   power fails or a colleague edits at the same time.
-6. A damaged file is reported. It never turns into a wrong answer. The one exception is an older
-   `head` put back by itself, which reads as the earlier state. No write is added to notice it.
+4. A confirmed edit is never lost, and no edit is half made, whether the program is killed, the
+   power fails or a colleague edits at the same time. A rewrite is one such edit, from reading its
+   classes and entries to writing.
+5. An edit never changes any lexicon but the one that it read, and a dry run changes no file.
+6. A damaged file is reported, and never turns into a wrong answer. Parts of different snapshots are
+   damage too, so they're never mixed in an answer, or saved as one. The one exception is an earlier
+   `head` put back by itself, which reads as the earlier state. The owner has accepted that.
 7. Joining listings that each end with a newline loads the same entries as loading them one by one.
-8. No command puts a new invisible character into a lexicon, by whatever way the text came in.
-9. Every entry that an older lexicon holds can still be found and removed.
-10. After a rewrite, the lexicon holds exactly what rewriting each chosen entry by itself gives,
+8. A listing with variant numbers loads the same entries as that listing without them. No other part
+   of a spelling changes, and no sound.
+9. No command puts a new invisible character into a lexicon, by whatever way the text came in.
+10. Every entry can be found and removed, whenever it was stored. A word with U+200C is found by the
+    letters on either side of it.
+11. After a rewrite, the lexicon holds exactly what rewriting each chosen entry by itself gives,
     with all other entries untouched. No word is lost.
-11. A rewrite is one change, from reading its classes and entries to writing, whatever colleagues do
-    meanwhile.
-12. A dry run changes no file.
-13. A listing with variant numbers loads the same entries as that listing without them.
-14. Dropping a variant number changes no other part of a spelling, and no sound.
-15. An edit never changes any lexicon but the one that it read.
-16. Parts of different snapshots are never mixed in an answer, or saved as one.
-17. A word with U+200C is found by the letters on either side of it, whenever it was stored.
 
 ## Other rules
 - Text is stored and searched in Unicode's composed form (NFC). Case matters, and so do stress
