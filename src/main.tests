@@ -5,6 +5,7 @@ import server/scenarios {
 }
 import file_details
 import sim
+import ./samples
 
 const listing = """
   # A few words
@@ -43,6 +44,48 @@ fn with_words(scene: fn()) {
     expect output("load words") == "added 9 entries\n"
     expect output("class vowel AE AH EH EY IH IY OW AE") == "[vowel] has 7 members\n"
     scene()
+  })
+}
+
+test "a dictionary in IPA is loaded, searched, edited and checked" with scenarios {
+  scenarios.run(main, autostart: false, () => {
+    expect output("init") == ""
+    write_file(
+      "ipa.tsv",
+      """
+        # IPA
+        chat\ttʃ æ t
+        cheap\ttʃ iː p
+        tat\tt æ t
+        cafe\u{301}\tk æ f eɪ
+        read\tr iː d
+        read\tr ɛ d
+        #tag\tt æ g
+        """,
+    )
+
+    expect output("load ipa.tsv") == "added 7 entries\n"
+    expect output("class vowel æ 'iː ɛ' æ") == "[vowel] has 3 members\n"
+    expect output("search -s 't [vowel] *' --expand 2") == """
+      # use  forward index of sounds: t (1 key, count 2)
+      # leave [vowel] in sounds (3 members) for the final check
+      # checked 2 of 7 entries, found 2
+      #tag\tt æ g
+      tat\tt æ t
+
+      """
+
+    expect output("remove read") == "removed 2 entries\n"
+    expect run_command("d rewrite t d --keep --right -- --keep")
+      == wrong_line("--keep was given twice")
+    expect output("search -w '*\u{e9}'") == """
+      # use  reversed index of spelling: \u{e9} (1 key, count 1)
+      # checked 1 of 5 entries, found 1
+      caf\u{e9}\tk æ f eɪ
+
+      """
+
+    expect output("check") == "ok: 5 entries, 10 logged edits\n"
   })
 }
 
@@ -1000,6 +1043,23 @@ test "no command reads past a damaged log, or writes over it" with scenarios {
       result = run_command(command)
       expect result.exit_code == 3 and result.stdout == ""
       expect result.stderr.starts_with("lexicon: {name} is damaged") and stored_files() == before
+    }
+  })
+}
+
+test "check names a log that doesn't fit the snapshot, with the folder as it was typed"
+    with scenarios {
+  with_snapshot_and_log(() => {
+    main_host().run_function(() => {
+      folder = io.Folder.open_to_edit("d")
+      missing = samples.listed(["dog\tD AO G"])[0]
+      edit_log.append(folder, edit_log.read_head(folder), [:remove(missing)])
+    })
+
+    path = each("d", "d/", "./d")
+    expect run_command("{path} check") == CommandResult {
+      exit_code: 3,
+      stderr: "lexicon: {path}/log is damaged, at or after byte 0\n",
     }
   })
 }
