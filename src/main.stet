@@ -372,7 +372,7 @@ fn misplaced_option() -> cli.Error? {
   cli.invalid("lexicon", system.unquoted_line("{option} looks like an option: {advice}"))
 }
 
-fn main() -> u8 {
+pub fn main() -> u8 {
   options = cli.read<Options>("lexicon", reject_repeats: true) catch e {
     return cli.report(misplaced_option() else with_range(e))
   }

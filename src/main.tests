@@ -5,51 +5,18 @@ import server/scenarios {
 }
 import file_details
 import sim
+import ./end_to_end/helpers {
+  Change, copy_file, copy_lexicon, file_names, found, many_words, output, output_in, stored_files,
+  with_empty_lexicon, with_no_lexicon, with_snapshot_and_log, with_words,
+}
 import ./samples
-
-const listing = """
-  # A few words
-  acting\tAE K T IH NG
-  cat\tK AE T
-  catching\tK AE CH IH NG
-  coating\tK OW T IH NG
-  cutting\tK AH T IH NG
-  read\tR EH D
-  read\tR IY D
-  sing\tS IH NG
-  skating\tS K EY T IH NG
-  """
-
-// Runs a command on the lexicon d, which has to succeed, and returns what it printed.
-fn output(command: Str, input: Str = "") -> Text {
-  result = run_command("d {command}", input: input)
-  expect result.exit_code == 0 and result.stderr == ""
-  result.stdout
-}
-
-fn found(options: Str) -> List<Text> {
-  output("search {options}")
-    .lines()
-    .filter(line => line.has('\t'))
-    .map(line => "{line.cut('\t').0}")
-}
 
 fn refusal(message: Str) -> CommandResult {
   CommandResult { exit_code: 1, stderr: "lexicon: {message}\n" }
 }
 
-fn with_words(scene: fn()) {
-  scenarios.run(main, autostart: false, files: [("words", listing)], () => {
-    expect output("init") == ""
-    expect output("load words") == "added 9 entries\n"
-    expect output("class vowel AE AH EH EY IH IY OW AE") == "[vowel] has 7 members\n"
-    scene()
-  })
-}
-
 test "a dictionary in IPA is loaded, searched, edited and checked" with scenarios {
-  scenarios.run(main, autostart: false, () => {
-    expect output("init") == ""
+  with_empty_lexicon(() => {
     write_file(
       "ipa.tsv",
       """
@@ -245,15 +212,14 @@ test "matches are sorted a whole symbol at a time" with scenarios {
 
 test "a search's output can be loaded into another lexicon" with scenarios {
   with_words(() => {
-    expect run_command("copy init").exit_code == 0
-    expect run_command("copy load -", input: output("search")).stdout == "added 9 entries\n"
-    expect run_command("copy search").stdout == output("search")
+    _ = output_in("copy", "init")
+    expect output_in("copy", "load -", input: output("search")) == "added 9 entries\n"
+    expect output_in("copy", "search") == output("search")
   })
 }
 
 test "a byte-order mark where two exports were joined isn't part of a word" with scenarios {
-  scenarios.run(main, autostart: false, () => {
-    _ = output("init")
+  with_empty_lexicon(() => {
     joined = "\u{feff}cat\tK AE T\r\n\u{feff}coat\tK OW T\r\n"
     expect output("load -", input: joined) == "added 2 entries\n"
     expect found("-w 'c*'") == ["cat", "coat"]
@@ -293,20 +259,16 @@ fn Line.text(self) -> Text {
 }
 
 test "listings load the same words joined as they do one by one" (exports: Exports) with scenarios {
-  scenarios.run(main, autostart: false, () => {
+  with_empty_lexicon(() => {
     texts = exports.map(lines => lines.map(line => line.text()).join(""))
-    _ = output("init")
     _ = output("load -", input: texts.join(""))
     words =
       exports.flat_map(lines => lines.filter_map(line => line.kind.word.map(word => "{word}")))
     expect Set.of(found("")) == Set.of(words)
 
-    expect run_command("apart init").exit_code == 0
-    for text in texts {
-      expect run_command("apart load -", input: text).exit_code == 0
-    }
-
-    expect run_command("apart search").stdout == output("search")
+    _ = output_in("apart", "init")
+    for text in texts { _ = output_in("apart", "load -", input: text) }
+    expect output_in("apart", "search") == output("search")
   })
 }
 
@@ -367,8 +329,7 @@ test "the joiners that Persian and Hindi need can be stored and found" with scen
 }
 
 test "the ticket's words with a non-joiner" with scenarios {
-  scenarios.run(main, autostart: false, () => {
-    _ = output("init")
+  with_empty_lexicon(() => {
     expect output("load -", input: """
       کتاب\u{200c}ها\tk e t A b h A
       کتاب\tk e t A b
@@ -401,7 +362,7 @@ test "the ticket's words with a non-joiner" with scenarios {
 const with_non_joiners = embed "with_non_joiners/"
 
 fn with_joined_words(scene: fn()) {
-  scenarios.run(main, autostart: false, () => {
+  with_no_lexicon(() => {
     for (name, contents) in with_non_joiners { write_file("d/{name}", contents) }
     scene()
   })
@@ -456,8 +417,8 @@ test "a word is found by either side of its non-joiner, whenever it was stored" 
 test "a lexicon with older non-joiners answers just as a new one does" (requests: Requests)
     with scenarios {
   with_joined_words(() => {
-    expect run_command("new init").exit_code == 0
-    expect run_command("new load -", input: output("search")).stdout == "added 42 entries\n"
+    _ = output_in("new", "init")
+    expect output_in("new", "load -", input: output("search")) == "added 42 entries\n"
     for request in requests {
       word = request.letters.map(letter => letter.text).join("")
       command = "{request.verb.before}{word}{request.verb.after}"
@@ -465,7 +426,7 @@ test "a lexicon with older non-joiners answers just as a new one does" (requests
       if request.then_compacts { _ = output("compact") }
     }
 
-    expect output("search") == run_command("new search").stdout
+    expect output("search") == output_in("new", "search")
     _ = output("check")
   })
 }
@@ -590,7 +551,7 @@ test "a damaged index is reported, and compacting mends it" with scenarios {
 const first_format = embed "first_format/"
 
 test "a lexicon that the first build wrote can be searched and edited" with scenarios {
-  scenarios.run(main, autostart: false, () => {
+  with_no_lexicon(() => {
     for (name, contents) in first_format { write_file("d/{name}", contents) }
     expect output("check") == "ok: 2 entries, 3 logged edits\n"
     _ = output("add kite K AY T")
@@ -605,7 +566,7 @@ test "a lexicon that the first build wrote can be searched and edited" with scen
 const with_invisibles = embed "with_invisibles/"
 
 fn with_older_words(scene: fn()) {
-  scenarios.run(main, autostart: false, () => {
+  with_no_lexicon(() => {
     for (name, contents) in with_invisibles { write_file("d/{name}", contents) }
     if each(false, true) { _ = output("compact") }
     scene()
@@ -639,8 +600,7 @@ test "older words with invisible characters can be found and removed" with scena
 const needs_sounds = "a variant number doesn't say which pronunciation to remove: give the sounds"
 
 test "the ticket's variant numbers" with scenarios {
-  scenarios.run(main, autostart: false, () => {
-    _ = output("init")
+  with_empty_lexicon(() => {
     expect output("load -", input: """
       coating\tK OW1 T IH0 NG
       coating(2)\tK OW1 DX IH0 NG
@@ -727,7 +687,7 @@ test "a variant number excuses nothing that's refused without one" with scenario
 const with_numbers = embed "with_numbers/"
 
 fn with_numbered_words(scene: fn()) {
-  scenarios.run(main, autostart: false, () => {
+  with_no_lexicon(() => {
     for (name, contents) in with_numbers { write_file("d/{name}", contents) }
     if each(false, true) { _ = output("compact") }
     scene()
@@ -779,8 +739,7 @@ test "two removals of a numbered entry act as if one ran after the other" with s
 }
 
 test "the ticket's rewrites" with scenarios {
-  scenarios.run(main, autostart: false, () => {
-    _ = output("init")
+  with_empty_lexicon(() => {
     expect output("load -", input: """
       author\tAO TH ER
       awe\tAO
@@ -1006,9 +965,7 @@ test "no FROM or TO is written like an option" (from: Arguments, to: Argument) w
 test "a dry run prints what the rewrite would, and changes no file" with scenarios {
   with_words(() => {
     // Rewriting this many would write a new snapshot.
-    if each(false, true) {
-      _ = output("load -", input: List.filled_by(1001, n => "w{n}\tK\n").join(""))
-    }
+    if each(false, true) { _ = output("load -", input: many_words(1001, "K")) }
 
     command = "rewrite EH IY K G {each("", "--keep")}"
     before = stored_files()
@@ -1021,16 +978,6 @@ test "a dry run prints what the rewrite would, and changes no file" with scenari
 // Between them, these show the entries, the class and what the indexes find.
 const reads: List<Text> = ["d search", "d search -w 'c*g' -s '* K [vowel] T *'"]
 
-// Leaves some entries in the snapshot, and an edit in the log.
-fn with_snapshot_and_log(scene: fn()) {
-  with_words(() => {
-    _ = output("compact")
-    _ = output("add cut K AH T")
-    write_file("more", "cog\tK AA G\ncutlog\tK AH T L AO G\n")
-    scene()
-  })
-}
-
 // A writer that built on damage would save it under good checksums.
 test "no command reads past a damaged log, or writes over it" with scenarios {
   with_snapshot_and_log(() => {
@@ -1038,7 +985,7 @@ test "no command reads past a damaged log, or writes over it" with scenarios {
     whole = read_file_bytes(name) else panic("the file is there")
     write_file(name, each(whole[..whole.size - 1] + [whole[whole.size - 1] ^ 1], []))
     before = stored_files()
-    for command in Change.all.map(change => change.arguments)
+    for command in Change.all.map(change => change.in_folder("d"))
         + ["d search", "d classes", "d check"] {
       result = run_command(command)
       expect result.exit_code == 3 and result.stdout == ""
@@ -1069,7 +1016,7 @@ test "whichever file is lost, every command names it and changes nothing" with s
     name = each("d/snapshot", "d/head", "d/log")
     remove_file(name)
     before = stored_files()
-    for command in Change.all.map(change => change.arguments)
+    for command in Change.all.map(change => change.in_folder("d"))
         + ["d search", "d classes", "d check"] {
       expect run_command(command)
         == CommandResult { exit_code: 3, stderr: "lexicon: \"{name}\": no such file or folder\n" }
@@ -1092,8 +1039,7 @@ test "damaged entries are never compacted into a new snapshot" with scenarios {
 }
 
 test "a snapshot that begins with its backup's first block is refused" with scenarios {
-  scenarios.run(main, autostart: false, () => {
-    _ = output("init")
+  with_empty_lexicon(() => {
     fillers = List.filled_by(2000, n => "m{1000 + n}\tM\n").join("")
     _ = output("load -", input: "act\tAE K T\nzinc\tZ IH NG K\n{fillers}")
     backup = read_file_bytes("d/snapshot") else panic("there's a snapshot")
@@ -1119,9 +1065,9 @@ test "a snapshot that begins with its backup's first block is refused" with scen
 const half_restored = embed "half_restored/"
 
 test "an older snapshot that's partly from another isn't saved as one" with scenarios {
-  scenarios.run(main, autostart: false, () => {
+  with_no_lexicon(() => {
     for (name, contents) in half_restored { write_file("d/{name}", contents) }
-    write_file("many", List.filled_by(1001, n => "w{n}\tK\n").join(""))
+    write_file("many", many_words(1001, "K"))
     before = stored_files()
     result = run_command("d {each("compact", "load many", "check")}")
     expect result.exit_code == 3 and result.stdout == "" and stored_files() == before
@@ -1131,8 +1077,8 @@ test "an older snapshot that's partly from another isn't saved as one" with scen
 test "a colleague's snapshot isn't taken to follow our log" with scenarios {
   with_words(() => {
     copy_lexicon(from: "d", to: "theirs")
-    expect run_command("theirs add dog D AO G").exit_code == 0
-    expect run_command("theirs compact").exit_code == 0
+    _ = output_in("theirs", "add dog D AO G")
+    _ = output_in("theirs", "compact")
     (compacts, is_same_word) = (each(false, true), each(false, true))
     if compacts { _ = output("compact") }
     _ = output(if is_same_word { "add dog D AO G" } else { "add owl AW L" })
@@ -1164,32 +1110,8 @@ test "an older head that's put back by itself reads as the earlier state" with s
   })
 }
 
-fn copy_file(name: Str, from: Str, to: Str) {
-  write_file("{to}/{name}", read_file_bytes("{from}/{name}") else panic("the file is there"))
-}
-
-const file_names: List<Text> = ["snapshot", "head", "log"]
-
-fn stored_files(folder: Str = "d") -> List<List<u8>?> {
-  file_names.map(name => read_file_bytes("{folder}/{name}"))
-}
-
-fn copy_lexicon(from: Str, to: Str) {
-  for name in file_names { copy_file(name, from: from, to: to) }
-}
-
-table Change | arguments: Str {
-  add        | "d add cuttg K AH T G"
-  load       | "d load more"
-  remove     | "d remove cutting"
-  class      | "d class vowel AH"
-  drop_class | "d drop-class vowel"
-  compact    | "d compact"
-  rewrite    | "d rewrite [vowel] AE --left K"
-}
-
 fn check_faults(change: Change) {
-  with_snapshot_and_log(() => check_all_or_nothing(change.arguments, reads: reads))
+  with_snapshot_and_log(() => check_all_or_nothing(change.in_folder("d"), reads: reads))
 }
 
 test "whatever fails, a listing is loaded wholly or not at all" with scenarios {
@@ -1206,7 +1128,7 @@ test "whatever fails, entries are rewritten all at once or not at all" with scen
 
 test "whatever fails, so are enough of them for a new snapshot" with scenarios {
   with_words(() => {
-    _ = output("load -", input: List.filled_by(501, n => "w{n}\tN K\n").join(""))
+    _ = output("load -", input: many_words(501, "N K"))
 
     // A stop just after the snapshot leaves the head and the log that it replaced. They read as an
     // empty log, so `check` compares them, and not their bytes.
@@ -1222,24 +1144,24 @@ test "whatever fails, a class is the old one or the new one" with scenarios { ch
 test "whatever fails, compacting loses nothing" with scenarios { check_faults(:compact) }
 
 test "whatever fails, a lexicon can still be made" with scenarios {
-  scenarios.run(main, autostart: false, () => check_all_or_nothing("d init", reads: ["d check"]))
+  with_no_lexicon(() => check_all_or_nothing("d init", reads: ["d check"]))
 }
 
 test "of two inits at once, one makes the lexicon and the other is refused" with scenarios {
-  scenarios.run(main, autostart: false, () => check_concurrent("d init", "d init", reads: [
-    "d check",
-  ]))
+  with_no_lexicon(() => check_concurrent("d init", "d init", reads: ["d check"]))
 }
 
 test "two changes at once act as if one ran after the other" (first: Change, second: Change)
     with scenarios {
-  with_snapshot_and_log(() => check_concurrent(first.arguments, second.arguments, reads: reads))
+  with_snapshot_and_log(
+    () => check_concurrent(first.in_folder("d"), second.in_folder("d"), reads: reads)
+  )
 }
 
 // The other commands change both the entries and the class that this one reads.
 test "a rewrite or a dry run is one step, whatever a colleague does meanwhile" with scenarios {
   ours = "d rewrite AH OW [vowel] AH {each("", "--dry-run")}"
-  theirs = Change.all[each(0..Change.all.size)].arguments
+  theirs = Change.all[each(0..Change.all.size)].in_folder("d")
   with_snapshot_and_log(() => check_concurrent(ours, theirs, reads: reads))
 }
 
@@ -1247,13 +1169,11 @@ test "a search sees all of a change or none of it" (change: Change, is_search_fi
     with scenarios {
   search = "d search -w 'c*g' -s '* K [vowel] *'"
   with_snapshot_and_log(() => if is_search_first {
-    check_concurrent(search, change.arguments, reads: reads)
+    check_concurrent(search, change.in_folder("d"), reads: reads)
   } else {
-    check_concurrent(change.arguments, search, reads: reads)
+    check_concurrent(change.in_folder("d"), search, reads: reads)
   })
 }
-
-fn Change.in_folder(self, folder: Str) -> Text { "{folder}{@arguments[1..]}" }
 
 // All that a lexicon holds, and how much of it is in the log.
 fn contents(folder: Str) -> List<CommandResult> {
@@ -1263,7 +1183,7 @@ fn contents(folder: Str) -> List<CommandResult> {
 // What a lexicon would hold after a change that nothing disturbs.
 fn contents_after(change: Change, folder: Str) -> List<CommandResult> {
   copy_lexicon(from: folder, to: "spare")
-  expect run_command(change.in_folder("spare")).exit_code == 0
+  _ = output_in("spare", change.command)
   contents("spare")
 }
 
@@ -1271,7 +1191,7 @@ fn contents_after(change: Change, folder: Str) -> List<CommandResult> {
 fn with_two_versions(scene: fn()) {
   with_snapshot_and_log(() => {
     copy_lexicon(from: "d", to: "new")
-    expect run_command("new add dog D AO G").exit_code == 0
+    _ = output_in("new", "add dog D AO G")
     main_host().run_function(() => {
       io.rename("d", "old")
       file_details.make_symlink("old", "d")
@@ -1298,7 +1218,7 @@ fn check_replacement(
   (result, replaced) = sim.pause_at_file_operation(
     operation,
     1m,
-    () => run_command(change.arguments),
+    () => run_command(change.in_folder("d")),
     _ => main_host().run_function(() => replace_folder()),
   )
 
@@ -1329,7 +1249,7 @@ test "an edit that waits its turn stays with the lexicon that it waited for" wit
     (old_after, new_files) = (contents_after(change, "old"), stored_files("new"))
     process = main_host().run_function(() => {
       _turn = io.lock("old/")
-      waiting = start_command(change.arguments)
+      waiting = start_command(change.in_folder("d"))
       expect waiting.wait_for_exit(1s) is none
       switch_link()
       waiting
