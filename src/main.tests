@@ -6,14 +6,11 @@ import server/scenarios {
 import file_details
 import sim
 import ./end_to_end/helpers {
-  Change, copy_file, copy_lexicon, file_names, found, many_words, output, output_in, stored_files,
-  with_empty_lexicon, with_no_lexicon, with_snapshot_and_log, with_words,
+  Change, file_error, has_invisible, refusal, usage_error, copy_file, copy_lexicon, file_names,
+  found, many_words, output, output_in, stored_files, with_empty_lexicon, with_no_lexicon,
+  with_snapshot_and_log, with_words,
 }
 import ./samples
-
-fn refusal(message: Str) -> CommandResult {
-  CommandResult { exit_code: 1, stderr: "lexicon: {message}\n" }
-}
 
 test "a dictionary in IPA is loaded, searched, edited and checked" with scenarios {
   with_empty_lexicon(() => {
@@ -43,8 +40,7 @@ test "a dictionary in IPA is loaded, searched, edited and checked" with scenario
       """
 
     expect output("remove read") == "removed 2 entries\n"
-    expect run_command("d rewrite t d --keep --right -- --keep")
-      == wrong_line("--keep was given twice")
+    expect usage_error("rewrite t d --keep --right -- --keep") == "--keep was given twice"
     expect output("search -w '*\u{e9}'") == """
       # use  reversed index of spelling: \u{e9} (1 key, count 1)
       # checked 1 of 5 entries, found 1
@@ -121,7 +117,7 @@ test "classes can be replaced, listed and dropped" with scenarios {
     expect output("classes") == "nasal\tM N NG\nvowel\tIY\n"
     expect found("-s '* [vowel] *'") == ["read"]
     expect output("drop-class vowel") == "" and output("classes") == "nasal\tM N NG\n"
-    expect run_command("d drop-class vowel") == refusal("there's no class [vowel]")
+    expect refusal("drop-class vowel") == "there's no class [vowel]"
   })
 }
 
@@ -132,8 +128,7 @@ test "a removal takes one pronunciation, or all of exactly that word" with scena
     expect output("search -w read").ends_with("found 1\nread\tR IY D\n")
     _ = output("add read R EH D")
     expect output("remove read") == "removed 2 entries\n"
-    expect run_command("d remove {each("read", "'*'", "sing S IH")}")
-      == refusal("there's no such entry")
+    expect refusal("remove {each("read", "'*'", "sing S IH")}") == "there's no such entry"
   })
 }
 
@@ -274,44 +269,38 @@ test "listings load the same words joined as they do one by one" (exports: Expor
 
 test "one bad line refuses a whole listing" with scenarios {
   with_words(() => {
-    expect run_command("d load -", input: "dog\tD AO G\nowl AW L\n")
-      == refusal("line 2: expected a spelling, a tab and the sounds")
-    expect run_command("d load -", input: "dog\t\n") == refusal("line 1: there are no sounds")
+    expect refusal("load -", input: "dog\tD AO G\nowl AW L\n")
+      == "line 2: expected a spelling, a tab and the sounds"
+    expect refusal("load -", input: "dog\t\n") == "line 1: there are no sounds"
     expect found("-w dog") == []
   })
 }
 
-fn has_invisible(code: Str) -> Text { "the text has the invisible character U+{code}" }
-
 test "a spelling, a sound or a member with an invisible character is refused" with scenarios {
   with_words(() => {
     write_file("more.tsv", "cot\tK AA T\nhy\u{ad}phen\tHH AY F AH N\n")
-    before = stored_files()
-    expect run_command("d load more.tsv") == refusal("line 2: {has_invisible("00AD")}")
+    expect refusal("load more.tsv") == "line 2: {has_invisible("00AD")}"
     for (command, code) in [
       ("add cit K\u{200b} IH T", "200B"),
       ("add \u{feff}cot K AA T", "FEFF"),
       ("add c\u{2060}o\u{ad}t K\u{200b} AA T", "2060"),
       ("class vowel AE 'AH \u{200f}' \u{61c}", "200F"),
     ] {
-      expect run_command("d {command}") == refusal(has_invisible(code))
+      expect refusal(command) == has_invisible(code)
     }
 
     // The last two look like a blank line and a comment.
     for line in ["cot\t\u{200e}K", "\u{feff}\u{200e}\u{feff}cot\tK", "\u{200e}", "\u{200e}# a"] {
-      expect run_command("d load -", input: "# a\n\n{line}\n")
-        == refusal("line 3: {has_invisible("200E")}")
+      expect refusal("load -", input: "# a\n\n{line}\n") == "line 3: {has_invisible("200E")}"
     }
-
-    expect stored_files() == before
   })
 }
 
 test "a pattern with an invisible character is refused, unless a backslash comes first"
     with scenarios {
   with_older_words(() => {
-    expect run_command("d search -w \u{200e}cat") == refusal(has_invisible("200E"))
-    expect run_command("d search -s 'K\u{200b} * T'") == refusal(has_invisible("200B"))
+    expect refusal("search -w \u{200e}cat") == has_invisible("200E")
+    expect refusal("search -s 'K\u{200b} * T'") == has_invisible("200B")
     expect output("search -w 'hy\\\u{ad}*' -s '* \\K\u{200b}'").starts_with("""
       # use  reversed index of sounds: \\K\u{200b} (1 key, count 0)
       # skip forward index of spelling: hy\\\u{ad} (1 key, count 1)
@@ -433,26 +422,24 @@ test "a lexicon with older non-joiners answers just as a new one does" (requests
 
 test "each kind of failure has its exit code" with scenarios {
   with_words(() => {
-    expect run_command("d init") == refusal("d: the folder isn't empty")
-    expect run_command("e search") == refusal("e: there's no lexicon there (`init` makes one)")
-    expect run_command("d search -s '[nasal]'") == refusal("there's no class [nasal]")
-    expect run_command("d add '' K") == refusal("the spelling is empty")
-    expect run_command("d search --expand 0").exit_code == 2
-    expect run_command("d load x")
-      == CommandResult { exit_code: 3, stderr: "lexicon: \"x\": no such file or folder\n" }
-  })
-}
+    expect refusal("init") == "d: the folder isn't empty"
+    expect run_command("e search") == CommandResult {
+      exit_code: 1,
+      stderr: "lexicon: e: there's no lexicon there (`init` makes one)\n",
+    }
 
-fn wrong_line(message: Str) -> CommandResult {
-  CommandResult { exit_code: 2, stderr: "lexicon: {message} (see --help)\n" }
+    expect refusal("search -s '[nasal]'") == "there's no class [nasal]"
+    expect refusal("add '' K") == "the spelling is empty"
+    expect usage_error("search --expand 0") == "--expand must be 1 to 100000"
+    expect file_error("load x") == "\"x\": no such file or folder"
+  })
 }
 
 test "--expand takes 1 to 100,000, and says so" with scenarios {
   with_words(() => {
     expect found("-s 'K [vowel] T' --expand {each(1, 100_000)}") == ["cat"]
     for number in ["100001", "30000000", "99999999999999999999999", "0", "-1"] {
-      expect run_command("d search -w 'c*' --expand {number}")
-        == wrong_line("--expand must be 1 to 100000")
+      expect usage_error("search -w 'c*' --expand {number}") == "--expand must be 1 to 100000"
     }
 
     expect output("search --help").contains("for each lookup (1 to 100000)")
@@ -461,8 +448,8 @@ test "--expand takes 1 to 100,000, and says so" with scenarios {
 
 test "a second pattern is refused, and doesn't take the first one's place" with scenarios {
   with_words(() => {
-    expect run_command("d search -w 'c*' {each("-w", "--spelling")} '*t'")
-      == wrong_line("--spelling was given twice")
+    expect usage_error("search -w 'c*' {each("-w", "--spelling")} '*t'")
+      == "--spelling was given twice"
   })
 }
 
@@ -485,7 +472,7 @@ test "no option can be given twice, in any of its forms" with scenarios {
       for first in forms {
         _ = output("{command} {first}")
         for second in forms {
-          expect run_command("d {command} {first} {second}") == wrong_line("{long} was given twice")
+          expect usage_error("{command} {first} {second}") == "{long} was given twice"
         }
       }
 
@@ -501,16 +488,15 @@ test "a word, a sound or a pattern that's written like an option doesn't repeat 
     expect output("add -- --scan --scan") == "added 1 entry\n"
     expect found("{each("-w", "--spelling")} --scan --scan {each("-s", "--sounds")} --scan")
       == ["--scan"]
-    expect run_command("d search {each("-w -s", "--spelling=--scan")} --scan --scan")
-      == wrong_line("--scan was given twice")
+    expect usage_error("search {each("-w -s", "--spelling=--scan")} --scan --scan")
+      == "--scan was given twice"
     expect not output("search --help").contains("repeated")
 
     pattern = each("--left", "--right")
     expect output("rewrite K G {pattern} --keep --keep") == "added 0 entries\n"
     expect output("rewrite --keep -- '\\--keep' '\\--keep'") == "added 0 entries\n"
     expect output("rewrite K G {pattern} -- --keep") == "added 0 entries\n"
-    expect run_command("d rewrite --keep K G {pattern} -- --keep")
-      == wrong_line("--keep was given twice")
+    expect usage_error("rewrite --keep K G {pattern} -- --keep") == "--keep was given twice"
   })
 }
 
@@ -539,9 +525,8 @@ test "a damaged index is reported, and compacting mends it" with scenarios {
     image[at] = 'k'
     write_file("d/snapshot", image)
 
-    result = run_command("d {each("check", "search -w '*ing'")}")
-    expect result.exit_code == 3 and result.stdout == ""
-    expect result.stderr.starts_with("lexicon: d/snapshot is damaged, at or after byte ")
+    expect file_error(each("check", "search -w '*ing'"))
+      .starts_with("d/snapshot is damaged, at or after byte ")
     expect output("compact") == "" and found("-w '*ing'").size == 6
   })
 }
@@ -625,8 +610,7 @@ test "the ticket's variant numbers" with scenarios {
 
       """
 
-    before = stored_files()
-    expect run_command("d remove 'read(2)'") == refusal(needs_sounds) and stored_files() == before
+    expect refusal("remove 'read(2)'") == needs_sounds
     expect output("remove 'read(1)' R IY1 D") == "removed 1 entry\n"
     expect output("search -w 'read(1)' --scan")
       == "# scan every entry\n# checked 8 of 8 entries, found 0\n"
@@ -648,13 +632,11 @@ test "the ticket's variant numbers" with scenarios {
 
 test "a removal needs sounds after a variant number, and after no other brackets" with scenarios {
   with_words(() => {
-    before = stored_files()
     for word in ["cat(1)", "read (12)", "read(2)(1)", "dog(2)", "(2)(1)"] {
-      expect run_command("d remove '{word}'") == refusal(needs_sounds)
-      expect run_command("d remove '{word}' S IH NG") == refusal("there's no such entry")
+      expect refusal("remove '{word}'") == needs_sounds
+      expect refusal("remove '{word}' S IH NG") == "there's no such entry"
     }
 
-    expect stored_files() == before
     for word in ["friend(s)", "b(2)b", "a()", "(2)"] {
       _ = output("add '{word} (3)' K")
       expect output("remove '{word}'") == "removed 1 entry\n"
@@ -664,7 +646,6 @@ test "a removal needs sounds after a variant number, and after no other brackets
 
 test "a variant number excuses nothing that's refused without one" with scenarios {
   with_words(() => {
-    before = stored_files()
     for (word, message) in [
       (" (2)", "the spelling begins or ends with a space"),
       (" cot(2)", "the spelling begins or ends with a space"),
@@ -674,11 +655,9 @@ test "a variant number excuses nothing that's refused without one" with scenario
       ("cot (2\u{ad})", has_invisible("00AD")),
       ("cot(2)\u{200e}", has_invisible("200E")),
     ] {
-      expect run_command("d add '{word}' K") == refusal(message)
-      expect run_command("d load -", input: "{word}\tK\n") == refusal("line 1: {message}")
+      expect refusal("add '{word}' K") == message
+      expect refusal("load -", input: "{word}\tK\n") == "line 1: {message}"
     }
-
-    expect stored_files() == before
   })
 }
 
@@ -710,7 +689,7 @@ test "each older entry with a variant number can be removed, and takes no other 
   with_numbered_words(() => {
     listed = output("search -w '*)'")
     expect output("load -", input: listed) == "added 2 entries (1 already there)\n"
-    expect run_command("d remove 'read(2)'") == refusal(needs_sounds)
+    expect refusal("remove 'read(2)'") == needs_sounds
     for line in listed.lines() {
       (word, some(sounds)) = line.cut('\t') else continue
       expect output("remove '{word}' {sounds}") == "removed 1 entry\n"
@@ -724,7 +703,7 @@ test "each older entry with a variant number can be removed, and takes no other 
 
 test "a removal drops the number unless that very entry is stored" with scenarios {
   with_numbered_words(() => {
-    expect run_command("d remove 'read(3)' R IY D") == refusal("there's no such entry")
+    expect refusal("remove 'read(3)' R IY D") == "there's no such entry"
     expect output("remove 'read(2)' R EH D") == "removed 1 entry\n"
     expect found("-w 'read*'") == ["read(2)", "read(2)(1)"]
   })
@@ -767,7 +746,7 @@ test "the ticket's rewrites" with scenarios {
 
       """
 
-    expect run_command("d rewrite AO ''") == refusal("awe would have no sounds")
+    expect refusal("rewrite AO ''") == "awe would have no sounds"
     expect output("rewrite AA AO AO AA 'T SH' CH -w 'c*'") == """
       catch\tK AE T SH\tK AE CH
       caught\tK AA T\tK AO T
@@ -832,7 +811,6 @@ test "a rewrite merges with a pronunciation that wasn't chosen, or with another 
 
 test "a refused rewrite says why, and changes and prints nothing" with scenarios {
   with_words(() => {
-    before = stored_files()
     for (rule, message) in [
       ("K G '' T", "the pattern is empty"),
       ("K G {each("-w", "-s")} ''", "the pattern is empty"),
@@ -844,28 +822,23 @@ test "a refused rewrite says why, and changes and prints nothing" with scenarios
       ("'? ? ?' ''", "cat would have no sounds"),
       ("? '' --keep", "acting would have no sounds"),
     ] {
-      expect run_command("d rewrite {rule}") == refusal(message)
-      expect run_command("d rewrite {rule} --dry-run") == refusal(message)
+      expect refusal("rewrite {rule}") == message
+      expect refusal("rewrite {rule} --dry-run") == message
     }
-
-    expect stored_files() == before
   })
 }
 
 test "a changed entry can't keep an older invisible character" with scenarios {
   with_older_words(() => {
-    before = stored_files()
     keep = each("", "--keep")
     for (rule, spelling, code) in [
       ("T D", "kit", "200B"),
       ("? X", "hy\u{ad}phen", "00AD"),
       ("? '' -w '*coat'", "\u{feff}coat", "FEFF"),
     ] {
-      expect run_command("d rewrite {rule} {keep}")
-        == refusal("{spelling} would still have the invisible character U+{code}")
+      expect refusal("rewrite {rule} {keep}")
+        == "{spelling} would still have the invisible character U+{code}"
     }
-
-    expect stored_files() == before
   })
 }
 
@@ -880,10 +853,8 @@ test "an older invisible character can be left alone, or rewritten away" with sc
 
 test "a rewrite needs whole pairs, and never takes a mistyped option for one" with scenarios {
   with_words(() => {
-    before = stored_files()
     for rest in ["", "--keep", "K", "K G T", "D T --rigth ''", "D T -W cat", "D T --expand 5"] {
-      result = run_command("d rewrite {rest}")
-      expect result.exit_code == 2 and result.stdout == "" and stored_files() == before
+      _ = usage_error("rewrite {rest}")
     }
 
     expect output("rewrite -w cat -- T '\\-h'") == "cat\tK AE T\tK AE -h\nrewrote 1 entry\n"
@@ -893,7 +864,6 @@ test "a rewrite needs whole pairs, and never takes a mistyped option for one" wi
 
 test "an option isn't taken for a pair, a word or a sound" with scenarios {
   with_words(() => {
-    before = stored_files()
     (command, option) = each(
       ("rewrite -- K G --keep --dry-run", "--keep"),
       ("rewrite -- K G -w cat", "-w"),
@@ -903,9 +873,7 @@ test "an option isn't taken for a pair, a word or a sound" with scenarios {
       ("class vowel AE --dry-run", "--dry-run"),
     )
 
-    result = run_command("d {command}")
-    expect result.exit_code == 2 and result.stdout == "" and stored_files() == before
-    expect result.stderr.starts_with("lexicon: {option} looks like an option")
+    expect usage_error(command).starts_with("{option} looks like an option")
   })
 }
 
@@ -931,13 +899,12 @@ fn written(arguments: [Argument]) -> Text { arguments.map(each => "'{each.text}'
 
 // The command has to name the first mistaken argument and change nothing, or else succeed.
 fn expect_refusal_of(mistaken: [Argument], command: Str) {
-  before = stored_files()
-  result = run_command("d {command}")
   if mistaken.first() is some(first) {
-    expect result.exit_code == 2 and result.stdout == "" and stored_files() == before
-    expect result.stderr.starts_with("lexicon: {first.text} looks like an option")
+    expect usage_error(command).starts_with("{first.text} looks like an option")
   } else {
-    expect result.exit_code == 0 and stored_files() != before
+    before = stored_files()
+    _ = output(command)
+    expect stored_files() != before
   }
 }
 
@@ -978,18 +945,19 @@ test "a dry run prints what the rewrite would, and changes no file" with scenari
 // Between them, these show the entries, the class and what the indexes find.
 const reads: List<Text> = ["d search", "d search -w 'c*g' -s '* K [vowel] T *'"]
 
+// Every command but `init`.
+fn commands_that_open() -> List<Text> {
+  Change.all.map(change => "{change.command}") + ["search", "classes", "check"]
+}
+
 // A writer that built on damage would save it under good checksums.
 test "no command reads past a damaged log, or writes over it" with scenarios {
   with_snapshot_and_log(() => {
     name = each("d/head", "d/log")
     whole = read_file_bytes(name) else panic("the file is there")
     write_file(name, each(whole[..whole.size - 1] + [whole[whole.size - 1] ^ 1], []))
-    before = stored_files()
-    for command in Change.all.map(change => change.in_folder("d"))
-        + ["d search", "d classes", "d check"] {
-      result = run_command(command)
-      expect result.exit_code == 3 and result.stdout == ""
-      expect result.stderr.starts_with("lexicon: {name} is damaged") and stored_files() == before
+    for command in commands_that_open() {
+      expect file_error(command).starts_with("{name} is damaged")
     }
   })
 }
@@ -1015,15 +983,11 @@ test "whichever file is lost, every command names it and changes nothing" with s
   with_snapshot_and_log(() => {
     name = each("d/snapshot", "d/head", "d/log")
     remove_file(name)
-    before = stored_files()
-    for command in Change.all.map(change => change.in_folder("d"))
-        + ["d search", "d classes", "d check"] {
-      expect run_command(command)
-        == CommandResult { exit_code: 3, stderr: "lexicon: \"{name}\": no such file or folder\n" }
+    for command in commands_that_open() {
+      expect file_error(command) == "\"{name}\": no such file or folder"
     }
 
-    expect run_command("d init") == refusal("d: the folder isn't empty")
-      and stored_files() == before
+    expect refusal("init") == "d: the folder isn't empty"
   })
 }
 
@@ -1033,8 +997,7 @@ test "damaged entries are never compacted into a new snapshot" with scenarios {
     at = image.find_bytes("c\ta\tt\t") else panic("the entries come first")
     image[at] = 'b'
     write_file("d/snapshot", image)
-    before = stored_files()
-    expect run_command("d compact").exit_code == 3 and stored_files() == before
+    expect file_error("compact").starts_with("d/snapshot is damaged")
   })
 }
 
@@ -1048,11 +1011,8 @@ test "a snapshot that begins with its backup's first block is refused" with scen
     latest = read_file_bytes("d/snapshot") else panic("there's a snapshot")
     write_file("d/snapshot", backup[..4096] + latest[4096..])
 
-    before = stored_files()
     for command in ["search -s 'AE G T'", "search -s 'AE K T' --scan", "compact", "check"] {
-      result = run_command("d {command}")
-      expect result.exit_code == 3 and result.stdout == "" and stored_files() == before
-      expect result.stderr.starts_with("lexicon: d/snapshot is damaged")
+      expect file_error(command).starts_with("d/snapshot is damaged")
     }
 
     // This reads nothing of the backup's, and the newer snapshot has no such entry.
@@ -1068,9 +1028,7 @@ test "an older snapshot that's partly from another isn't saved as one" with scen
   with_no_lexicon(() => {
     for (name, contents) in half_restored { write_file("d/{name}", contents) }
     write_file("many", many_words(1001, "K"))
-    before = stored_files()
-    result = run_command("d {each("compact", "load many", "check")}")
-    expect result.exit_code == 3 and result.stdout == "" and stored_files() == before
+    expect file_error(each("compact", "load many", "check")).starts_with("d/snapshot is damaged")
   })
 }
 
@@ -1090,11 +1048,8 @@ test "a colleague's snapshot isn't taken to follow our log" with scenarios {
       return
     }
 
-    before = stored_files()
     for command in ["search", "check", "compact", "add eel IY L"] {
-      result = run_command("d {command}")
-      expect result.exit_code == 3 and result.stdout == "" and stored_files() == before
-      expect result.stderr == "lexicon: d: the head and the snapshot don't belong together\n"
+      expect file_error(command) == "d: the head and the snapshot don't belong together"
     }
   })
 }

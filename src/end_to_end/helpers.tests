@@ -26,6 +26,29 @@ pub fn stored_files(folder: Str = "d") -> List<List<u8>?> {
   file_names.map(name => read_file_bytes("{folder}/{name}"))
 }
 
+// Runs a command that has to exit with this code, print nothing on standard output and change none
+// of the lexicon's files. Returns its message, without the program's name or the line's end.
+fn failure(exit_code: u8, command: Str, input: Str = "") -> Text {
+  before = stored_files()
+  result = run_command("d {command}", input: input)
+  expect result.exit_code == exit_code and result.stdout == "" and stored_files() == before
+  expect result.stderr.starts_with("lexicon: ") and result.stderr.ends_with("\n")
+  result.stderr.trim_prefix("lexicon: ").trim_suffix("\n")
+}
+
+// These are the three kinds of `failure`.
+pub fn refusal(command: Str, input: Str = "") -> Text { failure(1, command, input) }
+
+pub fn usage_error(command: Str) -> Text {
+  message = failure(2, command)
+  expect message.ends_with(" (see --help)")
+  message.trim_suffix(" (see --help)")
+}
+
+pub fn file_error(command: Str) -> Text { failure(3, command) }
+
+pub fn has_invisible(code: Str) -> Text { "the text has the invisible character U+{code}" }
+
 pub fn copy_file(name: Str, from: Str, to: Str) {
   write_file("{to}/{name}", read_file_bytes("{from}/{name}") else panic("the file is there"))
 }
