@@ -6,9 +6,9 @@ import server/scenarios {
 import file_details
 import sim
 import ./end_to_end/helpers {
-  Change, file_error, has_invisible, refusal, usage_error, copy_file, copy_lexicon, file_names,
-  found, many_words, output, output_in, stored_files, with_empty_lexicon, with_no_lexicon,
-  with_snapshot_and_log, with_words,
+  Change, needs_sounds, file_error, has_invisible, refusal, usage_error, copy_file, copy_lexicon,
+  file_names, found, many_words, output, output_in, stored_files, with_empty_lexicon,
+  with_no_lexicon, with_snapshot_and_log, with_words,
 }
 import ./samples
 
@@ -296,18 +296,6 @@ test "a spelling, a sound or a member with an invisible character is refused" wi
   })
 }
 
-test "a pattern with an invisible character is refused, unless a backslash comes first"
-    with scenarios {
-  with_older_words(() => {
-    expect refusal("search -w \u{200e}cat") == has_invisible("200E")
-    expect refusal("search -s 'K\u{200b} * T'") == has_invisible("200B")
-    expect output("search -w 'hy\\\u{ad}*' -s '* \\K\u{200b}'").starts_with("""
-      # use  reversed index of sounds: \\K\u{200b} (1 key, count 0)
-      # skip forward index of spelling: hy\\\u{ad} (1 key, count 1)
-      """)
-  })
-}
-
 test "the joiners that Persian and Hindi need can be stored and found" with scenarios {
   with_words(() => {
     word = each("می\u{200c}روم", "क्\u{200d}ष")
@@ -342,81 +330,6 @@ test "the ticket's words with a non-joiner" with scenarios {
     expect found("-w 'Auf?lage' --scan") == ["Auf\u{200c}lage"]
     expect found("-w '*\u{200c}*' --scan") == ["Auf\u{200c}lage", "می\u{200c}روم", "کتاب\u{200c}ها"]
     expect output("rewrite k q -w 'کتاب*'").ends_with("rewrote 2 entries\n")
-  })
-}
-
-// A build that joined U+200C to the letter before it wrote these. They have some real words, and
-// every spelling of up to three of q, U+0303 and U+200C. Half are in the snapshot and half in the
-// log, which also removes Auflage and rewrites some of each half.
-const with_non_joiners = embed "with_non_joiners/"
-
-fn with_joined_words(scene: fn()) {
-  with_no_lexicon(() => {
-    for (name, contents) in with_non_joiners { write_file("d/{name}", contents) }
-    scene()
-  })
-}
-
-test "an older word with a non-joiner is found, added and removed like a new one" with scenarios {
-  with_joined_words(() => {
-    expect output("check") == "ok: 42 entries, 63 logged edits\n"
-    if each(false, true) { _ = output("compact") }
-    expect found("-w 'کتاب*'") == ["کتاب", "کتاب\u{200c}ها"] and found("-w 'Auf*'") == []
-    expect found("-w 'می[break]*'") == ["می\u{200c}روم"]
-    for entry in ["کتاب\u{200c}ها k e t A b h A", "می\u{200c}روم m i r a v a m"] {
-      expect output("add {entry}") == "added 0 entries (1 already there)\n"
-      expect output("remove {entry}") == "removed 1 entry\n"
-    }
-
-    expect found("-s '* ? ?'") == ["کتاب"] and output("check").starts_with("ok: 40 entries")
-  })
-}
-
-table Letter | text: Str {
-  q          | "q"
-  accent     | "\u{303}"
-  non_joiner | "\u{200c}"
-}
-
-table Verb | before: Str       | after: Str {
-  add      | "add "            | " K"
-  remove   | "remove "         | ""
-  rewrite  | "rewrite ? T -w " | "*"
-  search   | "search -w *"     | "*"
-}
-
-type Letters = List<Letter> where 1 <= it.size <= 3
-data Request { verb: Verb, letters: Letters, then_compacts: Bool }
-type Requests = List<Request> where it.size <= 4
-
-test "a word is found by either side of its non-joiner, whenever it was stored" with scenarios {
-  with_joined_words(() => {
-    _ = output("add q\u{303}\u{200c}qq K")
-    if each(false, true) { _ = output("compact") }
-    for word in found("") {
-      (left, some(right)) = word.cut_text("\u{200c}") else continue
-      expect found("-w '{left}*'").has(word) and found("-w '*\u{200c}{right}'").has(word)
-
-      // An accent can't be typed after a wildcard, since it would sit on that.
-      if not right.starts_with("\u{303}") { expect found("-w '{left}?{right}'").has(word) }
-    }
-  })
-}
-
-test "a lexicon with older non-joiners answers just as a new one does" (requests: Requests)
-    with scenarios {
-  with_joined_words(() => {
-    _ = output_in("new", "init")
-    expect output_in("new", "load -", input: output("search")) == "added 42 entries\n"
-    for request in requests {
-      word = request.letters.map(letter => letter.text).join("")
-      command = "{request.verb.before}{word}{request.verb.after}"
-      expect run_command("d {command}") == run_command("new {command}")
-      if request.then_compacts { _ = output("compact") }
-    }
-
-    expect output("search") == output_in("new", "search")
-    _ = output("check")
   })
 }
 
@@ -531,59 +444,6 @@ test "a damaged index is reported, and compacting mends it" with scenarios {
   })
 }
 
-// The first build wrote these, with cat, cut and [vowel] in the snapshot. The log adds coat and
-// [stop], and removes cut.
-const first_format = embed "first_format/"
-
-test "a lexicon that the first build wrote can be searched and edited" with scenarios {
-  with_no_lexicon(() => {
-    for (name, contents) in first_format { write_file("d/{name}", contents) }
-    expect output("check") == "ok: 2 entries, 3 logged edits\n"
-    _ = output("add kite K AY T")
-    if each(false, true) { _ = output("compact") }
-    expect found("-s 'K [vowel] [stop]'") == ["cat", "coat"] and found("").size == 3
-    expect output("classes") == "stop\tK T\nvowel\tAE AH OW\n"
-  })
-}
-
-// A build that allowed invisible characters wrote these. The log has kit and [breaks], and the
-// snapshot has the rest.
-const with_invisibles = embed "with_invisibles/"
-
-fn with_older_words(scene: fn()) {
-  with_no_lexicon(() => {
-    for (name, contents) in with_invisibles { write_file("d/{name}", contents) }
-    if each(false, true) { _ = output("compact") }
-    scene()
-  })
-}
-
-test "an older lexicon keeps its invisible characters, and can be edited" with scenarios {
-  with_older_words(() => {
-    expect output("check").starts_with("ok: 4 entries")
-    expect found("") == ["cat", "hy\u{ad}phen", "kit", "\u{feff}coat"]
-    expect output("classes") == "breaks\t- \u{ad}\nstop\tK\u{200b} T\n"
-    _ = output("add coat K OW T")
-    expect found("-w '*coat'") == ["coat", "\u{feff}coat"]
-    expect found("-w '*[breaks]*'") == ["hy\u{ad}phen"] and found("-s '[stop] *'") == ["kit"]
-  })
-}
-
-test "older words with invisible characters can be found and removed" with scenarios {
-  with_older_words(() => {
-    expect found("-w '\\\u{feff}c*'") == ["\u{feff}coat"]
-    expect found("-w 'hy\\\u{ad}phen'") == ["hy\u{ad}phen"]
-    expect found("-s '\\K\u{200b} * T'") == ["kit"]
-    for entry in ["\u{feff}coat", "hy\u{ad}phen", "kit K\u{200b} IH T"] {
-      expect output("remove {entry}") == "removed 1 entry\n"
-    }
-
-    expect found("") == ["cat"] and output("drop-class breaks") == ""
-  })
-}
-
-const needs_sounds = "a variant number doesn't say which pronunciation to remove: give the sounds"
-
 test "the ticket's variant numbers" with scenarios {
   with_empty_lexicon(() => {
     expect output("load -", input: """
@@ -658,62 +518,6 @@ test "a variant number excuses nothing that's refused without one" with scenario
       expect refusal("add '{word}' K") == message
       expect refusal("load -", input: "{word}\tK\n") == "line 1: {message}"
     }
-  })
-}
-
-// A build that kept variant numbers wrote these. The snapshot has read and read(2), and the log has
-// the rest.
-const with_numbers = embed "with_numbers/"
-
-fn with_numbered_words(scene: fn()) {
-  with_no_lexicon(() => {
-    for (name, contents) in with_numbers { write_file("d/{name}", contents) }
-    if each(false, true) { _ = output("compact") }
-    scene()
-  })
-}
-
-test "nothing respells an older word that has a variant number" with scenarios {
-  with_numbered_words(() => {
-    expect output("check").starts_with("ok: 4 entries")
-    expect output("rewrite IY IH -w 'read(2)'") == "read(2)\tR IY D\tR IH D\nrewrote 1 entry\n"
-    expect output("add 'read(2)' R IH D") == "added 1 entry\n"
-    expect found("-s 'R IH D'") == ["read", "read(2)"]
-    expect output("remove read") == "removed 2 entries\n"
-    expect found("") == ["new york (12)", "read(2)", "read(2)(1)"]
-  })
-}
-
-test "each older entry with a variant number can be removed, and takes no other with it"
-    with scenarios {
-  with_numbered_words(() => {
-    listed = output("search -w '*)'")
-    expect output("load -", input: listed) == "added 2 entries (1 already there)\n"
-    expect refusal("remove 'read(2)'") == needs_sounds
-    for line in listed.lines() {
-      (word, some(sounds)) = line.cut('\t') else continue
-      expect output("remove '{word}' {sounds}") == "removed 1 entry\n"
-      expect found("-w '{word}'") == []
-    }
-
-    expect output("search")
-      .ends_with("found 3\nnew york\tN UW Y AO R K\nread\tR EH D\nread\tR IY D\n")
-  })
-}
-
-test "a removal drops the number unless that very entry is stored" with scenarios {
-  with_numbered_words(() => {
-    expect refusal("remove 'read(3)' R IY D") == "there's no such entry"
-    expect output("remove 'read(2)' R EH D") == "removed 1 entry\n"
-    expect found("-w 'read*'") == ["read(2)", "read(2)(1)"]
-  })
-}
-
-test "two removals of a numbered entry act as if one ran after the other" with scenarios {
-  with_numbered_words(() => {
-    _ = output("add read R IY D")
-    removal = "d remove 'read(2)' R IY D"
-    check_concurrent(removal, removal, reads: ["d search"])
   })
 }
 
@@ -825,29 +629,6 @@ test "a refused rewrite says why, and changes and prints nothing" with scenarios
       expect refusal("rewrite {rule}") == message
       expect refusal("rewrite {rule} --dry-run") == message
     }
-  })
-}
-
-test "a changed entry can't keep an older invisible character" with scenarios {
-  with_older_words(() => {
-    keep = each("", "--keep")
-    for (rule, spelling, code) in [
-      ("T D", "kit", "200B"),
-      ("? X", "hy\u{ad}phen", "00AD"),
-      ("? '' -w '*coat'", "\u{feff}coat", "FEFF"),
-    ] {
-      expect refusal("rewrite {rule} {keep}")
-        == "{spelling} would still have the invisible character U+{code}"
-    }
-  })
-}
-
-test "an older invisible character can be left alone, or rewritten away" with scenarios {
-  with_older_words(() => {
-    expect output("rewrite AE AA IH IH") == "cat\tK AE T\tK AA T\nrewrote 1 entry\n"
-    expect output("rewrite {each("'\\K\u{200b}'", "[stop]", "?")} K --left '' -w kit")
-      == "kit\tK\u{200b} IH T\tK IH T\nrewrote 1 entry\n"
-    expect found("-s 'K ? T' -w '???'") == ["cat", "kit"]
   })
 }
 
@@ -1017,18 +798,6 @@ test "a snapshot that begins with its backup's first block is refused" with scen
 
     // This reads nothing of the backup's, and the newer snapshot has no such entry.
     expect found("-s 'AE K T'") == []
-  })
-}
-
-// A build that didn't seal its pages wrote these, after `rewrite K G`. The snapshot's first 512
-// bytes are from the one before that.
-const half_restored = embed "half_restored/"
-
-test "an older snapshot that's partly from another isn't saved as one" with scenarios {
-  with_no_lexicon(() => {
-    for (name, contents) in half_restored { write_file("d/{name}", contents) }
-    write_file("many", many_words(1001, "K"))
-    expect file_error(each("compact", "load many", "check")).starts_with("d/snapshot is damaged")
   })
 }
 

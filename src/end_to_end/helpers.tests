@@ -49,6 +49,9 @@ pub fn file_error(command: Str) -> Text { failure(3, command) }
 
 pub fn has_invisible(code: Str) -> Text { "the text has the invisible character U+{code}" }
 
+pub const needs_sounds =
+  "a variant number doesn't say which pronunciation to remove: give the sounds"
+
 pub fn copy_file(name: Str, from: Str, to: Str) {
   write_file("{to}/{name}", read_file_bytes("{from}/{name}") else panic("the file is there"))
 }
