@@ -1,16 +1,16 @@
-// These tests run the real main on a simulated machine.
-import server/scenarios {
-  CommandResult, check_all_or_nothing, check_concurrent, read_file_bytes, remove_file, run_command,
-  main_host, start_command, write_file,
-}
+// Whole sessions of the real main. The tests in end_to_end/ take its commands a topic at a time.
 import file_details
 import sim
-import ./end_to_end/helpers {
-  Change, needs_sounds, file_error, has_invisible, refusal, usage_error, copy_file, copy_lexicon,
-  file_names, found, many_words, output, output_in, stored_files, with_empty_lexicon,
-  with_no_lexicon, with_snapshot_and_log, with_words,
+import server/scenarios {
+  CommandResult, check_all_or_nothing, check_concurrent, main_host, read_file_bytes, remove_file,
+  run_command, start_command, write_file,
 }
 import ./samples
+import ./end_to_end/helpers {
+  Change, copy_file, copy_lexicon, file_error, file_names, found, has_invisible, many_words,
+  needs_sounds, output, output_in, refusal, stored_files, usage_error, with_empty_lexicon,
+  with_no_lexicon, with_snapshot_and_log, with_words,
+}
 
 test "a dictionary in IPA is loaded, searched, edited and checked" with scenarios {
   with_empty_lexicon(() => {
@@ -52,164 +52,11 @@ test "a dictionary in IPA is loaded, searched, edited and checked" with scenario
   })
 }
 
-test "a search prints its plan and its matches" with scenarios {
-  with_words(() => {
-    expect output("search -w '*ting' -s 'K *'") == """
-      # use  reversed index of spelling: ting (1 key, count 4)
-      # use  forward index of sounds: K (1 key, count 4)
-      # skip fragment index of spelling: tin (1 key, count 4)
-      # skip fragment index of spelling: ing (1 key, count 6)
-      # checked 2 of 9 entries, found 2
-      coating\tK OW T IH NG
-      cutting\tK AH T IH NG
-
-      """
-
-    expect output("search --scan -w cat")
-      == "# scan every entry\n# checked 9 of 9 entries, found 1\ncat\tK AE T\n"
-  })
-}
-
-test "the spec's question: an ending, and a vowel between two consonants" with scenarios {
-  with_words(() => {
-    expect output("search -w '*ing' -s '* K [vowel] T *'") == """
-      # use  fragment index of sounds: K [vowel] T (7 keys, count 4)
-      # use  reversed index of spelling: ing (1 key, count 6)
-      # skip fragment index of spelling: ing (1 key, count 6)
-      # checked 3 of 9 entries, found 3
-      coating\tK OW T IH NG
-      cutting\tK AH T IH NG
-      skating\tS K EY T IH NG
-
-      """
-  })
-}
-
-test "a class that's too large is left whole for the final check" with scenarios {
-  with_words(() => {
-    expect output("search -s 'K [vowel] T *' --expand 6") == """
-      # use  forward index of sounds: K (1 key, count 4)
-      # leave [vowel] in sounds (7 members) for the final check
-      # checked 4 of 9 entries, found 3
-      cat\tK AE T
-      coating\tK OW T IH NG
-      cutting\tK AH T IH NG
-
-      """
-
-    // A lookup at the same place in the spelling doesn't expand it.
-    expect output("search -w 'ca*' -s 'K [vowel] *' --expand 6")
-      .contains("# leave [vowel] in sounds")
-
-    // Only the last of these members is in any word, and by default 64 can be expanded.
-    for size in [64, 65] {
-      _ = output("class many {List.filled_by(size - 1, n => "X{n}").join(" ")} CH")
-      expect found("-s '* AE [many] IH *'") == ["catching"]
-      expect output("search -s '* AE [many] IH *'").contains("# leave") == (size == 65)
-    }
-  })
-}
-
-test "classes can be replaced, listed and dropped" with scenarios {
-  with_words(() => {
-    _ = output("class vowel IY")
-    _ = output("class nasal 'M N NG'")
-    expect output("classes") == "nasal\tM N NG\nvowel\tIY\n"
-    expect found("-s '* [vowel] *'") == ["read"]
-    expect output("drop-class vowel") == "" and output("classes") == "nasal\tM N NG\n"
-    expect refusal("drop-class vowel") == "there's no class [vowel]"
-  })
-}
-
-test "a removal takes one pronunciation, or all of exactly that word" with scenarios {
-  with_words(() => {
-    expect output("remove cat") == "removed 1 entry\n" and found("-w 'cat*'") == ["catching"]
-    expect output("remove read R EH D") == "removed 1 entry\n"
-    expect output("search -w read").ends_with("found 1\nread\tR IY D\n")
-    _ = output("add read R EH D")
-    expect output("remove read") == "removed 2 entries\n"
-    expect refusal("remove {each("read", "'*'", "sing S IH")}") == "there's no such entry"
-  })
-}
-
-test "a removal never reads a word as a pattern" with scenarios {
-  with_words(() => {
-    word = each("c?t", "c*", "[vowel]", "???")
-    _ = output("add '{word}' K")
-    expect output("remove '{word}'") == "removed 1 entry\n" and found("").size == 9
-  })
-}
-
-test "a class of thousands stays whole in the log and in the snapshot" with scenarios {
-  with_words(() => {
-    members = "{List.filled_by(3000, n => "X{n}").join(" ")} CH"
-    _ = output("class many '{members}'")
-    if each(false, true) { _ = output("compact") }
-    expect output("classes").starts_with("many\t{members}\n")
-    expect found("-s '* AE [many] IH *' --expand {each(64, 3001)}") == ["catching"]
-  })
-}
-
-test "half of a sound matches nothing" with scenarios {
-  with_words(() => {
-    expect found("-s '* CH *'") == ["catching"]
-      and found("-s '? ? ?'") == ["cat", "read", "read", "sing"]
-    expect found("-s '{each("* C *", "* G", "A *", "* I H *")}'") == []
-  })
-}
-
-test "an accent is the same however it's typed, in sounds and classes too" with scenarios {
-  with_words(() => {
-    (stored, asked) = each(("e\u{301}", "\u{e9}"), ("\u{e9}", "e\u{301}"))
-    _ = output("add th{stored} T {stored}")
-    _ = output("class ferm{stored} {stored}")
-    expect found("-w 'th{asked}' -s '{each("T {asked}", "T [ferm{asked}]")}'") == ["th\u{e9}"]
-    expect output("remove th{asked} T {asked}") == "removed 1 entry\n"
-    expect output("drop-class ferm{asked}") == ""
-  })
-}
-
-test "a spelling's symbol is a letter with its signs, and never two letters" with scenarios {
-  with_words(() => {
-    _ = output(
-      "load -",
-      input: "she\tSH IY\nकि\tk i\nकम\tk a m\nकाम\tk aː m\nमन\tm a n\nกิน\tk i n\n",
-    )
-    expect found("-w '??e'") == ["she"] and found("-w '?e'") == []
-    expect found("-w 'क*'") == ["कम"] and found("-w 'ก*'") == []
-    _ = output("class k-syllable क का कि की कु कू के कै को कौ")
-    expect found("-w '[k-syllable]*'") == ["कम", "काम", "कि"]
-  })
-}
-
-test "a word is added once, with its sounds in one argument or several" with scenarios {
-  with_words(() => {
-    expect output("add -ing IH NG") == "added 1 entry\n"
-    expect output("add -ing 'IH NG'") == "added 0 entries (1 already there)\n"
-    expect found("-w '-*'") == ["-ing"]
-  })
-}
-
 test "a word or a sound that's written -h has to come after --" with scenarios {
   with_words(() => {
     expect output("add -h HH").starts_with("usage: ") and found("-w -h") == []
     expect output("add -- -h -h") == "added 1 entry\n" and found("-s -h") == ["-h"]
     expect output("remove -- -h") == "removed 1 entry\n"
-  })
-}
-
-test "matches are sorted a whole symbol at a time" with scenarios {
-  with_words(() => {
-    _ = output("load -", input: "q\u{303}\tK\nqя\tK\nqa\tK\n")
-    expect found("-s K") == ["qa", "qя", "q\u{303}"]
-  })
-}
-
-test "a search's output can be loaded into another lexicon" with scenarios {
-  with_words(() => {
-    _ = output_in("copy", "init")
-    expect output_in("copy", "load -", input: output("search")) == "added 9 entries\n"
-    expect output_in("copy", "search") == output("search")
   })
 }
 
@@ -410,23 +257,6 @@ test "a word, a sound or a pattern that's written like an option doesn't repeat 
     expect output("rewrite --keep -- '\\--keep' '\\--keep'") == "added 0 entries\n"
     expect output("rewrite K G {pattern} -- --keep") == "added 0 entries\n"
     expect usage_error("rewrite --keep K G {pattern} -- --keep") == "--keep was given twice"
-  })
-}
-
-test "a reader that goes away ends the tool with 141" with scenarios {
-  with_words(() => {
-    process = start_command("d search")
-    process.close_output()
-    expect process.wait_for_exit(1m) == 141
-  })
-}
-
-test "compacting empties the log, and changes no answer" with scenarios {
-  with_words(() => {
-    before = output("search -s '* K [vowel] T *'")
-    expect output("check") == "ok: 9 entries, 10 logged edits\n"
-    expect output("compact") == "" and output("check") == "ok: 9 entries, 0 logged edits\n"
-    expect output("search -s '* K [vowel] T *'") == before
   })
 }
 
@@ -865,6 +695,7 @@ test "whatever fails, so are enough of them for a new snapshot" with scenarios {
 }
 
 test "whatever fails, a class is the old one or the new one" with scenarios { check_faults(:class) }
+
 test "whatever fails, compacting loses nothing" with scenarios { check_faults(:compact) }
 
 test "whatever fails, a lexicon can still be made" with scenarios {
