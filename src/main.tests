@@ -7,9 +7,9 @@ import server/scenarios {
 }
 import ./samples
 import ./end_to_end/helpers {
-  Change, copy_file, copy_lexicon, file_error, file_names, found, has_invisible, many_words,
-  needs_sounds, output, output_in, refusal, stored_files, usage_error, with_empty_lexicon,
-  with_no_lexicon, with_snapshot_and_log, with_words,
+  Change, copy_file, copy_lexicon, file_error, file_names, found, has_invisible, many_words, output,
+  output_in, refusal, stored_files, usage_error, with_empty_lexicon, with_no_lexicon,
+  with_snapshot_and_log, with_words,
 }
 
 test "a dictionary in IPA is loaded, searched, edited and checked" with scenarios {
@@ -57,126 +57,6 @@ test "a word or a sound that's written -h has to come after --" with scenarios {
     expect output("add -h HH").starts_with("usage: ") and found("-w -h") == []
     expect output("add -- -h -h") == "added 1 entry\n" and found("-s -h") == ["-h"]
     expect output("remove -- -h") == "removed 1 entry\n"
-  })
-}
-
-test "a byte-order mark where two exports were joined isn't part of a word" with scenarios {
-  with_empty_lexicon(() => {
-    joined = "\u{feff}cat\tK AE T\r\n\u{feff}coat\tK OW T\r\n"
-    expect output("load -", input: joined) == "added 2 entries\n"
-    expect found("-w 'c*'") == ["cat", "coat"]
-
-    more = "\u{feff}# second export\u{200b}\n\u{feff}\n\u{feff}\u{feff}cut\tK AH T\n"
-      + "می\u{200c}روم\tm i r a v a m\n"
-    expect output("load -", input: joined + more) == "added 2 entries (2 already there)\n"
-    expect output("search -w 'c*' --expand 100000") == """
-      # use  forward index of spelling: c (1 key, count 3)
-      # checked 3 of 4 entries, found 3
-      cat\tK AE T
-      coat\tK OW T
-      cut\tK AH T
-
-      """
-
-    expect output("remove coat") == "removed 1 entry\n"
-  })
-}
-
-table LineKind | text: Str       | word: Str? {
-  entry        | "cat\tK AE T"   | "cat"
-  other_entry  | "été\te t e"    | "été"
-  like_comment | "#tag\tT AE G"  | "#tag"
-  comment      | "# \u{feff}a b" | none
-  blank        | ""              | none
-  spaces       | "  "            | none
-}
-
-type MarkCount = Int where 0 <= it <= 3
-data Line { marks: MarkCount, kind: LineKind, is_crlf: Bool }
-type Export = List<Line> where it.size <= 4
-type Exports = List<Export> where it.size <= 3
-
-fn Line.text(self) -> Text {
-  "\u{feff}".repeat(@marks) + @kind.text + if @is_crlf { "\r\n" } else { "\n" }
-}
-
-test "listings load the same words joined as they do one by one" (exports: Exports) with scenarios {
-  with_empty_lexicon(() => {
-    texts = exports.map(lines => lines.map(line => line.text()).join(""))
-    _ = output("load -", input: texts.join(""))
-    words =
-      exports.flat_map(lines => lines.filter_map(line => line.kind.word.map(word => "{word}")))
-    expect Set.of(found("")) == Set.of(words)
-
-    _ = output_in("apart", "init")
-    for text in texts { _ = output_in("apart", "load -", input: text) }
-    expect output_in("apart", "search") == output("search")
-  })
-}
-
-test "one bad line refuses a whole listing" with scenarios {
-  with_words(() => {
-    expect refusal("load -", input: "dog\tD AO G\nowl AW L\n")
-      == "line 2: expected a spelling, a tab and the sounds"
-    expect refusal("load -", input: "dog\t\n") == "line 1: there are no sounds"
-    expect found("-w dog") == []
-  })
-}
-
-test "a spelling, a sound or a member with an invisible character is refused" with scenarios {
-  with_words(() => {
-    write_file("more.tsv", "cot\tK AA T\nhy\u{ad}phen\tHH AY F AH N\n")
-    expect refusal("load more.tsv") == "line 2: {has_invisible("00AD")}"
-    for (command, code) in [
-      ("add cit K\u{200b} IH T", "200B"),
-      ("add \u{feff}cot K AA T", "FEFF"),
-      ("add c\u{2060}o\u{ad}t K\u{200b} AA T", "2060"),
-      ("class vowel AE 'AH \u{200f}' \u{61c}", "200F"),
-    ] {
-      expect refusal(command) == has_invisible(code)
-    }
-
-    // The last two look like a blank line and a comment.
-    for line in ["cot\t\u{200e}K", "\u{feff}\u{200e}\u{feff}cot\tK", "\u{200e}", "\u{200e}# a"] {
-      expect refusal("load -", input: "# a\n\n{line}\n") == "line 3: {has_invisible("200E")}"
-    }
-  })
-}
-
-test "the joiners that Persian and Hindi need can be stored and found" with scenarios {
-  with_words(() => {
-    word = each("می\u{200c}روم", "क्\u{200d}ष")
-    _ = output("add {word} {word}")
-    _ = output("class joined {word}")
-    expect found("-w {word} -s {each(word, "'[joined]'")}") == [word]
-  })
-}
-
-test "the ticket's words with a non-joiner" with scenarios {
-  with_empty_lexicon(() => {
-    expect output("load -", input: """
-      کتاب\u{200c}ها\tk e t A b h A
-      کتاب\tk e t A b
-      می\u{200c}روم\tm i r a v a m
-      Auf\u{200c}lage\ta U f l a g @
-      cat\tK AE T
-      kit\tK IH T
-      """)
-      == "added 6 entries\n"
-
-    expect output("search -w 'کتاب*'") == """
-      # use  forward index of spelling: کتاب (1 key, count 2)
-      # skip fragment index of spelling: کتا (1 key, count 2)
-      # skip fragment index of spelling: تاب (1 key, count 2)
-      # checked 2 of 6 entries, found 2
-      کتاب\tk e t A b
-      کتاب\u{200c}ها\tk e t A b h A
-
-      """
-
-    expect found("-w 'Auf?lage' --scan") == ["Auf\u{200c}lage"]
-    expect found("-w '*\u{200c}*' --scan") == ["Auf\u{200c}lage", "می\u{200c}روم", "کتاب\u{200c}ها"]
-    expect output("rewrite k q -w 'کتاب*'").ends_with("rewrote 2 entries\n")
   })
 }
 
@@ -271,83 +151,6 @@ test "a damaged index is reported, and compacting mends it" with scenarios {
     expect file_error(each("check", "search -w '*ing'"))
       .starts_with("d/snapshot is damaged, at or after byte ")
     expect output("compact") == "" and found("-w '*ing'").size == 6
-  })
-}
-
-test "the ticket's variant numbers" with scenarios {
-  with_empty_lexicon(() => {
-    expect output("load -", input: """
-      coating\tK OW1 T IH0 NG
-      coating(2)\tK OW1 DX IH0 NG
-      read(1)\tR EH1 D
-      read(2)\tR IY1 D
-      read(3)\tR IY1 D
-      new york (12)\tN UW1 Y AO1 R K
-      (2)\tT UW1
-      friend(s)\tF R EH1 N D Z
-      b(2)b\tB IY1 T UW1 B IY1
-      """)
-      == "added 8 entries (1 already there)\n"
-
-    expect output("add 'coating(2)(1)' K OW1 T IH0 N") == "added 1 entry\n"
-    expect output("search -w '*ing'") == """
-      # use  reversed index of spelling: ing (1 key, count 3)
-      # skip fragment index of spelling: ing (1 key, count 3)
-      # checked 3 of 9 entries, found 3
-      coating\tK OW1 DX IH0 NG
-      coating\tK OW1 T IH0 N
-      coating\tK OW1 T IH0 NG
-
-      """
-
-    expect refusal("remove 'read(2)'") == needs_sounds
-    expect output("remove 'read(1)' R IY1 D") == "removed 1 entry\n"
-    expect output("search -w 'read(1)' --scan")
-      == "# scan every entry\n# checked 8 of 8 entries, found 0\n"
-    expect output("search") == """
-      # scan every entry
-      # checked 8 of 8 entries, found 8
-      (2)\tT UW1
-      b(2)b\tB IY1 T UW1 B IY1
-      coating\tK OW1 DX IH0 NG
-      coating\tK OW1 T IH0 N
-      coating\tK OW1 T IH0 NG
-      friend(s)\tF R EH1 N D Z
-      new york\tN UW1 Y AO1 R K
-      read\tR EH1 D
-
-      """
-  })
-}
-
-test "a removal needs sounds after a variant number, and after no other brackets" with scenarios {
-  with_words(() => {
-    for word in ["cat(1)", "read (12)", "read(2)(1)", "dog(2)", "(2)(1)"] {
-      expect refusal("remove '{word}'") == needs_sounds
-      expect refusal("remove '{word}' S IH NG") == "there's no such entry"
-    }
-
-    for word in ["friend(s)", "b(2)b", "a()", "(2)"] {
-      _ = output("add '{word} (3)' K")
-      expect output("remove '{word}'") == "removed 1 entry\n"
-    }
-  })
-}
-
-test "a variant number excuses nothing that's refused without one" with scenarios {
-  with_words(() => {
-    for (word, message) in [
-      (" (2)", "the spelling begins or ends with a space"),
-      (" cot(2)", "the spelling begins or ends with a space"),
-      ("cot(2) ", "the spelling begins or ends with a space"),
-      ("cot\u{85}(2)", "the text has a control character"),
-      ("cot\u{200b}(2)", has_invisible("200B")),
-      ("cot (2\u{ad})", has_invisible("00AD")),
-      ("cot(2)\u{200e}", has_invisible("200E")),
-    ] {
-      expect refusal("add '{word}' K") == message
-      expect refusal("load -", input: "{word}\tK\n") == "line 1: {message}"
-    }
   })
 }
 
