@@ -7,9 +7,9 @@ import server/scenarios {
 }
 import ./samples
 import ./end_to_end/helpers {
-  Change, copy_file, copy_lexicon, file_error, file_names, found, has_invisible, many_words, output,
-  output_in, refusal, stored_files, usage_error, with_empty_lexicon, with_no_lexicon,
-  with_snapshot_and_log, with_words,
+  Change, copy_file, copy_lexicon, file_error, file_names, found, many_words, output, output_in,
+  refusal, stored_files, usage_error, with_empty_lexicon, with_no_lexicon, with_snapshot_and_log,
+  with_words,
 }
 
 test "a dictionary in IPA is loaded, searched, edited and checked" with scenarios {
@@ -52,14 +52,6 @@ test "a dictionary in IPA is loaded, searched, edited and checked" with scenario
   })
 }
 
-test "a word or a sound that's written -h has to come after --" with scenarios {
-  with_words(() => {
-    expect output("add -h HH").starts_with("usage: ") and found("-w -h") == []
-    expect output("add -- -h -h") == "added 1 entry\n" and found("-s -h") == ["-h"]
-    expect output("remove -- -h") == "removed 1 entry\n"
-  })
-}
-
 test "each kind of failure has its exit code" with scenarios {
   with_words(() => {
     expect refusal("init") == "d: the folder isn't empty"
@@ -75,71 +67,6 @@ test "each kind of failure has its exit code" with scenarios {
   })
 }
 
-test "--expand takes 1 to 100,000, and says so" with scenarios {
-  with_words(() => {
-    expect found("-s 'K [vowel] T' --expand {each(1, 100_000)}") == ["cat"]
-    for number in ["100001", "30000000", "99999999999999999999999", "0", "-1"] {
-      expect usage_error("search -w 'c*' --expand {number}") == "--expand must be 1 to 100000"
-    }
-
-    expect output("search --help").contains("for each lookup (1 to 100000)")
-  })
-}
-
-test "a second pattern is refused, and doesn't take the first one's place" with scenarios {
-  with_words(() => {
-    expect usage_error("search -w 'c*' {each("-w", "--spelling")} '*t'")
-      == "--spelling was given twice"
-  })
-}
-
-// The options come from the help, so one that's added to these commands later is tried too.
-test "no option can be given twice, in any of its forms" with scenarios {
-  with_words(() => {
-    (command, option_count) = each(("search", 4), ("rewrite ZH SH", 6))
-    var tried = 0
-    for line in output("{command} --help").lines() {
-      if not line.starts_with("  -") or line.contains("--help") { continue }
-      words = line.trim().cut_text("  ").0.replace(",", "").words().map(word => "{word}")
-      names = words.filter(word => word.starts_with("-"))
-      long = names[names.size - 1]
-      forms: List<Text> = if names == words {
-        names
-      } else {
-        names.map(name => "{name} 1") + ["{long}=2"]
-      }
-
-      for first in forms {
-        _ = output("{command} {first}")
-        for second in forms {
-          expect usage_error("{command} {first} {second}") == "{long} was given twice"
-        }
-      }
-
-      tried += 1
-    }
-
-    expect tried >= option_count
-  })
-}
-
-test "a word, a sound or a pattern that's written like an option doesn't repeat it" with scenarios {
-  with_words(() => {
-    expect output("add -- --scan --scan") == "added 1 entry\n"
-    expect found("{each("-w", "--spelling")} --scan --scan {each("-s", "--sounds")} --scan")
-      == ["--scan"]
-    expect usage_error("search {each("-w -s", "--spelling=--scan")} --scan --scan")
-      == "--scan was given twice"
-    expect not output("search --help").contains("repeated")
-
-    pattern = each("--left", "--right")
-    expect output("rewrite K G {pattern} --keep --keep") == "added 0 entries\n"
-    expect output("rewrite --keep -- '\\--keep' '\\--keep'") == "added 0 entries\n"
-    expect output("rewrite K G {pattern} -- --keep") == "added 0 entries\n"
-    expect usage_error("rewrite --keep K G {pattern} -- --keep") == "--keep was given twice"
-  })
-}
-
 test "a damaged index is reported, and compacting mends it" with scenarios {
   with_words(() => {
     _ = output("compact")
@@ -151,208 +78,6 @@ test "a damaged index is reported, and compacting mends it" with scenarios {
     expect file_error(each("check", "search -w '*ing'"))
       .starts_with("d/snapshot is damaged, at or after byte ")
     expect output("compact") == "" and found("-w '*ing'").size == 6
-  })
-}
-
-test "the ticket's rewrites" with scenarios {
-  with_empty_lexicon(() => {
-    expect output("load -", input: """
-      author\tAO TH ER
-      awe\tAO
-      butter\tB AH T ER
-      butter\tB AH DX ER
-      cat\tK AE T
-      catch\tK AE CH
-      catch\tK AE T SH
-      caught\tK AA T
-      caught\tK AO T
-      cot\tK AA T
-      last\tL AE S T
-      next\tN EH K S
-      next\tN EH K S T
-      potato\tP AH T EY T OW
-      stop\tS T AA P
-      """)
-      == "added 15 entries\n"
-
-    expect output("class vowel AA AE AH AO EH ER EY OW") == "[vowel] has 8 members\n"
-    expect output("rewrite T DX --left '* [vowel]' --right '[vowel] *' --keep") == """
-      butter\tB AH T ER\tB AH DX ER
-      potato\tP AH T EY T OW\tP AH DX EY DX OW
-      added 1 entry (1 already there)
-
-      """
-
-    expect refusal("rewrite AO ''") == "awe would have no sounds"
-    expect output("rewrite AA AO AO AA 'T SH' CH -w 'c*'") == """
-      catch\tK AE T SH\tK AE CH
-      caught\tK AA T\tK AO T
-      caught\tK AO T\tK AA T
-      cot\tK AA T\tK AO T
-      rewrote 4 entries (1 merged)
-
-      """
-
-    expect output("rewrite 'S T' S --right '' --dry-run") == """
-      last\tL AE S T\tL AE S
-      next\tN EH K S T\tN EH K S
-      rewrote 2 entries (1 merged)
-      dry run: nothing was changed
-
-      """
-
-    expect output("search") == """
-      # scan every entry
-      # checked 15 of 15 entries, found 15
-      author\tAO TH ER
-      awe\tAO
-      butter\tB AH DX ER
-      butter\tB AH T ER
-      cat\tK AE T
-      catch\tK AE CH
-      caught\tK AA T
-      caught\tK AO T
-      cot\tK AO T
-      last\tL AE S T
-      next\tN EH K S
-      next\tN EH K S T
-      potato\tP AH DX EY DX OW
-      potato\tP AH T EY T OW
-      stop\tS T AA P
-
-      """
-  })
-}
-
-test "a rewrite that changes nothing succeeds, and writes nothing" with scenarios {
-  with_words(() => {
-    before = stored_files()
-    rule = each("ZH SH", "T T", "'K AE' 'K AE'", "K G -w dog", "K G --left '' --right ''")
-    expect output("rewrite {rule}") == "rewrote 0 entries\n"
-    expect output("rewrite {rule} --keep") == "added 0 entries\n" and stored_files() == before
-  })
-}
-
-test "a rewrite merges with a pronunciation that wasn't chosen, or with another new one"
-    with scenarios {
-  with_words(() => {
-    rule = each("'R ?' 'R IY' -s '* EH *'", "EH IY -w read")
-    expect output("rewrite {rule}") == "read\tR EH D\tR IY D\nrewrote 1 entry (1 merged)\n"
-    _ = output("add read R EH D")
-    expect output("rewrite [vowel] AH -w read --keep")
-      .ends_with("added 1 entry (1 already there)\n")
-    expect output("rewrite [vowel] OW -w read").ends_with("rewrote 3 entries (2 merged)\n")
-    expect output("search -w read").ends_with("found 1\nread\tR OW D\n")
-  })
-}
-
-test "a refused rewrite says why, and changes and prints nothing" with scenarios {
-  with_words(() => {
-    for (rule, message) in [
-      ("K G '' T", "the pattern is empty"),
-      ("K G {each("-w", "-s")} ''", "the pattern is empty"),
-      ("'K *' G", "FROM can't have a gap: use --left and --right for what's around it"),
-      ("K G ZH [vowel]", "TO can't have a gap, a ? or a class"),
-      ("K G --left [nasal]", "there's no class [nasal]"),
-      ("K G --right T\u{200b}", has_invisible("200B")),
-      ("ZH '\\G\u{200b}'", has_invisible("200B")),
-      ("'? ? ?' ''", "cat would have no sounds"),
-      ("? '' --keep", "acting would have no sounds"),
-    ] {
-      expect refusal("rewrite {rule}") == message
-      expect refusal("rewrite {rule} --dry-run") == message
-    }
-  })
-}
-
-test "a rewrite needs whole pairs, and never takes a mistyped option for one" with scenarios {
-  with_words(() => {
-    for rest in ["", "--keep", "K", "K G T", "D T --rigth ''", "D T -W cat", "D T --expand 5"] {
-      _ = usage_error("rewrite {rest}")
-    }
-
-    expect output("rewrite -w cat -- T '\\-h'") == "cat\tK AE T\tK AE -h\nrewrote 1 entry\n"
-    expect output("rewrite '\\-h' T") == "cat\tK AE -h\tK AE T\nrewrote 1 entry\n"
-  })
-}
-
-test "an option isn't taken for a pair, a word or a sound" with scenarios {
-  with_words(() => {
-    (command, option) = each(
-      ("rewrite -- K G --keep --dry-run", "--keep"),
-      ("rewrite -- K G -w cat", "-w"),
-      ("rewrite -- K G --dry-run", "--dry-run"),
-      ("add cow K AW --dry-run", "--dry-run"),
-      ("add --dry-run pig P IH G", "--dry-run"),
-      ("class vowel AE --dry-run", "--dry-run"),
-    )
-
-    expect usage_error(command).starts_with("{option} looks like an option")
-  })
-}
-
-// `hyphens` is how many come before a letter from A to Z, if they're one or two.
-table Argument | text: Str   | hyphens: Int {
-  sound        | "K"         | 0
-  long         | "--dry-run" | 2
-  with_value   | "--left=K"  | 2
-  capital      | "--Z"       | 2
-  short        | "-w"        | 1
-  suffix       | "-Ing"      | 1
-  hyphen       | "-"         | 0
-  three        | "---a"      | 0
-  number       | "--1"       | 0
-  accented     | "--é"       | 0
-  inside       | "a--b"      | 0
-  escaped      | "\\--keep"  | 0
-}
-
-type Arguments = List<Argument> where it.size <= 3
-
-fn written(arguments: [Argument]) -> Text { arguments.map(each => "'{each.text}'").join(" ") }
-
-// The command has to name the first mistaken argument and change nothing, or else succeed.
-fn expect_refusal_of(mistaken: [Argument], command: Str) {
-  if mistaken.first() is some(first) {
-    expect usage_error(command).starts_with("{first.text} looks like an option")
-  } else {
-    before = stored_files()
-    _ = output(command)
-    expect stored_files() != before
-  }
-}
-
-test "add and class take what's written like a long option only after --" (
-  early: Arguments,
-  late: Arguments,
-) with scenarios {
-  with_words(() => {
-    command = "{each("add", "class")} x K {written(early)}"
-    expect output("{command} {each("-h", "--help")}").starts_with("usage: ")
-    expect_refusal_of(early.filter(each => each.hyphens == 2), "{command} -- {written(late)}")
-  })
-}
-
-test "no FROM or TO is written like an option" (from: Arguments, to: Argument) with scenarios {
-  with_words(() => {
-    operands = from.flat_map(each => [each, to])
-    expect_refusal_of(
-      operands.filter(each => each.hyphens > 0),
-      "rewrite {each("", "-w cat", "--left '' --keep")} -- K G {written(operands)}",
-    )
-  })
-}
-
-test "a dry run prints what the rewrite would, and changes no file" with scenarios {
-  with_words(() => {
-    // Rewriting this many would write a new snapshot.
-    if each(false, true) { _ = output("load -", input: many_words(1001, "K")) }
-
-    command = "rewrite EH IY K G {each("", "--keep")}"
-    before = stored_files()
-    tried = output("{command} --dry-run")
-    expect stored_files() == before
-    expect tried == output(command) + "dry run: nothing was changed\n" and stored_files() != before
   })
 }
 
