@@ -2,14 +2,11 @@
 import file_details
 import sim
 import server/scenarios {
-  CommandResult, check_all_or_nothing, check_concurrent, main_host, read_file_bytes, remove_file,
-  run_command, start_command, write_file,
+  CommandResult, check_concurrent, main_host, run_command, start_command, write_file,
 }
-import ./samples
 import ./end_to_end/helpers {
-  Change, copy_file, copy_lexicon, file_error, file_names, found, many_words, output, output_in,
-  refusal, stored_files, usage_error, with_empty_lexicon, with_no_lexicon, with_snapshot_and_log,
-  with_words,
+  Change, copy_lexicon, file_error, file_names, output, output_in, reads, refusal, stored_files,
+  usage_error, with_empty_lexicon, with_no_lexicon, with_snapshot_and_log, with_words,
 }
 
 test "a dictionary in IPA is loaded, searched, edited and checked" with scenarios {
@@ -65,169 +62,6 @@ test "each kind of failure has its exit code" with scenarios {
     expect usage_error("search --expand 0") == "--expand must be 1 to 100000"
     expect file_error("load x") == "\"x\": no such file or folder"
   })
-}
-
-test "a damaged index is reported, and compacting mends it" with scenarios {
-  with_words(() => {
-    _ = output("compact")
-    var image = read_file_bytes("d/snapshot") else panic("there's a snapshot")
-    at = image.find_bytes("g\tn\ti\t") else panic("the reversed index has -ing")
-    image[at] = 'k'
-    write_file("d/snapshot", image)
-
-    expect file_error(each("check", "search -w '*ing'"))
-      .starts_with("d/snapshot is damaged, at or after byte ")
-    expect output("compact") == "" and found("-w '*ing'").size == 6
-  })
-}
-
-// Between them, these show the entries, the class and what the indexes find.
-const reads: List<Text> = ["d search", "d search -w 'c*g' -s '* K [vowel] T *'"]
-
-// Every command but `init`.
-fn commands_that_open() -> List<Text> {
-  Change.all.map(change => "{change.command}") + ["search", "classes", "check"]
-}
-
-// A writer that built on damage would save it under good checksums.
-test "no command reads past a damaged log, or writes over it" with scenarios {
-  with_snapshot_and_log(() => {
-    name = each("d/head", "d/log")
-    whole = read_file_bytes(name) else panic("the file is there")
-    write_file(name, each(whole[..whole.size - 1] + [whole[whole.size - 1] ^ 1], []))
-    for command in commands_that_open() {
-      expect file_error(command).starts_with("{name} is damaged")
-    }
-  })
-}
-
-test "check names a log that doesn't fit the snapshot, with the folder as it was typed"
-    with scenarios {
-  with_snapshot_and_log(() => {
-    main_host().run_function(() => {
-      folder = io.Folder.open_to_edit("d")
-      missing = samples.listed(["dog\tD AO G"])[0]
-      edit_log.append(folder, edit_log.read_head(folder), [:remove(missing)])
-    })
-
-    path = each("d", "d/", "./d")
-    expect run_command("{path} check") == CommandResult {
-      exit_code: 3,
-      stderr: "lexicon: {path}/log is damaged, at or after byte 0\n",
-    }
-  })
-}
-
-test "whichever file is lost, every command names it and changes nothing" with scenarios {
-  with_snapshot_and_log(() => {
-    name = each("d/snapshot", "d/head", "d/log")
-    remove_file(name)
-    for command in commands_that_open() {
-      expect file_error(command) == "\"{name}\": no such file or folder"
-    }
-
-    expect refusal("init") == "d: the folder isn't empty"
-  })
-}
-
-test "damaged entries are never compacted into a new snapshot" with scenarios {
-  with_snapshot_and_log(() => {
-    var image = read_file_bytes("d/snapshot") else panic("there's a snapshot")
-    at = image.find_bytes("c\ta\tt\t") else panic("the entries come first")
-    image[at] = 'b'
-    write_file("d/snapshot", image)
-    expect file_error("compact").starts_with("d/snapshot is damaged")
-  })
-}
-
-test "a snapshot that begins with its backup's first block is refused" with scenarios {
-  with_empty_lexicon(() => {
-    fillers = List.filled_by(2000, n => "m{1000 + n}\tM\n").join("")
-    _ = output("load -", input: "act\tAE K T\nzinc\tZ IH NG K\n{fillers}")
-    backup = read_file_bytes("d/snapshot") else panic("there's a snapshot")
-    _ = output("rewrite K G")
-    _ = output("compact")
-    latest = read_file_bytes("d/snapshot") else panic("there's a snapshot")
-    write_file("d/snapshot", backup[..4096] + latest[4096..])
-
-    for command in ["search -s 'AE G T'", "search -s 'AE K T' --scan", "compact", "check"] {
-      expect file_error(command).starts_with("d/snapshot is damaged")
-    }
-
-    // This reads nothing of the backup's, and the newer snapshot has no such entry.
-    expect found("-s 'AE K T'") == []
-  })
-}
-
-test "a colleague's snapshot isn't taken to follow our log" with scenarios {
-  with_words(() => {
-    copy_lexicon(from: "d", to: "theirs")
-    _ = output_in("theirs", "add dog D AO G")
-    _ = output_in("theirs", "compact")
-    (compacts, is_same_word) = (each(false, true), each(false, true))
-    if compacts { _ = output("compact") }
-    _ = output(if is_same_word { "add dog D AO G" } else { "add owl AW L" })
-
-    copy_file("snapshot", from: "theirs", to: "d")
-    if is_same_word and not compacts {
-      // Their snapshot was made from a log just like ours.
-      expect output("check") == "ok: 10 entries, 0 logged edits\n"
-      return
-    }
-
-    for command in ["search", "check", "compact", "add eel IY L"] {
-      expect file_error(command) == "d: the head and the snapshot don't belong together"
-    }
-  })
-}
-
-// These are the very files that a kill leaves just before a commit.
-test "an older head that's put back by itself reads as the earlier state" with scenarios {
-  with_snapshot_and_log(() => {
-    earlier = output("search")
-    copy_file("head", from: "d", to: "backup")
-    _ = output("load more")
-    copy_file("head", from: "backup", to: "d")
-    expect output("search") == earlier and output("check") == "ok: 10 entries, 1 logged edit\n"
-  })
-}
-
-fn check_faults(change: Change) {
-  with_snapshot_and_log(() => check_all_or_nothing(change.in_folder("d"), reads: reads))
-}
-
-test "whatever fails, a listing is loaded wholly or not at all" with scenarios {
-  check_faults(:load)
-}
-
-test "whatever fails, a word is removed wholly or not at all" with scenarios {
-  check_faults(:remove)
-}
-
-test "whatever fails, entries are rewritten all at once or not at all" with scenarios {
-  check_faults(:rewrite)
-}
-
-test "whatever fails, so are enough of them for a new snapshot" with scenarios {
-  with_words(() => {
-    _ = output("load -", input: many_words(501, "N K"))
-
-    // A stop just after the snapshot leaves the head and the log that it replaced. They read as an
-    // empty log, so `check` compares them, and not their bytes.
-    check_all_or_nothing(
-      "d rewrite N NG --right 'K *'",
-      reads: ["d search -s '* K'", "d check"],
-      ignored_files: ["d/head", "d/log"],
-    )
-  })
-}
-
-test "whatever fails, a class is the old one or the new one" with scenarios { check_faults(:class) }
-
-test "whatever fails, compacting loses nothing" with scenarios { check_faults(:compact) }
-
-test "whatever fails, a lexicon can still be made" with scenarios {
-  with_no_lexicon(() => check_all_or_nothing("d init", reads: ["d check"]))
 }
 
 test "of two inits at once, one makes the lexicon and the other is refused" with scenarios {

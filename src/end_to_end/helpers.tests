@@ -116,6 +116,9 @@ pub table Change | command: Str {
 
 pub fn Change.in_folder(self, folder: Str) -> Text { "{folder} {@command}" }
 
+// Between them, these show what a Change did to the entries, the class and the indexes.
+pub const reads: List<Text> = ["d search", "d search -w 'c*g' -s '* K [vowel] T *'"]
+
 // A listing of this many words, which all have these sounds.
 pub fn many_words(count: Size, sounds: Str) -> Text {
   List.filled_by(count, n => "w{n}\t{sounds}\n").join("")
