@@ -5,11 +5,11 @@
 import cli { AnyText }
 import io
 import system
+import ./command_line { Command, Pairs, Rewrite, Search, typed, typed_sounds }
 import ./edit_log { Edit }
 import ./entries { Entry, Field }
 import ./invisible
 import ./lexicon { Lexicon, Query, Tuning }
-import ./lookups
 import ./notation { Classes }
 import ./pages
 import ./report
@@ -39,65 +39,7 @@ claim never uses files except [
   io.Folder.save,
 ]
 
-// Keeps a pronunciation dictionary in FOLDER, and answers wildcard searches over it.
-data Options { folder: cli.File, command: Command }
-
-type Command =
-  | init  // make an empty lexicon
-  | add(word: AnyText, sounds: Sounds)  // add a pronunciation of a word
-  | load(file: cli.FileOrDash)  // add the entries of a listing
-  | remove(word: AnyText, sounds: List<AnyText>)  // remove one pronunciation of a word, or all
-  | rewrite(pairs: Pairs, Rewrite)  // replace sounds, where PAIRS is FROM TO [FROM TO]...
-  | class(name: AnyText, members: Sounds)  // define or replace a class
-  | drop_class(name: AnyText)  // remove a class
-  | classes  // list the classes
-  | search(Search)  // print the plan and the entries that match
-  | check  // read every file, and compare indexes with entries
-  | compact  // fold in the log, and rebuild the indexes
-
-type Sounds = List<AnyText> where it.size > 0
-
-data Search {
-  spelling: AnyText?,  // a pattern of letters, * ? and [class], such as '*ing'
-  sounds: AnyText?,  // the same with spaces between, such as '* K [vowel] T *'
-  expand: lookups.Limit = lookups.usual_limit,  // expand classes to at most N keys for each lookup
-  scan: Bool,  // use no index, and check every entry
-}
-
-// These aren't AnyText, or a mistyped option and its value would be taken for a pair.
-type Operands = List<Text> where it.size > 0
-type Pairs = Operands where it.size % 2 == 0, "each FROM needs a TO"
-
-data Rewrite {
-  left: AnyText?,      // a pattern for all the sounds before FROM, or '' for none (* by default)
-  right: AnyText?,     // the same for those after it
-  spelling: AnyText?,  // rewrite only the entries whose spelling matches
-  sounds: AnyText?,    // rewrite only the entries whose sounds match
-  keep: Bool,          // keep the old pronunciations too
-  dry_run: Bool,       // print what would happen, and change nothing
-}
-
-Options is cli.Cli { folder as "FOLDER", command as "COMMAND" }
-
-Search is cli.Cli {
-  spelling as "-w --spelling PATTERN", sounds as "-s --sounds PATTERN", expand as "--expand N"
-}
-
-Rewrite is cli.Cli {
-  left as "--left PATTERN",
-  right as "--right PATTERN",
-  spelling as "-w --spelling PATTERN",
-  sounds as "-s --sounds PATTERN"
-}
-
 data Refusal { message: Text }
-
-fn typed(argument: AnyText) -> List<u8> { system.raw_name_bytes(argument.text()) }
-
-// Sounds may come as one argument each, or together in quotes.
-fn typed_sounds(arguments: [AnyText]) -> symbols.Packed {
-  symbols.read_sounds(system.raw_name_bytes(arguments.map(each => "{each.text()}").join(" ")))
-}
 
 fn print_line(line: Str) { io.with_stdout(print => print("{line}\n")) }
 
@@ -305,83 +247,8 @@ fn run(folder: Path, command: Command) {
   }
 }
 
-// For a number that's too long for an Int, cli would only say that it's out of range.
-fn with_range(take e: cli.Error) -> cli.Error {
-  if e.reason is :invalid and e.name == "--expand" {
-    return cli.invalid("lexicon", "--expand must be 1 to {lookups.max_limit}")
-  }
-
-  e
-}
-
-fn arguments() -> List<Text> { Env.args().map(argument => "{argument}") }
-
-// What follows the command on each side of `--`, without the patterns that are options' values.
-data Sides { before: List<Text>, after: List<Text> = [] }
-
-fn split_arguments(pattern_options: [Text]) -> Sides {
-  all = arguments()
-  var before = List<Text>(), is_pattern = false
-  for at in 2..all.size {
-    argument = all[at]
-    if is_pattern {
-      is_pattern = false
-      continue
-    }
-
-    if argument == "--" { return Sides { before, after: all[at + 1..] } }
-    before.push(argument)
-    is_pattern = pattern_options.has(argument)
-  }
-
-  Sides { before }
-}
-
-const takes_pattern: List<Text> = ["-w", "--spelling", "-s", "--sounds", "--left", "--right"]
-
-// `reject_repeats` lets a flag through, and the help would say that a List of them can be repeated.
-fn repeated_flag() -> Text? {
-  var flags = Set<Text>()
-  for argument in split_arguments(takes_pattern).before {
-    if argument.starts_with("--") and not flags.add(argument) { return argument }
-  }
-
-  none
-}
-
-fn has_letter_after(hyphens: Str, argument: Str) -> Bool {
-  argument.strip_prefix(hyphens)?.get(0) is some('a'..='z' | 'A'..='Z')
-}
-
-// Notices an option that cli would take for data. It reads the arguments as they were typed, since
-// such an option may be the very reason that cli refuses them.
-fn misplaced_option() -> cli.Error? {
-  (option, advice) = match arguments() {
-    [_, "add" | "class", ..] => (
-      try split_arguments([]).before.first_where(each => has_letter_after("--", each)),
-      "to store it, put -- before it",
-    )
-    [_, "rewrite", ..] => (
-      try split_arguments(takes_pattern).after
-        .first_where(each => has_letter_after("-", each) or has_letter_after("--", each)),
-      "put options before --, and a \\ before such a FROM or TO",
-    )
-    else => return none
-  }
-
-  cli.invalid("lexicon", system.unquoted_line("{option} looks like an option: {advice}"))
-}
-
 pub fn main() -> u8 {
-  options = cli.read<Options>("lexicon", reject_repeats: true) catch e {
-    return cli.report(misplaced_option() else with_range(e))
-  }
-
-  if misplaced_option() is some(error) { return cli.report(error) }
-  if options.command is :search(_) | :rewrite(_, _) and repeated_flag() is some(flag) {
-    return cli.report(cli.invalid("lexicon", "{system.unquoted_line(flag)} was given twice"))
-  }
-
+  options = command_line.read() catch e { return cli.report(e) }
   run(options.folder.path(), options.command) catch e {
     return match e {
       Refusal(refusal) => io.report(1, "lexicon: {system.unquoted_line(refusal.message)}")
