@@ -1,4 +1,4 @@
-// An entry is one pronunciation of one word, and a listing is a text with an entry on each line.
+// An entry is one pronunciation of one word.
 import bytes { Bytes }
 import ./invisible
 import ./symbols { Packed }
@@ -51,27 +51,3 @@ pub fn Entry.written(self, field: Field) -> Text {
 
 // Returns the entry as a line of a listing, without the line's end.
 pub fn Entry.line(self) -> Text { "{@written(:spelling)}\t{@written(:sounds)}" }
-
-pub data MissingTab {}
-
-// Returns none for a blank line or a comment. A line with a tab is never a comment, since a
-// spelling may begin with #.
-pub fn read_line(raw_line: [u8]) -> Entry? {
-  line = without_byte_order_marks(raw_line)
-  if line.trim().is_empty() { return none }
-  (spelling, rest) = line.cut('\t')
-  if rest is none and line.starts_with("#") { return none }
-  sounds = rest else {
-    invisible.refuse(line.utf8_lossy())  // It may look just like a blank line or a comment.
-    fail MissingTab {}
-  }
-
-  new_entry(symbols.read_word(spelling), symbols.read_sounds(sounds))
-}
-
-// Where files have been joined, the mark that began each one is at the start of a line.
-fn without_byte_order_marks(line: [u8]) -> [u8] {
-  var rest = line
-  while rest.strip_prefix("\u{feff}") is some(after) { rest = after }
-  rest
-}

@@ -10,6 +10,7 @@ import ./edit_log { Edit }
 import ./entries { Entry, Field }
 import ./invisible
 import ./lexicon { Lexicon, Query, Tuning }
+import ./listing
 import ./notation { Classes }
 import ./pages
 import ./report
@@ -61,30 +62,6 @@ fn add_entries(folder: Path, take new_entries: List<Entry>) {
 fn summary(verb: Str, entry_count: Int, noted_count: Int, note: Str) -> Text {
   brackets = if noted_count > 0 { " ({noted_count.with_commas()} {note})" } else { "" }
   "{verb} {entry_count.with_noun("entry", "entries")}{brackets}"
-}
-
-fn read_listing(path: Path?) -> List<Entry> {
-  claim if succeeds {
-    every entry in result { entry.is_visible() }
-  }
-
-  var listed = List<Entry>(), line_number = 0
-  io.reader_or_stdin(path).each_line(line => {
-    line_number += 1
-    entry = entries.read_line(line) catch e {
-      problem = match e {
-        entries.MissingTab(_) => "expected a spelling, a tab and the sounds"
-        symbols.Problem(problem) => "{problem.message}"
-        invisible.Found(found) => "{found}"
-      }
-
-      fail Refusal { message: "line {line_number}: {problem}" }
-    }
-
-    if entry is some(found) { listed.push(found) }
-  })
-
-  listed
 }
 
 // With no sounds, it removes every pronunciation.
@@ -231,7 +208,7 @@ fn run(folder: Path, command: Command) {
     :add(word, sounds) => {
       add_entries(folder, [entries.new_entry(symbols.read_word(typed(word)), typed_sounds(sounds))])
     }
-    :load(file) => add_entries(folder, read_listing(file.path()))
+    :load(file) => add_entries(folder, listing.read(file.path()))
     :remove(word, sounds) => {
       only = if sounds.is_empty() { none } else { some(typed_sounds(sounds)) }
       remove_entries(folder, typed(word), only)
@@ -252,6 +229,7 @@ pub fn main() -> u8 {
   run(options.folder.path(), options.command) catch e {
     return match e {
       Refusal(refusal) => io.report(1, "lexicon: {system.unquoted_line(refusal.message)}")
+      listing.BadLine(line) => io.report(1, "lexicon: {line}")
       symbols.Problem(problem) => io.report(1, "lexicon: {problem.message}")
       invisible.Found(found) => io.report(1, "lexicon: {found}")
       notation.Mistake(mistake) => io.report(1, "lexicon: {mistake}")

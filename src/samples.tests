@@ -1,6 +1,7 @@
 // Generated test data. It has only a few symbols, so that sequences often overlap, and they're
 // chosen to be confused: `t`, `ʃ` and `tʃ` are three different sounds.
 import ./entries { Entry }
+import ./listing
 import ./symbols
 
 pub table Symbol | letter: Str | sound: Str {
@@ -22,5 +23,5 @@ pub fn Word.entry(self) -> Entry {
 
 // Makes entries from lines such as "cat\tK AE T".
 pub fn listed(lines: [Str]) -> List<Entry> {
-  lines.map(line => entries.read_line(line) else panic("a test's line holds an entry"))
+  lines.map(line => listing.read_line(line) else panic("a test's line holds an entry"))
 }

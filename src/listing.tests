@@ -40,7 +40,7 @@ table Piece  | text: Str {
   number     | "(10)"
 }
 
-// The ticket's rule, a character at a time. It calls nothing of the program's.
+// README.md's rule, a character at a time. It calls nothing of the program's.
 fn plainly_unnumbered(spelling: [Char]) -> List<Char> {
   for at in 1..spelling.size - 2 {
     if spelling[at] == '('
