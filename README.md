@@ -188,7 +188,7 @@ The proofs have three limits:
   command sees it, is only tested, apart from the steps listed here.
 - They don't rule out a crash, or running out of memory.
 
-A lexicon is *intact* (`is_sound` in the code) if its snapshot reads just as it was written, its
+A lexicon is *intact* (`is_intact` in the code) if its snapshot reads just as it was written, its
 entries are sorted with none repeated, and its log adds only entries that were missing and removes
 only ones that were there. The edits that split an older lexicon's words again count as part of its
 log.

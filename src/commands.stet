@@ -30,7 +30,8 @@ pub fn add_entries(folder: Path, take new_entries: List<Entry>) {
 
 // With no sounds, it removes every pronunciation.
 pub fn remove_entries(folder: Path, word: [u8], sounds: symbols.Packed?) {
-  (as_typed, spelling) = (symbols.read_spelling(word), symbols.read_word(word))
+  (as_typed, spelling) =
+    (symbols.read_spelling_with_numbers(word), symbols.read_spelling_without_numbers(word))
 
   // An older lexicon may hold this very entry, number and all, and nothing else could remove it.
   numbered: Entry? = if as_typed == spelling {

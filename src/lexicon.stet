@@ -22,27 +22,28 @@ pub table FolderProblem | message: LogLine {
   not_empty             | "the folder isn't empty"
 }
 
-// `replayed` has the logged edits. Before them come any that split an older snapshot's spellings
-// again, which are made each time it's opened, and are saved only by the next snapshot.
+// `opening_edits` are made to the snapshot each time it's opened: first any that split an older
+// one's spellings again, which are never logged, and then the `logged_count` that are in the log.
+// `unsaved` are those that have been applied since.
 pub type Lexicon {
   pub readonly classes: Classes,
   snapshot: Snapshot,
   recent: Recent,
   head: Head,
   pub readonly logged_count: Size,
-  replayed: List<Edit>,
+  opening_edits: List<Edit>,
   unsaved: List<Edit> = [],
 }
   // `recent` is just how the edits leave the snapshot, and only `apply` adds to them.
-  claim is_replayed(@recent, @replayed + @unsaved)
+  claim is_replayed(@recent, @opening_edits + @unsaved)
   claim every pub method except [apply] { @edits() == (old self).edits() }
 
-  // No method spoils a sound lexicon. In particular, none logs an edit that changes nothing.
+  // No method spoils an intact lexicon. In particular, none logs an edit that changes nothing.
   claim every pub method {
     every image: List<u8> {
       every stored: List<Entry> {
-        if (old self).is_sound(image, stored) {
-          fails io.Error or (succeeds and @is_sound(image, stored))
+        if (old self).is_intact(image, stored) {
+          fails io.Error or (succeeds and @is_intact(image, stored))
         }
       }
     }
@@ -50,11 +51,11 @@ pub type Lexicon {
 
 // The condition of most claims here: the snapshot's file has read as `image`, which was encoded
 // from the sorted entries `stored`, and every edit since then changed something.
-pub spec fn Lexicon.is_sound(self, image: [u8], stored: [Entry]) -> Bool {
+pub spec fn Lexicon.is_intact(self, image: [u8], stored: [Entry]) -> Bool {
   @snapshot.holds(image, stored) and are_ascending(stored) and all_take_effect(stored, @edits())
 }
 
-pub spec fn Lexicon.edits(self) -> [Edit] { @replayed + @unsaved }
+pub spec fn Lexicon.edits(self) -> [Edit] { @opening_edits + @unsaved }
 
 // Whether `all` is the whole dictionary, sorted, as a full scan would read it.
 pub spec fn is_dictionary(all: [Entry], stored: [Entry], edits: [Edit]) -> Bool {
@@ -121,22 +122,22 @@ fn load(folder: io.Folder) -> Lexicon {
           and snapshot.is_image_of(image, stored)
           and are_ascending(stored)
           and all_take_effect(stored, result.edits()) {
-        result.is_sound(image, stored)
+        result.is_intact(image, stored)
       }
     }
   }
 
   stored = snapshot.open(folder)
   (head, logged) = edit_log.read(folder, stored.stamp)
-  replayed = stored.resplitting_edits() + logged.map(each => each.resplit())
+  opening_edits = stored.resplitting_edits() + logged.map(each => each.resplit())
   var recent = Recent(), classes = copy stored.classes
-  for done, each in replayed {
-    invariant is_replayed(recent, replayed[..done])
+  for done, each in opening_edits {
+    invariant is_replayed(recent, opening_edits[..done])
 
-    replay(edit recent, edit classes, each, proof_only(replayed[..done]))
+    replay(edit recent, edit classes, each, proof_only(opening_edits[..done]))
   }
 
-  Lexicon { classes, snapshot: stored, recent, head, logged_count: logged.size, replayed }
+  Lexicon { classes, snapshot: stored, recent, head, logged_count: logged.size, opening_edits }
 }
 
 // Returns the lexicon as it is now. It holds no lock afterwards: the log has been read, and the
@@ -181,7 +182,7 @@ fn Lexicon.write_snapshot(self, folder: io.Folder, page_size: PageSize) {
   claim before snapshot.encode(all, _, _, _) {
     every image: List<u8> {
       every stored: List<Entry> {
-        if @is_sound(image, stored) { is_dictionary(all, stored, @edits()) }
+        if @is_intact(image, stored) { is_dictionary(all, stored, @edits()) }
       }
     }
   }
@@ -219,7 +220,7 @@ pub fn Lexicon.apply(edit self, take change: Edit) -> ignorable Bool {
   // An entry is added unless it's there already, and removed unless it's missing.
   claim every image: List<u8> {
     every stored: List<Entry> {
-      if succeeds and (old self).is_sound(image, stored) {
+      if succeeds and (old self).is_intact(image, stored) {
         match change {
           :add(entry) => result == not has_after(stored, (old self).edits(), entry)
           :remove(entry) => result == has_after(stored, (old self).edits(), entry)
@@ -237,7 +238,7 @@ pub fn Lexicon.apply(edit self, take change: Edit) -> ignorable Bool {
   }
 
   if has_effect {
-    replay(edit @recent, edit @classes, change, proof_only(@replayed + @unsaved))
+    replay(edit @recent, edit @classes, change, proof_only(@opening_edits + @unsaved))
     @unsaved.push(change)
   }
 
@@ -276,7 +277,7 @@ pub fn Lexicon.entry_count(self) -> Size {
   claim every image: List<u8> {
     every stored: List<Entry> {
       every all: List<Entry> {
-        if @is_sound(image, stored) and is_dictionary(all, stored, @edits()) { result == all.size }
+        if @is_intact(image, stored) and is_dictionary(all, stored, @edits()) { result == all.size }
       }
     }
   } by {
@@ -289,7 +290,7 @@ pub fn Lexicon.entry_count(self) -> Size {
 fn Lexicon.all_entries(self) -> List<Entry> {
   claim every image: List<u8> {
     every stored: List<Entry> {
-      if @is_sound(image, stored) {
+      if @is_intact(image, stored) {
         fails io.Error or (succeeds and is_dictionary(result, stored, @edits()))
       }
     }
@@ -315,9 +316,11 @@ fn Lexicon.all_entries(self) -> List<Entry> {
 pub fn Lexicon.check(self, path: Path) {
   claim every image: List<u8> {
     every stored: List<Entry> {
-      if succeeds and @snapshot.holds(image, stored) { @is_sound(image, stored) }
+      if succeeds and @snapshot.holds(image, stored) { @is_intact(image, stored) }
     }
   }
 
-  if not recent.can_follow(@snapshot.check(), @replayed + @unsaved) { fail edit_log.mismatch(path) }
+  if not recent.can_follow(@snapshot.check(), @opening_edits + @unsaved) {
+    fail edit_log.mismatch(path)
+  }
 }

@@ -50,7 +50,7 @@ pub fn read_line(raw_line: [u8]) -> Entry? {
     fail MissingTab {}
   }
 
-  entries.new_entry(symbols.read_word(spelling), symbols.read_sounds(sounds))
+  entries.new_entry(symbols.read_spelling_without_numbers(spelling), symbols.read_sounds(sounds))
 }
 
 // Where files have been joined, the mark that began each one is at the start of a line.

@@ -61,13 +61,16 @@ test "a line is read as if its numbers had been stripped by hand" (
 ) {
   numbered =
     pieces.map(piece => piece.text).join("") + numbers.map(n => "{" ".repeat(n % 3)}({n})").join("")
-  _ = symbols.read_spelling(numbered) catch _ {
+  _ = symbols.read_spelling_with_numbers(numbered) catch _ {
     expect read_line("{numbered}\tK") fails symbols.Problem(_)
     return
   }
 
   stripped = plainly_unnumbered(numbered.char_list()).map(c => "{c}").join("")
-  expect read_line("{numbered}\tK (2)")
-    == Entry { spelling: symbols.read_spelling(stripped), sounds: symbols.pack(["K", "(2)"]) }
+  expect read_line("{numbered}\tK (2)") == Entry {
+    spelling: symbols.read_spelling_with_numbers(stripped),
+    sounds: symbols.pack(["K", "(2)"]),
+  }
+
   expect read_line("{numbered}\tK") == read_line("{stripped}\tK")
 }

@@ -46,7 +46,8 @@ fn run(folder: Path, command: Command) {
   match command {
     :init => lexicon.create(folder)
     :add(word, sounds) => {
-      entry = entries.new_entry(symbols.read_word(typed(word)), typed_sounds(sounds))
+      entry =
+        entries.new_entry(symbols.read_spelling_without_numbers(typed(word)), typed_sounds(sounds))
       commands.add_entries(folder, [entry])
     }
     :load(file) => commands.add_entries(folder, listing.read(file.path()))

@@ -49,7 +49,7 @@ pub fn run(edit words: Lexicon, query: Query, rule: Rule, keep: Bool) -> Outcome
   // **The lexicon holds exactly what rewriting each of its entries by itself gives.**
   claim every image: List<u8> {
     every stored: List<Entry> {
-      if succeeds and (old words).is_sound(image, stored) {
+      if succeeds and (old words).is_intact(image, stored) {
         every entry: Entry {
           has_after(stored, words.edits(), entry) == any source: Entry {
             has_after(stored, (old words).edits(), source)
@@ -63,7 +63,7 @@ pub fn run(edit words: Lexicon, query: Query, rule: Rule, keep: Bool) -> Outcome
   // **No word is lost,** and no entry is left without sounds.
   claim every image: List<u8> {
     every stored: List<Entry> {
-      if succeeds and (old words).is_sound(image, stored) {
+      if succeeds and (old words).is_intact(image, stored) {
         every source: Entry {
           if has_after(stored, (old words).edits(), source) {
             any entry: Entry {
@@ -84,8 +84,8 @@ pub fn run(edit words: Lexicon, query: Query, rule: Rule, keep: Bool) -> Outcome
     for done, change in changes {
       invariant every image: List<u8> {
         every stored: List<Entry> {
-          if (old words).is_sound(image, stored) {
-            words.is_sound(image, stored) and every entry: Entry {
+          if (old words).is_intact(image, stored) {
+            words.is_intact(image, stored) and every entry: Entry {
               has_after(stored, words.edits(), entry)
                 == (has_after(stored, (old words).edits(), entry)
                   and not any each in changes[..done] { each.before == entry })
@@ -103,8 +103,8 @@ pub fn run(edit words: Lexicon, query: Query, rule: Rule, keep: Bool) -> Outcome
   for done, change in changes {
     invariant every image: List<u8> {
       every stored: List<Entry> {
-        if (old words).is_sound(image, stored) {
-          words.is_sound(image, stored) and every entry: Entry {
+        if (old words).is_intact(image, stored) {
+          words.is_intact(image, stored) and every entry: Entry {
             has_after(stored, words.edits(), entry)
               == (has_after(stored, thinned, entry)
                 or any each in changes[..done] { each.after == entry })

@@ -52,7 +52,7 @@ pub fn Lexicon.search(edit self, query: Query, method: Method) -> Answer {
   claim never uses files except [files.read]
   claim every image: List<u8> {
     every stored: List<Entry> {
-      if succeeds and (old self).is_sound(image, stored) {
+      if succeeds and (old self).is_intact(image, stored) {
         are_ascending(result.matches) and every entry: Entry {
           result.matches.has(entry)
             == (has_after(stored, @edits(), entry) and is_wanted(query, entry))
@@ -66,7 +66,7 @@ pub fn Lexicon.search(edit self, query: Query, method: Method) -> Answer {
     every stored: List<Entry> {
       every all: List<Entry> {
         if succeeds
-            and (old self).is_sound(image, stored)
+            and (old self).is_intact(image, stored)
             and is_dictionary(all, stored, @edits()) {
           every offer in result.plan.chosen + result.plan.passed_over {
             offer.count == true_count(all, offer.lookup)
@@ -110,7 +110,7 @@ pub fn Lexicon.spelled(edit self, spelling: Str) -> List<Entry> {
   // `remove` takes what this finds, so it mustn't find any other word.
   claim every image: List<u8> {
     every stored: List<Entry> {
-      if succeeds and (old self).is_sound(image, stored) {
+      if succeeds and (old self).is_intact(image, stored) {
         every entry: Entry {
           result.has(entry)
             == (has_after(stored, @edits(), entry)
@@ -140,9 +140,9 @@ fn Lexicon.offers(edit self, logged: LoggedIndexes, query: Query, limit: Limit) 
 
   claim every image: List<u8> {
     every stored: List<Entry> {
-      if (old self).is_sound(image, stored) {
+      if (old self).is_intact(image, stored) {
         fails io.Error
-          or (succeeds and @is_sound(image, stored) and are_counted(result, stored, @recent))
+          or (succeeds and @is_intact(image, stored) and are_counted(result, stored, @recent))
       }
     }
   }
@@ -161,10 +161,10 @@ fn Lexicon.count(edit self, logged: LoggedIndexes, lookup: Lookup) -> Size {
   proved require lookup.has_whole_probes() and logged.are_of(@recent)
   claim every image: List<u8> {
     every stored: List<Entry> {
-      if (old self).is_sound(image, stored) {
+      if (old self).is_intact(image, stored) {
         fails io.Error
           or (succeeds
-            and @is_sound(image, stored)
+            and @is_intact(image, stored)
             and result == net_count(stored, @recent, lookup, lookup.probes))
       }
     }
@@ -175,8 +175,8 @@ fn Lexicon.count(edit self, logged: LoggedIndexes, lookup: Lookup) -> Size {
   for done, probe in lookup.probes {
     invariant every image: List<u8> {
       every stored: List<Entry> {
-        if (old self).is_sound(image, stored) {
-          @is_sound(image, stored)
+        if (old self).is_intact(image, stored) {
+          @is_intact(image, stored)
             and count == net_count(stored, @recent, lookup, lookup.probes[..done])
         }
       }
@@ -202,10 +202,10 @@ fn Lexicon.find(
   proved require logged.are_of(@recent) and serves(lookup, query)
   claim every image: List<u8> {
     every stored: List<Entry> {
-      if (old self).is_sound(image, stored) {
+      if (old self).is_intact(image, stored) {
         fails io.Error
           or (succeeds
-            and @is_sound(image, stored)
+            and @is_intact(image, stored)
             and has_every_match(result, @numbered(stored), query))
       }
     }
@@ -215,8 +215,8 @@ fn Lexicon.find(
   for done, probe in lookup.probes {
     invariant every image: List<u8> {
       every stored: List<Entry> {
-        if (old self).is_sound(image, stored) {
-          @is_sound(image, stored)
+        if (old self).is_intact(image, stored) {
+          @is_intact(image, stored)
             and are_found(found, @numbered(stored), lookup, lookup.probes[..done])
         }
       }
@@ -262,10 +262,10 @@ fn Lexicon.candidates(
   claim if succeeds { are_rising(result) }
   claim every image: List<u8> {
     every stored: List<Entry> {
-      if (old self).is_sound(image, stored) {
+      if (old self).is_intact(image, stored) {
         fails io.Error
           or (succeeds
-            and @is_sound(image, stored)
+            and @is_intact(image, stored)
             and has_every_match(result, @numbered(stored), query))
       }
     }
@@ -279,8 +279,8 @@ fn Lexicon.candidates(
   for offer in plan.chosen[1..] {
     invariant every image: List<u8> {
       every stored: List<Entry> {
-        if (old self).is_sound(image, stored) {
-          @is_sound(image, stored) and has_every_match(ids, @numbered(stored), query)
+        if (old self).is_intact(image, stored) {
+          @is_intact(image, stored) and has_every_match(ids, @numbered(stored), query)
         }
       }
     }
@@ -309,7 +309,7 @@ fn Lexicon.final_check(self, query: Query, ids: [Id]) -> Findings {
 
   claim every image: List<u8> {
     every stored: List<Entry> {
-      if @is_sound(image, stored) and has_every_match(ids, @numbered(stored), query) {
+      if @is_intact(image, stored) and has_every_match(ids, @numbered(stored), query) {
         fails io.Error
           or (succeeds and result.matches == passing(@numbered(stored), @recent, query, ids))
       }
@@ -321,7 +321,7 @@ fn Lexicon.final_check(self, query: Query, ids: [Id]) -> Findings {
     invariant every entry in found.matches { is_wanted(query, entry) }
     invariant every image: List<u8> {
       every stored: List<Entry> {
-        if @is_sound(image, stored) and has_every_match(ids, @numbered(stored), query) {
+        if @is_intact(image, stored) and has_every_match(ids, @numbered(stored), query) {
           page.is_part_of(stored)
             and found.matches == passing(@numbered(stored), @recent, query, ids[..done])
         }

@@ -110,15 +110,15 @@ pub fn pack_typed(symbols: [Str]) -> Packed {
   pack(symbols)
 }
 
-pub fn read_spelling(typed: [u8]) -> Packed {
+pub fn read_spelling_with_numbers(typed: [u8]) -> Packed {
   claim if succeeds { unpacked(result) == letters(normalize(typed)) }
 
   pack_typed(letters(checked_spelling(typed)))
 }
 
-// Reads a spelling, and drops its variant numbers. They go before it's split into letters, since a
-// few signs would join the `(` after them.
-pub fn read_word(typed: [u8]) -> Packed {
+// The variant numbers go before the spelling is split into letters, since a few signs would join
+// the `(` after them.
+pub fn read_spelling_without_numbers(typed: [u8]) -> Packed {
   claim if succeeds {
     unpacked(result) == letters(variants.without_numbers(normalize(typed)))
   }

@@ -5,15 +5,15 @@ test "a sound of several letters is one symbol" {
 }
 
 test "a letter keeps its accents, however they were typed" {
-  expect read_spelling("cafe\u{301}") == read_spelling("caf\u{e9}")
-  expect unpack(read_spelling("q\u{303}a b")) == ["q\u{303}", "a", " ", "b"]
+  expect read_spelling_with_numbers("cafe\u{301}") == read_spelling_with_numbers("caf\u{e9}")
+  expect unpack(read_spelling_with_numbers("q\u{303}a b")) == ["q\u{303}", "a", " ", "b"]
 }
 
 test "text that couldn't be printed and read back is refused" {
-  expect read_spelling([0xff]) fails :not_utf8
-  expect read_spelling(each("a\tb", "a\nb", "a\u{1b}")) fails :control
-  expect read_spelling("") fails :no_spelling
-  expect read_spelling(each(" a", "a ")) fails :padded_spelling
+  expect read_spelling_with_numbers([0xff]) fails :not_utf8
+  expect read_spelling_with_numbers(each("a\tb", "a\nb", "a\u{1b}")) fails :control
+  expect read_spelling_with_numbers("") fails :no_spelling
+  expect read_spelling_with_numbers(each(" a", "a ")) fails :padded_spelling
   expect read_sounds(each("", "  ")) fails :no_sounds
   expect read_sounds("K\tT") fails :control
 }
@@ -61,7 +61,8 @@ test "a non-joiner is a letter, and each side is split as if it stood alone" (
 ) {
   (left, right) = (joined(before), joined(after))
   word = "{left}\u{200c}{right}"
-  expect unpack(read_word(word)) == letters(left) + letters("\u{200c}") + letters(right)
+  expect unpack(read_spelling_without_numbers(word))
+    == letters(left) + letters("\u{200c}") + letters(right)
   expect letters("\u{200c}") == ["\u{200c}"] and unpack(read_sounds(word)) == [word]
 }
 
