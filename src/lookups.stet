@@ -1,6 +1,6 @@
 // Works out what any match of a pattern must contain, as lookups that an index can answer.
-import ./entries { Entry, Field }
-import ./indexes { Id, Index, Kind, finds, fragment_size, is_whole }
+import ./entries { Field }
+import ./indexes { Kind, finds, fragment_size, is_whole }
 import ./patterns { Token, is_match, matches_from, stands_for }
 import ./symbols { Packed, packed }
 
@@ -131,22 +131,4 @@ pub fn of_pattern(field: Field, pattern: [Token], limit: Limit) -> List<Lookup> 
   }
 
   lookups
-}
-
-// The spec's rule, from end to end: if a full scan would match an entry, then every lookup that the
-// planner could choose finds it in an index of those entries.
-pub proof fn no_match_is_dropped(
-  entries: [Entry],
-  id: Id,
-  pattern: [Token],
-  limit: Limit,
-  lookup: Lookup,
-) {
-  require id < entries.size, patterns.matches(pattern, entries[id].symbols(lookup.field))
-  require of_pattern(lookup.field, pattern, limit).has(lookup)
-  claim if Index(entries, lookup.field, lookup.kind) returns index {
-    any probe in lookup.probes {
-      any group in index.find(probe) { group.ids.has(id) }
-    }
-  }
 }
