@@ -7,11 +7,14 @@ import ./invisible
 import ./lexicon { Lexicon, Query, Tuning }
 import ./notation { Classes }
 import ./report
-import ./symbols
+import ./symbols { Packed }
 
 part rewrite_command
 
-pub data Refusal { message: Text }
+pub table Refusal       | message: LogLine {
+  no_such_entry         | "there's no such entry"
+  number_without_sounds | "a variant number doesn't say which pronunciation to remove: give the sounds"
+}
 
 pub fn add_entries(folder: Path, take new_entries: List<Entry>) {
   proved require every entry in new_entries { entry.is_visible() }
@@ -28,39 +31,56 @@ pub fn add_entries(folder: Path, take new_entries: List<Entry>) {
   print_line(summary("added", added, new_entries.size - added, "already there"))
 }
 
-// With no sounds, it removes every pronunciation.
-pub fn remove_entries(folder: Path, word: [u8], sounds: symbols.Packed?) {
-  (as_typed, spelling) =
-    (symbols.read_spelling_with_numbers(word), symbols.read_spelling_without_numbers(word))
-
+// What `remove` was asked to take.
+type Removal =
+  | word(spelling: Packed)
+  | pronunciation(Entry)
   // An older lexicon may hold this very entry, number and all, and nothing else could remove it.
-  numbered: Entry? = if as_typed == spelling {
-    none
-  } else {
-    given = sounds else fail Refusal {
-      message: "a variant number doesn't say which pronunciation to remove: give the sounds",
-    }
+  | numbered(as_typed: Entry, without_numbers: Entry)
 
-    Entry { spelling: as_typed, sounds: given }
+fn read_removal(word: [u8], sounds: Packed?) -> Removal {
+  as_typed = symbols.read_spelling_with_numbers(word)
+  spelling = symbols.read_spelling_without_numbers(word)
+  match (as_typed != spelling, sounds) {
+    (false, none) => :word(spelling)
+    (false, some(given)) => :pronunciation(Entry { spelling, sounds: given })
+    (true, none) => fail Refusal.number_without_sounds
+    (true, some(given)) =>
+      :numbered(Entry { spelling: as_typed, sounds: given }, Entry { spelling, sounds: given })
+  }
+}
+
+// Returns how many entries went.
+fn Removal.make(self, edit words: Lexicon) -> Size {
+  match self {
+    :word(spelling) => remove_spelled(edit words, spelling, none)
+    :pronunciation(entry) => remove_spelled(edit words, entry.spelling, entry.sounds)
+    :numbered(as_typed, entry) => {
+      if words.apply(:remove(as_typed)) { return 1 }
+      remove_spelled(edit words, entry.spelling, entry.sounds)
+    }
+  }
+}
+
+fn remove_spelled(edit words: Lexicon, spelling: Str, sounds: Str?) -> Size {
+  var removed = 0
+  for entry in words.spelled(spelling) {
+    if (sounds is none or entry.sounds == sounds) and words.apply(:remove(entry)) { removed += 1 }
   }
 
+  removed
+}
+
+// With no sounds, it removes every pronunciation.
+pub fn remove_entries(folder: Path, word: [u8], sounds: Packed?) {
+  removal = read_removal(word, sounds)
   var removed = 0
-  lexicon.change(folder, Tuning {}, (edit words) => {
-    if numbered is some(older) and words.apply(:remove(older)) {
-      removed = 1
-      return
-    }
-
-    for entry in words.spelled(spelling) {
-      if (sounds is none or entry.sounds == sounds) and words.apply(:remove(entry)) { removed += 1 }
-    }
-  })
-
-  if removed == 0 { fail Refusal { message: "there's no such entry" } }
+  lexicon.change(folder, Tuning {}, (edit words) => { removed = removal.make(edit words) })
+  if removed == 0 { fail Refusal.no_such_entry }
   print_line("removed {removed.with_noun("entry", "entries")}")
 }
 
-pub fn define_class(folder: Path, name: Str, sounds: symbols.Packed) {
+pub fn define_class(folder: Path, name: Str, sounds: Packed) {
   members = Set.of(symbols.unpack(sounds).map(member => "{member}")).keys()
   for member in members { invisible.refuse(member) }
   lexicon.change(folder, Tuning {}, (edit words) => { words.apply(:define_class(name, members)) })

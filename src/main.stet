@@ -4,7 +4,6 @@
 // file is damaged or can't be read or written.
 import cli
 import io
-import system
 import ./command_line { Command, typed, typed_sounds }
 import ./commands
 import ./edit_log { Edit }
@@ -70,7 +69,7 @@ pub fn main() -> u8 {
   options = command_line.read() catch e { return cli.report(e) }
   run(options.folder.path(), options.command) catch e {
     return match e {
-      commands.Refusal(refusal) => io.report(1, "lexicon: {system.unquoted_line(refusal.message)}")
+      commands.Refusal(refusal) => io.report(1, "lexicon: {refusal.message}")
       listing.BadLine(line) => io.report(1, "lexicon: {line}")
       symbols.Problem(problem) => io.report(1, "lexicon: {problem.message}")
       invisible.Found(found) => io.report(1, "lexicon: {found}")
