@@ -5,28 +5,14 @@ import bytes { Bytes }
 import crc
 import io
 import ./entries { Entry }
+import ./older
 import ./pages { damage, no_seal }
-import ./symbols
 
 pub type Edit =
   | add(Entry)
   | remove(Entry)
   | define_class(name: Text, members: List<Text>)
   | drop_class(name: Text)
-
-pub fn Edit.resplit(self) -> Edit {
-  // Only a spelling with a non-joiner can come out different.
-  claim result == self or match self {
-    :add(entry) | :remove(entry) => entry.spelling.contains(symbols.non_joiner)
-    :define_class(_, _) | :drop_class(_) => false
-  }
-
-  match self {
-    :add(entry) => :add(entry.resplit())
-    :remove(entry) => :remove(entry.resplit())
-    :define_class(_, _) | :drop_class(_) => self
-  }
-}
 
 // What a log means: whether an entry is there once these edits have been made to the stored ones.
 pub spec fn has_after(stored: [Entry], edits: [Edit], entry: Entry) -> Bool {
@@ -61,7 +47,8 @@ pub data Head {
 pub data Origin { fingerprint: u64, replaced: Head }
 
 // What a snapshot says about the heads that go with it. `generation` is how many snapshots came
-// before it. The empty one that `init` saves has no origin, and nor has one from the first build.
+// before it. The empty one that `init` saves has no origin, and nor has an untied one
+// (see older.stet).
 pub data Stamp { generation: Size, origin: Origin? = none }
 
 pub fn Stamp.first_head(self) -> Head {
@@ -74,7 +61,7 @@ fn Stamp.is_continued_by(self, head: Head) -> Bool {
 
 // Whether the snapshot already has the edits that this head commits.
 fn Stamp.has_replaced(self, head: Head) -> Bool {
-  origin = @origin else return head.fingerprint is none and head.generation < @generation
+  origin = @origin else return older.untied_has_replaced(self, head)
   head == origin.replaced
 }
 

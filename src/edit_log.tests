@@ -54,7 +54,7 @@ test "a snapshot that was made from the log replaces it, and any other is refuse
   }) fails Mixed {}
 }
 
-test "among the first build's files, a newer snapshot replaces the log, and an older one is refused" {
+test "among untied files, a later snapshot replaces the log, and an earlier one is refused" {
   append(folder(), Head { generation: 3 }, some_edits())
   expect read(folder(), Stamp { generation: 3 }).1 == some_edits()
   expect read(folder(), Stamp { generation: 4 }) == (Head { generation: 4 }, [])

@@ -43,8 +43,6 @@ pub fn Entry.symbols(self, field: Field) -> List<Str> {
   }
 }
 
-pub fn Entry.resplit(self) -> Entry { Entry { ..self, spelling: symbols.resplit(@spelling) } }
-
 pub fn Entry.written(self, field: Field) -> Text {
   @symbols(field).join(if field is :spelling { "" } else { " " })
 }

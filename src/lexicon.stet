@@ -7,6 +7,7 @@ import io
 import ./edit_log { Edit, Head, Origin, Stamp, all_take_effect, has_after }
 import ./entries { Entry, are_ascending }
 import ./notation { Classes }
+import ./older
 import ./pages { PageSize }
 import ./recent { Recent }
 import ./snapshot { Snapshot }
@@ -22,9 +23,9 @@ pub table FolderProblem | message: LogLine {
   not_empty             | "the folder isn't empty"
 }
 
-// `opening_edits` are made to the snapshot each time it's opened: first any that split an older
-// one's spellings again, which are never logged, and then the `logged_count` that are in the log.
-// `unsaved` are those that have been applied since.
+// `opening_edits` are made to the snapshot each time it's opened: first any that
+// `older.edits_that_split` gives, which are never logged, and then the `logged_count` that are in
+// the log. `unsaved` are those that have been applied since.
 pub type Lexicon {
   pub readonly classes: Classes,
   snapshot: Snapshot,
@@ -109,8 +110,8 @@ fn load(folder: io.Folder) -> Lexicon {
   claim never uses files except [files.read]
   claim if succeeds {
     any edit_log.read(_, _) returned log {
-      any snapshot.Snapshot.resplitting_edits(_) returned first {
-        result.edits() == first + log.1.map(each => each.resplit())
+      any older.edits_that_split(_) returned first {
+        result.edits() == first + log.1.map(each => older.split_logged(each))
       }
     }
   }
@@ -129,7 +130,7 @@ fn load(folder: io.Folder) -> Lexicon {
 
   stored = snapshot.open(folder)
   (head, logged) = edit_log.read(folder, stored.stamp)
-  opening_edits = stored.resplitting_edits() + logged.map(each => each.resplit())
+  opening_edits = older.edits_that_split(stored) + logged.map(each => older.split_logged(each))
   var recent = Recent(), classes = copy stored.classes
   for done, each in opening_edits {
     invariant is_replayed(recent, opening_edits[..done])
@@ -196,7 +197,7 @@ fn Lexicon.write_snapshot(self, folder: io.Folder, page_size: PageSize) {
     }
   }
 
-  @snapshot.refuse_if_mixed()
+  older.refuse_unsealed_if_mixed(@snapshot)
 
   // The head on disk isn't `@head` if the run before this one stopped at the same point.
   replaced = edit_log.read_head(folder)
@@ -320,6 +321,7 @@ pub fn Lexicon.check(self, path: Path) {
     }
   }
 
+  older.refuse_unsealed_if_mixed(@snapshot)
   if not recent.can_follow(@snapshot.check(), @opening_edits + @unsaved) {
     fail edit_log.mismatch(path)
   }

@@ -209,7 +209,7 @@ test "nothing is lost when runs in a row each stop between the snapshot and the 
   expect open("d").entry_count() == 2
 }
 
-// Such a log has good checksums. It comes of mixing files that the first build wrote.
+// Such a log has good checksums. It comes of mixing untied files (see older.stet).
 test "check notices a log with an edit that changes nothing" {
   create("d")
   add_all(["a\ta", "b\tb", "c\tc", "d\td"])

@@ -72,8 +72,8 @@ fn read_checked(file: io.File, from: Size, to: Size, seal: u32) -> List<u8> {
 // How many items a page holds.
 pub type PageSize = Int where 1 <= it <= 1 << 16
 
-// Where a list is in the file. Page n runs from `bounds[n]` to `bounds[n + 1]`. Earlier builds
-// wrote lists with no seal.
+// Where a list is in the file. Page n runs from `bounds[n]` to `bounds[n + 1]`. An unsealed
+// snapshot's lists have no seal (see older.stet).
 pub data Extent { size: Size, page_size: PageSize, bounds: List<Size>, seal: u32 = 0 }
   where bounds.size == size.ceil_div(page_size) + 1
 
@@ -294,7 +294,7 @@ pub fn PagedList.read_range<T: Stored + Owned + Copy>(
 
 // Returns the items of each page that has this text in it. It decodes no other page, so it's much
 // quicker than reading them all.
-pub fn PagedList.items_near<T: Stored + Owned>(self, file: io.File, text: Str) -> List<T> {
+pub fn PagedList.items_in_pages_with<T: Stored + Owned>(self, file: io.File, text: Str) -> List<T> {
   var items = List<T>()
   for page in 0..@extent.bounds.size - 1 {
     (from, to) = (@extent.bounds[page], @extent.bounds[page + 1])

@@ -21,6 +21,8 @@ const signature = "lexicon snapshot 1\n"
 const footer_size = 8
 pub const usual_page_size: PageSize = 128
 
+// The defaults are what older files read as (see older.stet). `splits_non_joiners` says that U+200C
+// is a symbol by itself in every spelling.
 data Contents {
   generation: Size,
   classes: Classes,
@@ -161,7 +163,7 @@ type StoredIndex { rows: PagedList<Row>, ids: PagedList<Id> }
 pub type Snapshot {
   pub readonly stamp: Stamp,
   pub readonly classes: Classes,
-  splits_non_joiners: Bool,
+  pub readonly splits_non_joiners: Bool,
   file: io.File,
   entries: PagedList<Entry>,
   indexes: Map<(Field, Kind), StoredIndex>,
@@ -263,29 +265,15 @@ pub fn Snapshot.all_entries(self) -> List<Entry> {
   @entries.read_range(@file, 0, @entries.size())
 }
 
-// Returns the edits that replace each entry which an earlier build split differently.
-pub fn Snapshot.resplitting_edits(self) -> List<Edit> {
-  claim never uses files except [files.read]
-  claim if succeeds and @splits_non_joiners { result.is_empty() }
-
-  var edits = List<Edit>()
-  if @splits_non_joiners { return edits }
-  for entry in @entries.items_near(@file, symbols.non_joiner) {
-    resplit = entry.resplit()
-    if resplit != entry { edits.append([:remove(entry), :add(resplit)]) }
-  }
-
-  edits
+// Returns every entry that has this text in it, and others from the same pages.
+pub fn Snapshot.entries_in_pages_with(self, text: Str) -> List<Entry> {
+  @entries.items_in_pages_with(@file, text)
 }
 
-// Without a seal, only the fingerprint shows that none of the entries are from another snapshot.
-pub fn Snapshot.refuse_if_mixed(self) {
-  if not @entries.is_sealed()
-      and @stamp.origin is some(origin)
-      and fingerprint(@all_entries(), @classes) != origin.fingerprint {
-    fail damage(@file, 0)
-  }
-}
+pub fn Snapshot.is_sealed(self) -> Bool { @entries.is_sealed() }
+
+// For damage that no one page is to blame for.
+pub fn Snapshot.damage(self) -> pages.Damaged { damage(@file, 0) }
 
 pub fn Snapshot.page_with(self, id: Id) -> Page<Entry> {
   claim every image: List<u8> {
@@ -431,10 +419,9 @@ pub fn Snapshot.check(self) -> ignorable List<Entry> {
     }
   }
 
-  @refuse_if_mixed()
   entries = @all_entries()
   is_in_order = every at in 1..entries.size { entries[at - 1] < entries[at] }
-  if not is_in_order { fail damage(@file, 0) }
+  if not is_in_order { fail @damage() }
   for (field, kind), index in @indexes {
     (rows, ids) = rows_and_ids(Index(entries, field, kind))
     index.rows.check_equals(@file, rows)

@@ -91,15 +91,6 @@ pub fn first_letter(text: Str) -> (Str, Str)? {
   (letter, text[letter.size..])
 }
 
-// Earlier builds stored a non-joiner as part of a letter. This splits a stored spelling as it would
-// be split now.
-pub fn resplit(spelling: Str) -> Packed {
-  claim if not spelling.contains(non_joiner) { result == spelling }
-
-  if not spelling.contains(non_joiner) { return spelling }
-  pack_typed(letters(unpack(spelling).join("")))
-}
-
 // Whatever stands between spaces is one symbol, however many letters it has.
 pub fn sounds(text: Str) -> List<Str> { unicode.words(text) }
 

@@ -1,4 +1,5 @@
 // Lexicons that earlier builds wrote still open. Today's build can't write these files again.
+// older.stet says what their forms are.
 import server/scenarios { check_concurrent, run_command, write_file }
 import ./helpers {
   file_error, found, has_invisible, many_words, needs_sounds, output, output_in, refusal,
@@ -7,14 +8,15 @@ import ./helpers {
 
 // Each has a folder of the same name in older_lexicons/.
 type Older =
-  // Its snapshot has cat, cut and [vowel]. The log adds coat and [stop], and removes cut.
+  // It's untied. The snapshot has cat, cut and [vowel]. The log adds coat and [stop], and removes
+  // cut.
   | first_format
-  // Its pages have no seal. It was saved after `rewrite K G`, and then the snapshot's first 512
-  // bytes were put back from the one before.
+  // It's unsealed. It was saved after `rewrite K G`, and then the snapshot's first 512 bytes
+  // were put back from the one before.
   | half_restored
-  // U+200C is joined to the letter before it. There are some real words, and every spelling of up
-  // to three of q, U+0303 and U+200C. Half are in the snapshot and half in the log, which also
-  // removes Auflage and rewrites some of each half.
+  // It's unsplit. There are some real words, and every spelling of up to three of q, U+0303 and
+  // U+200C. Half are in the snapshot and half in the log, which also removes Auflage and rewrites
+  // some of each half.
   | with_non_joiners
   // The log has kit and [breaks], and the snapshot has the rest.
   | with_invisibles
@@ -38,7 +40,7 @@ fn maybe_compact() {
   if each(false, true) { _ = output("compact") }
 }
 
-test "a lexicon that the first build wrote can be searched and edited" with scenarios {
+test "an untied lexicon can be searched and edited" with scenarios {
   with_older(:first_format, () => {
     expect output("check") == "ok: 2 entries, 3 logged edits\n"
     _ = output("add kite K AY T")
@@ -48,7 +50,7 @@ test "a lexicon that the first build wrote can be searched and edited" with scen
   })
 }
 
-test "an older snapshot that's partly from another isn't saved as one" with scenarios {
+test "an unsealed snapshot that's partly from another isn't saved as one" with scenarios {
   with_older(:half_restored, () => {
     write_file("many", many_words(1001, "K"))
     expect file_error(each("compact", "load many", "check")).starts_with("d/snapshot is damaged")
