@@ -67,13 +67,19 @@ pub fn normalize(typed: [u8]) -> Text {
 // Persian writes this after a stem or a prefix, and Unicode would join it to the letter before.
 pub const non_joiner = "\u{200c}"
 
-// A letter and the accents on it are one symbol. So is a non-joiner, and the text on each side of
-// one is split as if it stood alone.
+// A non-joiner is a symbol by itself, and the text on each side of one is split as if it stood
+// alone. So text is split a run at a time, and this returns the first run.
+fn first_run(text: Str) -> Str {
+  if text.starts_with(non_joiner) { non_joiner } else { text.cut_text(non_joiner).0 }
+}
+
+// A letter and the accents on it are one symbol.
 pub fn letters(text: Str) -> List<Str> {
-  var found = List<Str>()
-  for at, side in text.split_text(non_joiner) {
-    if at > 0 { found.push(non_joiner) }
-    for letter in unicode.graphemes(side) { found.push(letter) }
+  var found = List<Str>(), rest = text
+  while not rest.is_empty() {
+    run = first_run(rest)
+    for letter in unicode.graphemes(run) { found.push(letter) }
+    rest = rest[run.size..]
   }
 
   found
@@ -81,13 +87,7 @@ pub fn letters(text: Str) -> List<Str> {
 
 // Returns the first of the text's `letters`, and the text after it.
 pub fn first_letter(text: Str) -> (Str, Str)? {
-  side = text.cut_text(non_joiner).0
-  letter = if text.starts_with(non_joiner) {
-    non_joiner
-  } else {
-    try unicode.graphemes(side).next()
-  }
-
+  letter = try unicode.graphemes(first_run(text)).next()
   (letter, text[letter.size..])
 }
 

@@ -66,6 +66,19 @@ test "a non-joiner is a letter, and each side is split as if it stood alone" (
   expect letters("\u{200c}") == ["\u{200c}"] and unpack(read_sounds(word)) == [word]
 }
 
+test "taking one letter at a time, as a pattern does, gives a word's letters" (
+  pieces: List<Joining>,
+) {
+  text = joined(pieces)
+  var taken = List<Str>(), rest = text[..]
+  while first_letter(rest) is some((letter, after)) {
+    taken.push(letter)
+    rest = after
+  }
+
+  expect taken == letters(text)
+}
+
 test "other joiners, vowel points and joined consonants stay with their letter" {
   letter = each("ب\u{200d}", "葛\u{e0100}", "ك\u{64e}", "ש\u{5b8}\u{5c1}", "द्या", "क्\u{200d}ष")
   expect letters("{letter}\u{200c}{letter}").first() == letter
