@@ -112,7 +112,7 @@ pub fn search(folder: Path, options: Search) {
 
 pub fn check(folder: Path) {
   words = lexicon.open(folder)
-  words.check(folder)
+  words.check()
   entry_count = words.entry_count().with_noun("entry", "entries")
   print_line("ok: {entry_count}, {words.logged_count.with_noun("logged edit", "logged edits")}")
 }

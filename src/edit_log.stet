@@ -51,7 +51,10 @@ pub data Origin { fingerprint: u64, replaced: Head }
 // (see older.stet).
 pub data Stamp { generation: Size, origin: Origin? = none }
 
-pub fn Stamp.first_head(self) -> Head {
+// That of a new lexicon.
+pub const first_stamp = Stamp { generation: 0 }
+
+fn Stamp.first_head(self) -> Head {
   Head { generation: @generation, fingerprint: @origin?.fingerprint }
 }
 
@@ -68,7 +71,7 @@ fn Stamp.has_replaced(self, head: Head) -> Bool {
 Edit is Bytes
 Head is Bytes
 
-pub fn encode_head(head: Head) -> List<u8> {
+fn encode_head(head: Head) -> List<u8> {
   var image = List<u8>()
   pages.add_page(edit image, no_seal, bytes.encode(head))
   image
@@ -130,6 +133,12 @@ pub fn read_head(folder: io.Folder) -> Head {
 
 // The head and the snapshot are each whole, but one is from another lexicon or another time.
 pub data Mixed {}
+
+// The log is whole, but isn't one that could follow the snapshot.
+pub data Mismatch {}
+
+// For a message about a Mismatch.
+pub fn log_path(folder: Path) -> Path { "{folder}/log" }
 
 // Returns the committed edits that follow the snapshot with this stamp.
 pub fn read(folder: io.Folder, stamp: Stamp) -> (Head, List<Edit>) {
@@ -194,8 +203,14 @@ pub fn restart(folder: io.Folder, stamp: Stamp) {
   folder.save("log", [])  // Removing it would lose its permissions.
 }
 
-// The log is whole, but isn't one that could follow the snapshot.
-pub fn mismatch(folder: Path) -> pages.Damaged {
-  log: Path = "{folder}/log"
-  pages.Damaged { file: log.display(), offset: 0 }
+// Whether the folder has any head but a new lexicon's.
+pub fn has_had_edits(folder: io.Folder) -> Bool {
+  head = folder.read("head") catch io.Error { reason: :missing, .. } { return false }
+  head != encode_head(first_stamp.first_head())
+}
+
+// Whether this file is the head or the log, just as `restart` saves it for a new lexicon.
+pub fn is_as_first_saved(folder: io.Folder, name: Str) -> Bool {
+  (name == "head" and not has_had_edits(folder))
+    or (name == "log" and folder.read("log").is_empty())
 }

@@ -4,7 +4,7 @@
 // with one lexicon, even if another is given the same path meanwhile.
 import file_trees
 import io
-import ./edit_log { Edit, Head, Origin, Stamp, all_take_effect, has_after }
+import ./edit_log { Edit, Head, Origin, Stamp, all_take_effect, first_stamp, has_after }
 import ./entries { Entry, are_ascending }
 import ./notation { Classes }
 import ./older
@@ -69,23 +69,13 @@ spec fn is_replayed(recent: Recent, edits: [Edit]) -> Bool {
   }
 }
 
-const first_stamp = Stamp { generation: 0 }
-
-// Whether the folder has any head but the one that `create` saves.
-fn has_had_edits(folder: io.Folder) -> Bool {
-  head = folder.read("head") catch io.Error { reason: :missing, .. } { return false }
-  head != edit_log.encode_head(first_stamp.first_head())
-}
-
 pub fn create(path: Path) {
   folder = io.Folder.open_or_create(path)
   _lock = folder.lock()
 
   // An earlier try may have stopped between its saves.
   for name in folder.list_names() {
-    is_left_over = file_trees.is_unfinished(name)
-      or (name == "head" and not has_had_edits(folder))
-      or (name == "log" and folder.read("log").is_empty())
+    is_left_over = file_trees.is_unfinished(name) or edit_log.is_as_first_saved(folder, name)
     if not is_left_over { fail FolderProblem.not_empty }
   }
 
@@ -99,7 +89,7 @@ fn find_folder(open_folder: fn() -> io.Folder fails io.Error) -> io.Folder {
     fail FolderProblem.no_lexicon
   }
 
-  if not folder.exists(snapshot.file_name) and not has_had_edits(folder) {
+  if not folder.exists(snapshot.file_name) and not edit_log.has_had_edits(folder) {
     fail FolderProblem.no_lexicon
   }
 
@@ -314,7 +304,7 @@ fn Lexicon.all_entries(self) -> List<Entry> {
 
 // Fails if any part of the snapshot is damaged, or if the log can't be the one that follows it. The
 // log's own bytes were checked as it was read.
-pub fn Lexicon.check(self, path: Path) {
+pub fn Lexicon.check(self) {
   claim every image: List<u8> {
     every stored: List<Entry> {
       if succeeds and @snapshot.holds(image, stored) { @is_intact(image, stored) }
@@ -323,6 +313,6 @@ pub fn Lexicon.check(self, path: Path) {
 
   older.refuse_unsealed_if_mixed(@snapshot)
   if not recent.can_follow(@snapshot.check(), @opening_edits + @unsaved) {
-    fail edit_log.mismatch(path)
+    fail edit_log.Mismatch {}
   }
 }

@@ -150,7 +150,7 @@ test "logged edits give the plan and the counts that a new snapshot would" (
   }
 }
 
-fn open_and_check() { open("d").check("d") }
+fn open_and_check() { open("d").check() }
 
 test "whichever byte of the snapshot is damaged, check says so and no search is wrong" {
   create("d")
@@ -222,7 +222,7 @@ test "check notices a log with an edit that changes nothing" {
   ]
 
   edit_log.append(io.Folder.open_to_edit("d"), open("d").head, logs[each(0..logs.size)])
-  expect open_and_check() fails pages.Damaged { file: "d/log", .. }
+  expect open_and_check() fails edit_log.Mismatch {}
 }
 
 test "check accepts a log whose edits undo each other" {
@@ -288,7 +288,7 @@ test "a snapshot from another copy is refused, unless it loses no edit and makes
 
   // Either nothing changed, or their copy went on from where ours stopped.
   expect seen == latest or (their_states.has(latest) and their_states.has(seen))
-  expect open("ours").check("ours") succeeds
+  expect open("ours").check() succeeds
 }
 
 test "a backup that's moved into place during an edit is left as it was" {

@@ -65,6 +65,10 @@ fn run(folder: Path, command: Command) {
   }
 }
 
+fn report_damage(file: Str, offset: Int) -> u8 {
+  io.report(3, "lexicon: {file} is damaged, at or after byte {offset}")
+}
+
 pub fn main() -> u8 {
   options = command_line.read() catch e { return cli.report(e) }
   run(options.folder.path(), options.command) catch e {
@@ -76,8 +80,8 @@ pub fn main() -> u8 {
       notation.Mistake(mistake) => io.report(1, "lexicon: {mistake}")
       rewrite.Refused(refused) => io.report(1, "lexicon: {refused}")
       lexicon.FolderProblem(problem) => io.report(1, "lexicon: {options.folder}: {problem.message}")
-      pages.Damaged(damage) =>
-        io.report(3, "lexicon: {damage.file} is damaged, at or after byte {damage.offset}")
+      pages.Damaged(damage) => report_damage(damage.file, damage.offset)
+      edit_log.Mismatch(_) => report_damage(edit_log.log_path(options.folder.path()).display(), 0)
       edit_log.Mixed(_) =>
         io.report(3, "lexicon: {options.folder}: the head and the snapshot don't belong together")
       io.Error(error) => io.report(3, "lexicon: {error}")

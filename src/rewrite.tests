@@ -24,7 +24,7 @@ fn add_all(words: [ShortWord], max_logged_edits: Size) {
 
 fn listing() -> List<Text> {
   var opened = lexicon.open("d")
-  opened.check("d")
+  opened.check()
   opened.search(Map(), :full_scan).matches.map(entry => entry.line())
 }
 
