@@ -152,6 +152,16 @@ test "logged edits give the plan and the counts that a new snapshot would" (
 
 fn open_and_check() { open("d").check() }
 
+// Returns none if the lexicon is refused.
+fn answer_in(folder: Path, query: Query, method: Method) -> Answer? {
+  {
+    var lexicon = open(folder)
+    some(lexicon.search(query, method))
+  } catch pages.Damaged(_) | edit_log.Mixed(_) {
+    none
+  }
+}
+
 test "whichever byte of the snapshot is damaged, check says so and no search is wrong" {
   create("d")
   add_all(["qaé\tt a ʃ", "aqa\ta tʃ a", "é\tʃ", "aq\ta t"])
@@ -163,13 +173,7 @@ test "whichever byte of the snapshot is damaged, check says so and no search is 
   for at, byte in image {
     Fs.files["d/snapshot"] = image[..at] + [byte ^ 4] + image[at + 1..]
     expect open_and_check() fails pages.Damaged { .. }
-    answer = {
-      var damaged = open("d")
-      some(damaged.search(query, :indexes(64)))
-    } catch pages.Damaged(_) {
-      none
-    }
-
+    answer = answer_in("d", query, :indexes(64))
     expect answer is none or answer == right
   }
 }
@@ -314,16 +318,6 @@ fn swapped(word: Word) -> Word {
       :t => Symbol.a
       else => symbol
     }),
-  }
-}
-
-// Returns none if the lexicon is refused.
-fn answer_in(folder: Path, query: Query, method: Method) -> Answer? {
-  {
-    var lexicon = open(folder)
-    some(lexicon.search(query, method))
-  } catch pages.Damaged(_) | edit_log.Mixed(_) {
-    none
   }
 }
 
