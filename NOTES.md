@@ -33,13 +33,10 @@ None.
 - `load`, `add` and `remove` drop each variant number, such as `(2)`, from the end of a word, with
   the spaces before it. Those are all of Unicode's spaces, such as the no-break one. A word is
   checked before its numbers are dropped, so `read(2) ` and ` (2)` are refused for their spaces.
-- `remove` refuses a word with a variant number and no sounds, even if an older lexicon holds that
-  spelling. `remove read` takes none of an older `read(2)`'s pronunciations.
 - Any sound may be used without being declared. One that no word has finds nothing.
 - A symbol in a pattern that holds `*`, `?`, `[` or `]`, such as `K*`, is refused unless it's
   written after a `\`. So is a class that isn't defined.
-- A class can be used in a spelling pattern only if each of its members is one letter. U+200C is
-  one, so a letter with U+200C after it is two, even in an older class.
+- A class can be used in a spelling pattern only if each of its members is one letter.
 - A class's name has only letters with their accents, digits, `-` and `_`. A class has at least one
   member, and its members are symbols, never other classes.
 - Matches are sorted by spelling and then by sounds, a symbol at a time, and symbols by their code
@@ -52,12 +49,9 @@ None.
   and so are comments, which begin with `#`, have no tab, and may hold anything else.
 - An edit is confirmed when its command exits with 0, unless it was asked for help. After a kill or
   exit code 3 or 141, it may have been made, though never in part. It's safe to run it again,
-  unless it's a rewrite, or removes an older entry that has a variant number.
+  unless it's a rewrite.
 - In a rewrite, a TO, `--left` or `--right` that has only spaces is empty. A pair that fits is
   applied even if it changes nothing, so it shields those sounds from later pairs.
-- A rewrite is refused if a changed entry would hold an invisible character in its spelling or its
-  sounds, even with `--keep`. The message names the first. An entry that comes out the same is never
-  refused.
 - Whether an argument looks like an option is judged as it was typed, and by its start alone, so
   `add cow 'K AW --dry-run'` stores three sounds. `remove` and `drop-class` take any argument.
 - Writers take turns. A search waits for a writer that's at work, and then sees one fixed state.
@@ -66,9 +60,6 @@ None.
 - The folder may be reached by a symbolic link. A `snapshot`, `head` or `log` that is one is refused
   with exit code 3, wherever it leads.
 - A search notices damage only in the pages that it reads, and `check` notices it anywhere. Damaged
-  entries or a damaged log can't be mended. Every command reads all the entries of an older
-  snapshot, to look for U+200C.
+  entries or a damaged log can't be mended.
 - Each file keeps its permissions, so one `chmod` makes a lexicon private or shares it.
-- Every command refuses a head and a snapshot that don't belong together, with exit code 3. Files
-  that the first build wrote aren't tied like that until their next snapshot, so `check` and then
-  `compact` such a lexicon. The first build reports damage in one that has been tied.
+- Every command refuses a head and a snapshot that don't belong together, with exit code 3.

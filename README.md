@@ -65,11 +65,6 @@ more of the digits 0 to 9, and `)`, at the very end of a spelling, with somethin
   `remove` is refused.
 - Patterns, sounds and classes keep their brackets, so `search -w 'read(2)'` doesn't find `read`.
 
-An older lexicon keeps the numbers that it has, and `search -w '*(*)'` finds them. **If it holds the
-very entry that you give `remove`, number and all, only that one is removed.** The same command then
-means the word without its number, so look with `search` before you run it again. To be rid of all
-the numbers, load the output of `search` into a new lexicon, and define its classes again.
-
 ## Patterns
 A pattern has to match the whole spelling, or all of the sounds. In a spelling, each letter with its
 accents is a symbol. Sounds are parted by spaces, so `tʃ` is one symbol and `t ʃ` is two.
@@ -108,8 +103,8 @@ a kill, or exit code 3 or 141 (as with `| head`), the change may have been made,
   `rewrite A B --left '* A'` turns `A A A` into `A B B`.
 - Each new pronunciation replaces its old one, and those of a word that end up alike merge. With
   `--keep`, the old ones stay too.
-- If a changed entry would have no sounds, or would still hold an invisible character, nothing is
-  changed, and the message gives the first such entry's spelling.
+- If a changed entry would have no sounds, nothing is changed, and the message gives the first such
+  entry's spelling.
 
 It prints the spelling, the old sounds and the new sounds of each entry that came out different,
 with tabs between. Then comes `rewrote 3 entries (1 merged)`, or with `--keep`,
@@ -128,13 +123,7 @@ U+200C and U+200D, which Persian and Hindi need, are allowed.
 - `load` first drops byte-order marks (U+FEFF) from the start of each line, so exports can be
   joined. A comment may hold anything.
 - A pattern that holds one is refused too, unless that symbol is written after a `\`, which is how
-  the plan shows it. In a spelling the character is a symbol by itself, and in sounds the `\` goes
-  before the whole sound. So in bash, `-w $'*\\\u00ad*'` finds the words with a soft hyphen.
-- An older lexicon keeps the ones that it has. `search` prints them as they are, and `remove`
-  accepts them, but `load` won't copy them into another lexicon.
-- `rewrite` refuses one in TO, even after a `\`. It can rewrite one away, as in
-  `rewrite $'\\K\u200b' K`, but won't change an entry that would keep one, in its sounds or its
-  spelling.
+  the plan shows it. `rewrite` refuses one in TO, even after a `\`.
 
 ## The files
 - `snapshot` has the sorted entries, six indexes and their counts, in pages with checksums. A search
@@ -167,18 +156,9 @@ a second. With a million, they take about 40 ms, 0.4 s and 5 s, and the last nee
 - **One machine edits a folder.** Several, over a network, aren't supported.
 - **A folder can be renamed, or a link to it switched, during an edit.** The edit is made in the
   lexicon that it began with, so the one that took its place doesn't have it.
-- **Restore a backup as a whole folder,** and copy it while nobody edits. An older `head` put back
+- **Restore a backup as a whole folder,** and copy it while nobody edits. An earlier `head` put back
   by itself reads as the earlier state, unless it's too old to fit the snapshot. The edits since
   then are lost, and `check` says ok.
-- **Until its next `compact`, an older lexicon may answer from parts of two snapshots,** as after a
-  restore in place that's cut short. `check` notices, and `compact` refuses to save mixed entries,
-  unless the very first build wrote them.
-- **An earlier build can't read a snapshot that this one wrote,** and calls it damaged. Upgrade
-  everyone who shares a lexicon together.
-- **An older lexicon is slower until its next `compact`,** since each command looks through it for
-  words with U+200C, and splits those again in memory. If there are none, that adds 2 ms for 135,000
-  entries, and 12 ms for a million. With 27,000 such words a search takes 0.2 s, and with a million
-  it takes 9 s and 1.5 GB.
 
 ## What's proved, and what's tested
 The proofs have three limits:
@@ -190,8 +170,7 @@ The proofs have three limits:
 
 A lexicon is *intact* (`is_intact` in the code) if its snapshot reads just as it was written, its
 entries are sorted with none repeated, and its log adds only entries that were missing and removes
-only ones that were there. The edits that split an older lexicon's words again count as part of its
-log.
+only ones that were there.
 
 Proved, for every intact lexicon and every pattern:
 - A search returns exactly the entries that match, sorted and each once, whichever lookups it makes.
@@ -231,11 +210,10 @@ Proved, for every input:
 Only tested:
 - Reading patterns and listings, splitting text, and printing.
 - What each command asks of the lexicon, such as which pronunciation `remove` takes.
-- That joined listings load as they would one by one, that a class's name has no invisible
-  character, and that older words which have one can be typed in a search or a removal.
-- That all the spaces before a variant number go with it, that a listing loads the same entries and
-  sounds with its numbers as without, and that older entries which have one can be removed.
-- That an older lexicon's words with U+200C are split again, and then act as a new one's do.
+- That joined listings load as they would one by one, and that a class's name has no invisible
+  character.
+- That all the spaces before a variant number go with it, and that a listing loads the same entries
+  and sounds with its numbers as without.
 - That a class stays as you defined it, through the log and new snapshots, until it's replaced or
   dropped.
 - Reading the command line, which includes noticing `--dry-run` and refusing a wrong one.
@@ -256,3 +234,43 @@ Only tested:
 
 Checked at run time: the checksums of the head, the log and each page that's read, and that no typed
 symbol holds a tab as it's packed.
+
+## Older lexicons
+An older lexicon is one that an earlier build of this program wrote. If you made yours with this
+build, you can skip this section.
+
+An older lexicon can be searched and edited as it is. Run `check` and then `compact` on it, which
+saves it in today's form. **Earlier builds call that form damaged,** so upgrade everyone who shares
+a lexicon together.
+
+Until it has a new snapshot:
+- It's slower, since each command reads all of its entries to look for words with U+200C, and splits
+  those again in memory. If there are none, that adds 2 ms for 135,000 entries, and 12 ms for a
+  million. With 27,000 such words a search takes 0.2 s, and with a million it takes 9 s and 1.5 GB.
+  Damage in any of those entries stops every command.
+- It may answer from parts of two snapshots, as after a restore in place that's cut short. `check`
+  notices, and `compact` refuses to save mixed entries.
+- If it's from the first build, which didn't tie a head to its snapshot, files from different copies
+  may be taken to belong together, and `compact` can't tell that entries are mixed.
+
+A lexicon from the first build may also have no log, and its new one can be readable by all. To keep
+it private, `chmod` the folder.
+
+Even after a `compact`, an older lexicon keeps text that today's commands don't let in:
+- **Variant numbers.** `search -w '*(*)'` finds them, and `remove read` takes none of the
+  pronunciations of `read(2)`. `remove` needs the sounds even for such a spelling. **If the lexicon
+  holds the very entry that you give, number and all, only that one is removed.** The same command
+  then means the word without its number, so look with `search` before you run it again. To be rid
+  of all the numbers, load the output of `search` into a new lexicon, and define its classes again.
+- **Invisible characters.** `search` prints them as they are, and `remove` accepts them, but `load`
+  won't copy them into another lexicon. To ask for one in a spelling, write `\` before it, so in
+  bash `-w $'*\\\u00ad*'` finds the words with a soft hyphen. In sounds, the `\` goes before the
+  whole sound. `rewrite $'\\K\u200b' K` rewrites one away. A rewrite is refused, even with `--keep`,
+  if a changed entry would still hold one in its spelling or its sounds, and the message names the
+  first. An entry that comes out the same is never refused.
+- **A class's member that's a letter with U+200C after it** now counts as two letters, so that class
+  can't be used in a spelling.
+
+The proofs count the edits that split words again as part of the log. It's only tested that those
+words then act as a new lexicon's do, and that entries with variant numbers or invisible characters
+can be found and removed.

@@ -15,7 +15,7 @@
 // that: invisible characters, which a pattern finds by a `\`, and variant numbers, which
 // commands.stet has a kind of Removal for.
 //
-// end_to_end/older_lexicons/ has files that earlier builds wrote.
+// README.md says what that means for a user, and end_to_end/older_lexicons/ has such files.
 import ./edit_log { Edit, Head, Stamp }
 import ./entries { Entry }
 import ./snapshot { Snapshot }
