@@ -26,40 +26,37 @@ None.
     with all other entries untouched. No word is lost.
 
 ## Other rules
+README.md says where older lexicons differ from these.
+
 - Text is stored and searched in Unicode's composed form (NFC). Case matters, and so do stress
   marks: `AE1` and `AE0` are different sounds, which a class can join.
 - Text with a control character is refused. A spelling may have spaces inside it, but not at its
   ends, and every entry has at least one sound.
-- `load`, `add` and `remove` drop each variant number, such as `(2)`, from the end of a word, with
-  the spaces before it. Those are all of Unicode's spaces, such as the no-break one. A word is
+- The spaces that go with a variant number are all of Unicode's, such as the no-break one. A word is
   checked before its numbers are dropped, so `read(2) ` and ` (2)` are refused for their spaces.
 - Any sound may be used without being declared. One that no word has finds nothing.
 - A symbol in a pattern that holds `*`, `?`, `[` or `]`, such as `K*`, is refused unless it's
   written after a `\`. So is a class that isn't defined.
 - A class can be used in a spelling pattern only if each of its members is one letter.
 - A class's name has only letters with their accents, digits, `-` and `_`. A class has at least one
-  member, and its members are symbols, never other classes.
+  member.
 - Matches are sorted by spelling and then by sounds, a symbol at a time, and symbols by their code
   points. A search that finds nothing exits with 0.
 - A lookup's count is the number of index items under its keys, so a word with two of its fragments
   counts twice. If no count is below the number of entries, the planner scans.
 - Adding an entry that's already there succeeds and changes nothing. Removing an entry or a class
   that isn't there is refused.
-- In a listing, byte-order marks at the start of any line are dropped. Then blank lines are skipped,
-  and so are comments, which begin with `#`, have no tab, and may hold anything else.
 - An edit is confirmed when its command exits with 0, unless it was asked for help. After a kill or
   exit code 3 or 141, it may have been made, though never in part. It's safe to run it again,
   unless it's a rewrite.
 - In a rewrite, a TO, `--left` or `--right` that has only spaces is empty. A pair that fits is
   applied even if it changes nothing, so it shields those sounds from later pairs.
 - Whether an argument looks like an option is judged as it was typed, and by its start alone, so
-  `add cow 'K AW --dry-run'` stores three sounds. `remove` and `drop-class` take any argument.
-- Writers take turns. A search waits for a writer that's at work, and then sees one fixed state.
-- A command stays with the folder that its path led to when it opened it, before any wait for its
-  turn. If that folder is removed meanwhile, an edit exits with 3.
+  `add cow 'K AW --dry-run'` stores three sounds.
+- Writers take turns. A search waits for a writer that's at work, and then sees one fixed state. A
+  command opens its folder before it waits, and if that's removed meanwhile, an edit exits with 3.
 - The folder may be reached by a symbolic link. A `snapshot`, `head` or `log` that is one is refused
   with exit code 3, wherever it leads.
 - A search notices damage only in the pages that it reads, and `check` notices it anywhere. Damaged
   entries or a damaged log can't be mended.
-- Each file keeps its permissions, so one `chmod` makes a lexicon private or shares it.
 - Every command refuses a head and a snapshot that don't belong together, with exit code 3.

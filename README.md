@@ -1,13 +1,18 @@
 # lexicon
 
-Keeps a pronunciation dictionary in a folder, and answers wildcard searches over its spellings and
-sounds. A planner works out what any match must contain, chooses among forward, reversed and
-three-symbol fragment indexes by their stored counts, checks the candidates, and prints them with
-the plan.
+`lexicon` is a command for linguists who maintain a pronunciation dictionary. It keeps the
+dictionary in a folder, and answers wildcard searches over spellings and sounds, such as "which
+words end in -ing, and have a vowel between K and T?" It uses indexes to answer quickly, and finds
+the same words that reading the whole dictionary would. It can also add, remove and rewrite entries.
+
+An *entry* is a spelling with one pronunciation, which is a list of sounds. A *class* is a named set
+of sounds or letters, such as the vowels.
 
 ## Try it
-`stet build -o lexicon` builds it. Which words end in -ing, and have a vowel between K and T?
+Run these lines in this project's folder. They build the program, make a lexicon of five entries in
+the folder `words`, and ask the question above.
 
+    stet build -o lexicon
     ./lexicon words init
     ./lexicon words class vowel AE AH EY IH OW
     ./lexicon words add cat K AE T
@@ -24,17 +29,20 @@ The search prints:
     coating	K OW T IH NG
     skating	S K EY T IH NG
 
-A candidate has to be found by each lookup marked `use`. A class that none of them expands gets a
-`leave` line, and is tested in the final check.
+The lines that begin with `#` are the plan, and the rest are the matches. The program works out what
+any match must contain, and chooses among its indexes of beginnings, endings and three-symbol
+fragments by their stored counts. An entry that's found by each lookup marked `use` is then checked
+against the whole pattern. A class that none of those lookups expands into its members gets a
+`leave` line, and is tested only in that final check.
 
 ## Commands
-Each is written `lexicon FOLDER COMMAND`.
+Each command is written `lexicon FOLDER COMMAND`.
 
 | Command | What it does |
 |-|-|
 | `init` | Makes an empty lexicon, in a new or empty folder |
 | `add WORD SOUNDS...` | Adds a pronunciation. A word may have several |
-| `load FILE` | Adds every line of a spelling, a tab and sounds, or none if a line is wrong. `-` is standard input |
+| `load FILE` | Adds every entry of a listing, or none if a line is wrong. `-` is standard input |
 | `remove WORD [SOUNDS...]` | Removes one pronunciation, or with no sounds all of them |
 | `rewrite FROM TO [FROM TO]...` | Rewrites sounds by rule, as one change. See below |
 | `class NAME MEMBERS...` | Defines or replaces a class. `drop-class NAME` removes one, and `classes` lists them |
@@ -47,23 +55,12 @@ Each is written `lexicon FOLDER COMMAND`.
 `-h` and `--help` print help wherever they stand, so a script should put `--` before its words and
 sounds, as in `add -- -h HH`. `add` and `class` have no other options, and refuse an argument that
 begins with two hyphens and a letter from A to Z in either case, unless it follows `--`.
+`remove` and `drop-class` accept such an argument. An option's value may look like an option, so
+`--right --dry-run` gives a pattern, and is no dry run.
 
-It exits with 1 if it refuses what it was given, with 2 for a wrong command line, such as one that
-gives an option twice, and with 3 if a file is damaged or can't be read or written. That includes
-standard output.
-
-## Variant numbers
-CMUdict numbers a word's further pronunciations, as in `coating(2)`. A variant number is `(`, one or
-more of the digits 0 to 9, and `)`, at the very end of a spelling, with something before it.
-
-- `load`, `add` and `remove` drop it, with any spaces just before it, and do so again while there's
-  another. So `read(2)`, `read (12)` and `read(2)(1)` all mean `read`. Other brackets are part of
-  the spelling, as in `friend(s)`, `b(2)b`, `a()` and `(2)` by itself.
-- The number isn't kept, and its value doesn't matter. Lines that are alike without their numbers
-  make one entry, and the rest count as `already there`.
-- `remove 'read(2)' R IY1 D` removes that pronunciation of `read`. With a number and no sounds,
-  `remove` is refused.
-- Patterns, sounds and classes keep their brackets, so `search -w 'read(2)'` doesn't find `read`.
+The program exits with 1 if it refuses what it was given, with 2 for a wrong command line, such as
+one that gives an option twice, and with 3 if a file is damaged or can't be read or written. That
+includes standard output.
 
 ## Patterns
 A pattern has to match the whole spelling, or all of the sounds. In a spelling, each letter with its
@@ -80,7 +77,33 @@ itself. The text on each side of it is split as if it stood alone, so `کتاب*
 | `[name]` | Any one member of the class |
 | `\` and a symbol | That symbol itself, as in `\?` for X-SAMPA's glottal stop |
 
+A class's members are plain symbols, never patterns, so `\?` and `[v]` are stored as written.
+
+## Listings
+A listing, which `load` reads, has an entry on each line: a spelling, a tab, and the sounds with
+spaces between them.
+
+- Byte-order marks (U+FEFF) at the start of any line are dropped first, so exports can be joined.
+- Blank lines and comments are skipped. A comment begins with `#`, has no tab, and may hold anything
+  else. So a `#` line with a tab is an entry, and a `#` after the sounds is a sound.
+- A last line with no newline loads as it stands, even if it was cut short.
+
+## Variant numbers
+CMUdict numbers a word's further pronunciations, as in `coating(2)`. A variant number is `(`, one or
+more of the digits 0 to 9, and `)`, at the very end of a spelling, with something before it.
+
+- `load`, `add` and `remove` drop it, with any spaces just before it, and do so again while there's
+  another. So `read(2)`, `read (12)` and `read(2)(1)` all mean `read`. Other brackets are part of
+  the spelling, as in `friend(s)`, `b(2)b`, `a()` and `(2)` by itself.
+- The number isn't kept, and its value doesn't matter. Lines that are alike without their numbers
+  make one entry, and the rest count as `already there`.
+- `remove 'read(2)' R IY1 D` removes that pronunciation of `read`. With a number and no sounds,
+  `remove` is refused.
+- Patterns, sounds and classes keep their brackets, so `search -w 'read(2)'` doesn't find `read`.
+
 ## Rewriting
+`rewrite` replaces sounds by a rule, in all the entries that you choose, as one change.
+
     lexicon FOLDER rewrite FROM TO [FROM TO]... [--left PATTERN] [--right PATTERN]
                            [-w SPELLING] [-s SOUNDS] [--keep] [--dry-run]
 
@@ -114,18 +137,18 @@ and ends with `dry run: nothing was changed`.
 Rewriting all of 135,000 entries takes about a second. A million take 9 s and 1.2 GB of memory.
 
 ## Invisible characters
-These make a word look right and keep it from being found: U+00AD, U+061C, U+200B, U+200E, U+200F,
-U+202A to U+202E, U+2060, U+2066 to U+2069 and U+FEFF. No others count as invisible, so the joiners
-U+200C and U+200D, which Persian and Hindi need, are allowed.
+These characters make a word look right and keep it from being found: U+00AD, U+061C, U+200B,
+U+200E, U+200F, U+202A to U+202E, U+2060, U+2066 to U+2069 and U+FEFF. No others count as invisible,
+so the joiners U+200C and U+200D, which Persian and Hindi need, are allowed.
 
 - `add`, `load` and `class` refuse a spelling, a sound or a member that holds one, and change
   nothing. The message names the first, as in `U+200B`, and `load` gives the line's number.
-- `load` first drops byte-order marks (U+FEFF) from the start of each line, so exports can be
-  joined. A comment may hold anything.
 - A pattern that holds one is refused too, unless that symbol is written after a `\`, which is how
   the plan shows it. `rewrite` refuses one in TO, even after a `\`.
 
 ## The files
+A lexicon's folder has three files.
+
 - `snapshot` has the sorted entries, six indexes and their counts, in pages with checksums. A search
   reads only the pages that it needs. A page from another snapshot fails its checksum.
 - `log` has the edits since then, which each search indexes in memory and adds to the stored counts.
@@ -133,10 +156,11 @@ U+200C and U+200D, which Persian and Hindi need, are allowed.
 - `head` says how much of the log is committed, and which snapshot it follows.
 
 An edit replaces files and never changes one in place, so a copy made by `cp -al` is a lexicon of
-its own.
+its own. Each file keeps its permissions, so one `chmod` makes a lexicon private or shares it.
 
-With 135,000 entries, the search above takes about 10 ms, a full scan 50 ms and a new snapshot under
-a second. With a million, they take about 40 ms, 0.4 s and 5 s, and the last needs 0.5 GB of memory.
+With 135,000 entries, the search in "Try it" takes about 10 ms, a full scan 50 ms and a new snapshot
+under a second. With a million, they take about 40 ms, 0.4 s and 5 s, and the last needs 0.5 GB of
+memory.
 
 ## Limits
 - **In a spelling, `sh` is two symbols.** Only a sound can be written with several letters.
@@ -149,19 +173,23 @@ a second. With a million, they take about 40 ms, 0.4 s and 5 s, and the last nee
       ./lexicon words class k-syllable क का कि की कु कू के कै को कौ
       ./lexicon words search -w '[k-syllable]*'
 
+- **A vowel sign after a wildcard or a class doesn't join it,** so `[k]ि*` doesn't find `कि`.
 - **A class is small enough to expand** while its lookup needs at most 64 keys. `--expand` changes
   that for one search, which may change its speed but never its matches. It bounds each lookup, and
   a pattern has about one for each symbol, so at 100,000 a long run of large classes takes some 10
   MB for each.
 - **One machine edits a folder.** Several, over a network, aren't supported.
+- **Let a colleague's edit finish.** After a wait of 10 s, a message advises ending the run that has
+  the lock. That may be a large rewrite, which isn't always safe to repeat.
 - **A folder can be renamed, or a link to it switched, during an edit.** The edit is made in the
   lexicon that it began with, so the one that took its place doesn't have it.
-- **Restore a backup as a whole folder,** and copy it while nobody edits. An earlier `head` put back
-  by itself reads as the earlier state, unless it's too old to fit the snapshot. The edits since
-  then are lost, and `check` says ok.
+- **Restore a backup as a whole folder,** and copy it while nobody edits. An earlier `head` put
+  back by itself reads as the earlier state, unless it's too old to fit the snapshot. The edits
+  since then are lost, and `check` says ok.
 
 ## What's proved, and what's tested
-The proofs have three limits:
+For what's proved, the compiler has checked every possible case. What's only tested has been tried
+on chosen and generated examples. The proofs have three limits:
 - They don't cover how text is split into symbols. If a word isn't split as you expect, a search can
   miss it.
 - They cover what one command finds and changes in memory. That a change is saved, and that the next
@@ -172,7 +200,7 @@ A lexicon is *intact* (`is_intact` in the code) if its snapshot reads just as it
 entries are sorted with none repeated, and its log adds only entries that were missing and removes
 only ones that were there.
 
-Proved, for every intact lexicon and every pattern:
+These are proved for every intact lexicon and every pattern:
 - A search returns exactly the entries that match, sorted and each once, whichever lookups it makes.
   That covers reading pages, the stored indexes, combining lookups and the logged edits. It can fail
   only if a file can't be read.
@@ -185,7 +213,7 @@ Proved, for every intact lexicon and every pattern:
   sounds.
 - A new snapshot is made from exactly the lexicon's entries, sorted and each once.
 
-Proved, for every input:
+These are proved for every input:
 - An undamaged snapshot reads back as the entries that it was made from, with a right index of every
   kind. An undamaged log's bytes read back as its edits, in order.
 - If the snapshot is undamaged and `check` passes, the lexicon is intact.
@@ -207,7 +235,7 @@ Proved, for every input:
 - A longer log has the committed edits and then the new ones, and is durably saved before the head
   commits it. The log is started again only after the new snapshot is saved.
 
-Only tested:
+These are only tested:
 - Reading patterns and listings, splitting text, and printing.
 - What each command asks of the lexicon, such as which pronunciation `remove` takes.
 - That joined listings load as they would one by one, and that a class's name has no invisible
@@ -232,8 +260,8 @@ Only tested:
   copy is refused if it would lose an edit or doesn't fit the log.
 - That parts of two snapshots are never mixed in an answer, or saved as one.
 
-Checked at run time: the checksums of the head, the log and each page that's read, and that no typed
-symbol holds a tab as it's packed.
+As it runs, the program checks the checksums of the head, the log and each page that it reads, and
+that no typed symbol holds a tab as it's packed.
 
 ## Older lexicons
 An older lexicon is one that an earlier build of this program wrote. If you made yours with this
@@ -274,3 +302,22 @@ Even after a `compact`, an older lexicon keeps text that today's commands don't 
 The proofs count the edits that split words again as part of the log. It's only tested that those
 words then act as a new lexicon's do, and that entries with variant numbers or invisible characters
 can be found and removed.
+
+## Finding your way in the code
+`stet prove --thorough` proves the claims, and `stet test --thorough --scripts` runs every test.
+NOTES.md has the rules that a change has to keep.
+
+| In src/ | What it has |
+|-|-|
+| main | The claims that cover every command, and the exit codes |
+| command_line, raw_arguments | The options, and which command lines are wrong |
+| commands, rewrite_command, report | What each command does and prints |
+| symbols, variants, invisible, entries, listing, notation | How text is read |
+| patterns, lookups, planner, indexes, search | How a search is planned and answered |
+| rules, rewrite | How sounds are rewritten |
+| lexicon, recent, edit_log, snapshot, pages | How a lexicon is stored and edited |
+| older | The forms that older files have, and the code for each |
+| proofs/ | The longer steps of the proofs |
+| end_to_end/ | Tests that run the whole program on a simulated machine, with a file for each topic |
+
+A module's own tests are beside it, and the scripts in test/ try the built program on real files.
